@@ -1,0 +1,40 @@
+import cli
+import io
+import net
+import serving
+import tasks
+import server/config
+import ./network { Network }
+import ./relay { Fusion }
+import ./stations
+
+// Merges direction-finding bearings into a live fix for each frequency. TOKENS holds a NAME:TOKEN
+// pair for each station and mapping client, with commas between them.
+data Options is cli.Cli {
+  listen: net.Address,  // where datagrams arrive
+  stations: cli.File,   // a JSON file that says where each station stands
+}
+
+// The exit code is 2 for a bad option or setting, and 1 for any other failure.
+fn main() -> u8 {
+  options = cli.read<Options>("bearing-relay") catch e { return cli.report(e) }
+  listings = stations.load(options.stations.path())
+  tokens = config.tokens_from_env("TOKENS")
+
+  _serving = serving.begin()
+  socket = net.listen_udp(options.listen.host, options.listen.port)
+  port = LocalPort.of_socket(socket) else return io.report(1, "the socket has no port")
+  Console.line("listening on {options.listen.line_with_port(port)}")
+
+  was_told_to_stop = with Fusion = Network(Set.of(listings.map(listing => copy listing.name))) {
+    tasks.cancel_when(
+      () => {
+        relay.serve(socket, tokens)
+        tasks.is_canceled()
+      },
+      () => { _ = Signal.wait_for_term() },
+    )
+  }
+
+  if was_told_to_stop { 0 } else { io.report(1, "the socket failed") }
+}

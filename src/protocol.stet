@@ -1,0 +1,60 @@
+// The text of the datagrams, which README.md describes.
+import ./angle { Angle }
+import ./network { Bearing, Frequency, Refusal }
+
+pub const max_request_size = 512
+
+// Nothing slows down a sender who guesses, so a short token is never accepted. That also makes
+// every request longer than `denied`, so a forged sender can't use the server to amplify a flood.
+const min_token_size = 16
+
+pub const denied = "denied\n"
+pub const malformed = "malformed\n"
+
+// No reply begins with one of these, so two servers can't keep answering each other.
+type Verb = bearing
+
+// A request is `VERB SENDER TOKEN ARGUMENTS…`.
+pub type Envelope { verb: Verb, pub sender: Str, pub token: Str, arguments: List<Str> }
+
+pub type Request = bearing(Frequency, Bearing)
+
+// Returns none if the datagram isn't meant for this server.
+pub fn open(datagram: [u8]) -> Envelope? {
+  words = (try datagram.utf8()).words().list()
+  [verb, sender, token, ..] = words[..] else return none
+  if token.size < min_token_size { return none }
+  Envelope { verb: try Verb.from_name(verb), sender, token, arguments: copy words[3..] }
+}
+
+// Returns none if an argument is missing, extra or out of range.
+pub fn Envelope.request(self) -> Request? {
+  match (@verb, @arguments[..]) {
+    (:bearing, [frequency, time, angle]) => :bearing(try parse_frequency(frequency), Bearing {
+      time: try parse_time(time),
+      angle: try Angle.of(try angle.to_int()),
+    })
+    else => none
+  }
+}
+
+fn parse_frequency(hertz: Str) -> Frequency? { Frequency.of(try hertz.to_int()) }
+
+fn parse_time(milliseconds: Str) -> Moment? { Moment.checked_from_ms(try milliseconds.to_int()) }
+
+// Replies can be lost or reordered, so each one says which request it answers.
+fn Request.label(self) -> Text {
+  match self {
+    :bearing(frequency, bearing) => "bearing {frequency} {bearing.time.ms()}"
+  }
+}
+
+pub fn Request.accepted(self) -> Text { "ok {@label()}\n" }
+
+pub fn Request.refused(self, refusal: Refusal) -> Text {
+  reason = match refusal {
+    :not_a_station => "not-a-station"
+  }
+
+  "refused {@label()} {reason}\n"
+}

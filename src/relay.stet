@@ -1,0 +1,38 @@
+// Answers each datagram.
+import net
+import server/auth
+import server/config { Tokens }
+import ./network { Network }
+import ./protocol { Request }
+
+pub shared port Fusion = Network { report }
+
+// Returns when it's canceled, or when the socket fails.
+pub fn serve(socket: net.Socket, tokens: Tokens) {
+  loop {
+    var datagram = List<u8>()
+    match Udp.receive(socket, edit datagram, protocol.max_request_size) {
+      :ok(_, peer) => if answer(datagram, tokens) is some(reply) {
+        _ = Udp.reply(socket, peer, reply)  // A reply that isn't sent is like one that's lost.
+      }
+      :refused | :timed_out => {}
+      :closed | :canceled | :malformed => return
+    }
+  }
+}
+
+fn answer(datagram: [u8], tokens: Tokens) -> Text? {
+  envelope = try protocol.open(datagram)
+  owner = auth.verify_token_text(envelope.token, tokens) else return protocol.denied
+  if owner.subject != envelope.sender { return protocol.denied }
+  request = envelope.request() else return protocol.malformed
+  carry_out(request, owner.subject) catch refusal { request.refused(refusal) }
+}
+
+fn carry_out(request: Request, sender: Str) -> Text {
+  match request {
+    :bearing(frequency, bearing) => Fusion.report(sender, frequency, bearing)
+  }
+
+  request.accepted()
+}
