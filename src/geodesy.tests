@@ -1,0 +1,59 @@
+// Vincenty's formula for the WGS 84 ellipsoid, which shares nothing with the code that it checks.
+import ./angle { Angle }
+import ./sphere { Position }
+
+const flattening = 1.0 / 298.257223563
+
+fn reduced_latitude(position: Position) -> F64 {
+  ((1.0 - flattening) * (F64(position.latitude) / 1e6).to_radians().tan()).atan()
+}
+
+// The direction in which the shortest path leaves `from`, in degrees from true north.
+pub fn azimuth(from: Position, to: Position) -> F64 {
+  u1 = reduced_latitude(from)
+  u2 = reduced_latitude(to)
+  longitude = (F64(to.longitude - from.longitude) / 1e6).to_radians()
+  var lambda = longitude, east = 0.0, north = 0.0
+  for _ in 0..20 {
+    east = u2.cos() * lambda.sin()
+    north = u1.cos() * u2.sin() - u1.sin() * u2.cos() * lambda.cos()
+    sigma = east.hypot(north).atan2(u1.sin() * u2.sin() + u1.cos() * u2.cos() * lambda.cos())
+    sin_alpha = u1.cos() * east / sigma.sin()
+    cos2_alpha = 1.0 - sin_alpha * sin_alpha
+    middle = if cos2_alpha < 1e-12 {
+      0.0
+    } else {
+      sigma.cos() - 2.0 * u1.sin() * u2.sin() / cos2_alpha
+    }
+
+    c = flattening / 16.0 * cos2_alpha * (4.0 + flattening * (4.0 - 3.0 * cos2_alpha))
+    series = sigma + c * sigma.sin() * (middle + c * sigma.cos() * (2.0 * middle * middle - 1.0))
+    lambda = longitude + (1.0 - c) * flattening * sin_alpha * series
+  }
+
+  east.atan2(north).to_degrees()
+}
+
+// What a station at `from` would report if it were wrong by `error` degrees.
+pub fn bearing(from: Position, to: Position, error: F64 = 0.0) -> Angle {
+  tenths = ((azimuth(from, to) + error) * 10.0).round().to_int() else panic("no direction")
+  tenths.floor_mod(3600)
+}
+
+// Roughly how many meters east and north `to` is, for places that are near each other.
+pub fn offset(from: Position, to: Position) -> (F64, F64) {
+  longitude = (to.longitude - from.longitude + 180_000_000).floor_mod(360_000_000) - 180_000_000
+  narrowing = (F64(from.latitude) / 1e6).to_radians().cos()
+  (F64(longitude) * 0.1112 * narrowing, F64(to.latitude - from.latitude) * 0.1112)
+}
+
+pub fn distance(from: Position, to: Position) -> F64 {
+  (east, north) = offset(from, to)
+  east.hypot(north)
+}
+
+// Flinders Peak to Buninyong is 306° 52' 05.37", in the Geocentric Datum of Australia's manual.
+expect azimuth(
+  Position.from_degrees(-37.951033, 144.424868),
+  Position.from_degrees(-37.652821, 143.926496),
+).is_near(306.86816 - 360.0, 0.001)
