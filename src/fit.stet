@@ -1,0 +1,110 @@
+// The point that best fits some rays, by Stansfield's weighted least squares.
+//
+// A bearing's error moves its line further the further it goes. So each line's distance from the
+// point counts against the error that it would have at that range. The ranges depend on the point,
+// so the fit is repeated until it stops moving.
+import ./angle { Angle }
+import ./sphere { Compass, Ray, Vector, meters_per_radian }
+
+const max_rounds = 30
+const settled_step = 0.01 / meters_per_radian
+
+// Without this, a station right beside the point would have an infinite weight.
+const min_range = 100.0 / meters_per_radian
+
+// 95% of a normal distribution in two dimensions is within this many standard deviations.
+const deviations_for_95_percent = 2.4477
+
+// `error` is the standard deviation of the ray's direction, in radians.
+pub data Observation { ray: Ray, error: F64 }
+
+// The half axes are in meters, and `direction` is that of the major one, from 0 to 1799.
+pub data Ellipse { major: Int, minor: Int, direction: Angle }
+
+pub data Estimate { point: Vector, ellipse: Ellipse }
+
+// The normal equations for a step east and north: a symmetric matrix and a gradient. `misfit` is
+// the weighted sum of squares before that step.
+type Equations {
+  east_east: F64 = 0.0,
+  east_north: F64 = 0.0,
+  north_north: F64 = 0.0,
+  east: F64 = 0.0,
+  north: F64 = 0.0,
+  misfit: F64 = 0.0,
+}
+
+fn Equations.at(
+  point: Vector,
+  observations: [Observation],
+  weight_of: fn(Observation) -> F64,
+) -> Equations {
+  compass = Compass.at(point)
+  var sums = Equations {}
+  for observation in observations {
+    weight = weight_of(observation)
+    miss = observation.ray.normal.dot(point)
+    east = observation.ray.normal.dot(compass.east)
+    north = observation.ray.normal.dot(compass.north)
+    sums.east_east += weight * east * east
+    sums.east_north += weight * east * north
+    sums.north_north += weight * north * north
+    sums.east += weight * east * miss
+    sums.north += weight * north * miss
+    sums.misfit += weight * miss * miss
+  }
+
+  sums
+}
+
+fn Observation.weight_at(self, point: Vector) -> F64 {
+  range = max(@ray.origin.cross(point).length(), min_range)
+  1.0 / (@error * range).powi(2)
+}
+
+fn Equations.determinant(self) -> F64 { @east_east * @north_north - @east_north * @east_north }
+
+// Returns the point moved by the solution, or none if the lines are parallel there.
+fn Equations.improve(self, point: Vector) -> Vector? {
+  Compass { east, north } = Compass.at(point)
+  eastward = (@east_north * @north - @north_north * @east) / @determinant()
+  northward = (@east_north * @east - @east_east * @north) / @determinant()
+  (point + east.scale(eastward) + north.scale(northward)).normalize()
+}
+
+// Returns none if the lines are parallel, so that the ellipse has no end.
+fn Equations.ellipse(self, line_count: Int) -> Ellipse? {
+  // Two lines always fit. If more disagree by more than their errors explain, the ellipse grows.
+  excess = if line_count > 2 { max(@misfit / F64(line_count - 2), 1.0) } else { 1.0 }
+  scale = deviations_for_95_percent * excess.sqrt() * meters_per_radian
+
+  // The matrix is the inverse of the covariance, so its smaller eigenvalue gives the major axis.
+  half_difference = (@east_east - @north_north) / 2.0
+  larger = (@east_east + @north_north) / 2.0 + half_difference.hypot(@east_north)
+  smaller = @determinant() / larger
+  major = try (scale / smaller.sqrt()).ceil().to_int()
+  minor = try (scale / larger.sqrt()).ceil().to_int()
+  direction = angle.from_radians((-@east_north).atan2(half_difference) / 2.0)
+  Ellipse { major, minor, direction: direction % (angle.full_turn / 2) }
+}
+
+// `start` is any point where two of the rays meet. Returns none if the lines single out no point.
+pub fn best_fit(observations: [Observation], start: Vector) -> Estimate? {
+  // A first round with equal weights keeps the result from depending on which two those were.
+  var point = try Equations.at(start, observations, _ => 1.0).improve(start)
+  for _ in 0..max_rounds {
+    next = try weighted_equations(point, observations).improve(point)
+    step = (next - point).length()
+    point = next
+    if step < settled_step { break }
+  }
+
+  Estimate {
+    point,
+    ellipse: try weighted_equations(point, observations).ellipse(observations.size),
+  }
+}
+
+fn weighted_equations(point: Vector, observations: [Observation]) -> Equations {
+  Equations.at(point, observations, observation => observation.weight_at(point))
+}
