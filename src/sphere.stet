@@ -62,11 +62,16 @@ pub fn Ray.new(site: Position, bearing: Angle) -> Ray {
   Ray { origin, heading, normal: origin.cross(heading) }
 }
 
-// Any two great circles meet on both sides of the Earth, so rays that diverge would meet ahead
-// if they went on for ever. They stop a quarter of the way around.
-pub fn Ray.faces(self, point: Vector) -> Bool {
-  @heading.dot(point) > min_range and @origin.dot(point) > 0.0
+// The cosine of the angle between the ray and the way to `point`, or -1 if the point is right at
+// the station or beyond the ray's reach. Any two great circles meet on both sides of the Earth, so
+// rays that diverge would meet ahead if they went on for ever. They stop a quarter of the way
+// round.
+pub fn Ray.alignment_with(self, point: Vector) -> F64 {
+  range = @origin.cross(point).length()
+  if range > min_range and @origin.dot(point) > 0.0 { @heading.dot(point) / range } else { -1.0 }
 }
+
+pub fn Ray.faces(self, point: Vector) -> Bool { @alignment_with(point) > 0.0 }
 
 // Returns where the rays meet, if that's ahead of both.
 pub fn Ray.meeting_point(self, other: Ray) -> Vector? {

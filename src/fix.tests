@@ -1,0 +1,86 @@
+import ./geodesy
+
+const origin = Position { latitude: 0, longitude: 0 }
+
+fn line(station: Str, latitude: F64, longitude: F64, angle: Angle) -> Line {
+  Line { station, site: Position.from_degrees(latitude, longitude), angle, error: 20 }
+}
+
+fn west(angle: Angle) -> Line { line("west", 0.0, -0.1, angle) }
+
+fn south(angle: Angle) -> Line { line("south", -0.1, 0.0, angle) }
+
+fn east(angle: Angle) -> Line { line("east", 0.0, 0.1, angle) }
+
+expect fuse([west(900), south(0)], 150)?.position == origin
+
+test "one station gives no fix" {
+  expect fuse([], 0) is none
+  expect fuse([west(900)], 0) is none
+  expect fuse([west(900), Line { ..south(0), station: "west" }], 0) is none
+}
+
+test "lines have to cross at more than the set angle" {
+  expect fuse([west(900), south(749)], 150) is not none
+  expect fuse([west(900), south(750)], 150) is none
+  expect fuse([west(900), south(751)], 150) is none
+}
+
+test "stations that face each other give no fix, though their bearings differ by half a turn" {
+  expect fuse([west(900), east(2700)], 0) is none
+  expect fuse([west(880), east(2720)], 150) is none
+}
+
+test "lines that only cross behind a station, or at one, give no fix" {
+  expect fuse([west(900), south(1800)], 150) is none
+  expect fuse([west(2700), south(1800)], 150) is none
+  expect fuse([west(900), line("twin", 0.0, -0.1, 0)], 150) is none
+}
+
+test "a station that faces away from the fix is left out of it" {
+  fix = fuse([east(800), west(900), south(0)], 150)
+  expect fix?.position == origin and fix?.lines == [west(900), south(0)]
+}
+
+test "a station that's left out doesn't count toward the crossing" {
+  expect fuse([west(900), east(2700), south(1800)], 150) is none
+}
+
+test "a transmitter is found anywhere on Earth" {
+  (latitude, longitude, reach) = each(
+    (52.0, 5.0, 0.1),
+    (-33.9, 151.2, 0.01),
+    (-17.0, 179.99, 0.3),
+    (78.2, -15.6, 1.0),
+    (40.0, -100.0, 15.0),
+  )
+
+  truth = Position.from_degrees(latitude, longitude)
+  var lines = List<Line>()
+  for at, (north, east) in [(1.0, 0.3), (-0.6, 0.9), (-0.2, -1.0)] {
+    site = Position.from_degrees(latitude + north * reach, longitude + east * reach)
+    lines.push(Line { station: "s{at}", site, angle: geodesy.bearing(site, truth), error: 20 })
+  }
+
+  // Rounding a bearing to a tenth moves its line by up to 100 m for each degree of range.
+  fix = fuse(lines, 150) else panic("there's no fix")
+  expect fix.lines.size == 3 and geodesy.distance(truth, fix.position) < 150.0 * reach
+}
+
+type Step = Int where -5 <= it <= 5
+
+test "any lines give either no fix, or one that its stations all face" (
+  rays: List<(Step, Step, Angle)>,
+) {
+  var lines = List<Line>()
+  for at, (north, east, angle) in rays {
+    lines.push(line("s{at}", F64(north) / 100.0, F64(east) / 100.0, angle))
+  }
+
+  fix = fuse(lines, 150) else return
+  expect fix.lines.size >= 2 and fix.ellipse.major >= fix.ellipse.minor > 0
+  for used in fix.lines {
+    miss = geodesy.azimuth(used.site, fix.position) - F64(used.angle) / 10.0
+    expect miss.to_radians().cos() > -0.1  // The position is rounded, and may be a meter away.
+  }
+}
