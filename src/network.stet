@@ -1,9 +1,7 @@
 // The stations, and the bearings that they've reported on each frequency.
-import ./angle { Angle }
+import ./track { Bearing }
 
 pub type Frequency = Int where it > 0  // in hertz
-
-pub data Bearing { time: Moment, angle: Angle }
 
 pub type Refusal = not_a_station
 

@@ -1,6 +1,7 @@
 // The text of the datagrams, which README.md describes.
 import ./angle { Angle }
-import ./network { Bearing, Frequency, Refusal }
+import ./network { Frequency, Refusal }
+import ./track { Bearing }
 
 pub const max_request_size = 512
 

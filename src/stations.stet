@@ -1,6 +1,8 @@
 // The operator's file of stations, which says where each one stands.
 import json { Json }
 import settings
+import ./angle
+import ./sphere { Position }
 
 // A fix lists its stations, and these two limits keep that list well within one datagram.
 const max_stations = 64
@@ -16,7 +18,15 @@ type Name = Text
 type Latitude = F64 where -90.0 < it < 90.0
 type Longitude = F64 where -180.0 <= it <= 180.0
 
-pub data Listing is Json { name: Name, latitude: Latitude, longitude: Longitude }
+// A standard deviation, in degrees. It can't be finer than the bearings themselves.
+type Accuracy = F64 where 0.1 <= it <= 90.0
+
+data Listing is Json {
+  name: Name,
+  latitude: Latitude,
+  longitude: Longitude,
+  accuracy: Accuracy = 2.0,
+}
 
 data File is Json { stations: List<Listing> }
   where stations.size <= max_stations, "lists more than 64 stations",
@@ -26,4 +36,13 @@ fn has_unique_names(listings: [Listing]) -> Bool {
   listings.all(listing => listings.count(other => other.name == listing.name) == 1)
 }
 
-pub fn load(path: Path) -> List<Listing> { settings.json_file<File>(path).stations }
+// Here `accuracy` is in tenths of a degree.
+pub data Station { name: Text, site: Position, accuracy: Int }
+
+pub fn load(path: Path) -> List<Station> {
+  settings.json_file<File>(path).stations.map(listing => Station {
+    name: listing.name,
+    site: Position.from_degrees(listing.latitude, listing.longitude),
+    accuracy: angle.from_radians(listing.accuracy.to_radians()),
+  })
+}

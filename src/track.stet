@@ -1,0 +1,91 @@
+// One station's recent bearings on one frequency, and the line that they add up to.
+import ./angle { Angle, full_turn }
+import ./fix { Line }
+import ./stations { Station }
+import ./window { Window }
+
+pub const max_bearings = 600
+
+// The length of the mean of the bearings' unit vectors: 1 if they all agree, and 0 if they cancel
+// out. Below this they're scattered by over 67 degrees, and their mean is mostly chance.
+const min_agreement = 0.5
+
+pub data Bearing { time: Moment, angle: Angle }
+
+pub type Track {
+  pub readonly station: Station,
+  pub readonly bearings: List<Bearing> = [],
+  pub readonly line: Line? = none,
+}
+  claim @line == mean_line(@station, @bearings)
+  claim @bearings.size <= max_bearings
+  claim is_oldest_first(@bearings)
+
+spec fn is_oldest_first(bearings: [Bearing]) -> Bool {
+  every later in 0..bearings.size {
+    every earlier in 0..later { bearings[earlier].time < bearings[later].time }
+  }
+}
+
+// Each station gets one line, so that it can't outvote the others by reporting more often, and so
+// that its scatter can't pass for a wide crossing.
+pub fn mean_line(station: Station, bearings: [Bearing]) -> Line? {
+  claim if result is some(line) { line.station == station.name and not bearings.is_empty() }
+
+  // Measuring from one of the bearings makes the mean turn exactly as they do, rounding and all.
+  reference = (try bearings.last()).angle
+  var ahead = 0.0, rightward = 0.0
+  for bearing in bearings {
+    offset = angle.to_radians((bearing.angle - reference).floor_mod(full_turn))
+    ahead += offset.cos()
+    rightward += offset.sin()
+  }
+
+  agreement = ahead.hypot(rightward) / F64(bearings.size)
+  if agreement < min_agreement { return none }
+
+  // Much of a station's error is the same in each bearing, so more of them don't shrink it.
+  scatter = (-2.0 * min(agreement, 1.0).ln()).sqrt()
+  Line {
+    station: station.name,
+    site: station.site,
+    angle: (reference + angle.from_radians(rightward.atan2(ahead))) % full_turn,
+    error: angle.from_radians(scatter.hypot(angle.to_radians(station.accuracy))),
+  }
+}
+
+pub fn Track.new(take station: Station) -> Track { Track { station } }
+
+// A bearing replaces one with the same time, so a repeated datagram counts once. A full track drops
+// its oldest.
+pub fn Track.add(edit self, bearing: Bearing) {
+  claim @station == old @station
+  claim every held in @bearings { held == bearing or (old @bearings).has(held) }
+  claim if (old @bearings).size < max_bearings { @bearings.has(bearing) }
+
+  at = @bearings.find_where(held => held.time >= bearing.time) else @bearings.size
+  if at < @bearings.size and @bearings[at].time == bearing.time {
+    @bearings[at] = bearing
+  } else {
+    @bearings.insert(at, bearing)
+  }
+
+  if @bearings.size > max_bearings { _ = @bearings.remove(0) }
+  @line = mean_line(@station, @bearings)
+}
+
+pub fn Track.is_within(self, window: Window) -> Bool {
+  claim result == every bearing in @bearings { window.has(bearing.time) }
+
+  @bearings.is_empty()
+    or (window.has(@bearings[0].time) and window.has(@bearings[@bearings.size - 1].time))
+}
+
+pub fn Track.expire(edit self, window: Window) {
+  claim @station == old @station
+  claim @bearings == (old @bearings).filter(bearing => window.has(bearing.time))
+
+  if @is_within(window) { return }
+  @bearings.retain(bearing => window.has(bearing.time))
+  @line = mean_line(@station, @bearings)
+}

@@ -1,0 +1,59 @@
+import ./sphere { Position }
+
+const hill = Station { name: "hill", site: Position { latitude: 0, longitude: 0 }, accuracy: 20 }
+
+fn at(seconds: Int, angle: Angle) -> Bearing {
+  Bearing { time: Moment.from_seconds(seconds), angle }
+}
+
+fn track_of(angles: [Angle]) -> Track {
+  var track = Track(hill)
+  for seconds, angle in angles { track.add(at(seconds, angle)) }
+  track
+}
+
+test "bearings are averaged around the circle" {
+  expect track_of([900, 1000]).line?.angle == 950
+  expect track_of([3590, 30]).line?.angle == 10
+  expect track_of([10, 3570]).line?.angle == 3590
+}
+
+test "scatter adds to a line's error, and repetition takes nothing from it" {
+  expect track_of([900]).line?.error == 20
+  expect track_of([900; 100]).line?.error == 20
+  expect track_of([852, 948]).line?.error == 52  // 48, 20 and 52 make a right triangle.
+}
+
+test "bearings that point every way give no line" {
+  expect track_of([]).line is none
+  expect track_of([0, 1800]).line is none
+  expect track_of([0, 1200, 2400, 100]).line is none
+}
+
+test "bearings are kept in order of time, once each" {
+  var track = Track(hill)
+  for bearing in [at(2, 20), at(1, 10), at(3, 30), at(2, 20), at(1, 11)] { track.add(bearing) }
+  expect track.bearings == [at(1, 11), at(2, 20), at(3, 30)]
+}
+
+test "a full track keeps its newest bearings" {
+  var track = track_of([900; 601])
+  track.add(at(-5, 0))
+  expect track.bearings == List.filled_by(600, i => at(i + 1, 900))
+}
+
+test "a bearing counts until it's older than the window" {
+  var track = track_of([100, 200, 300])
+  track.expire(Window.ending_at(Moment.from_seconds(60), 60s))
+  expect track.line?.angle == 200
+  track.expire(Window.ending_at(Moment.from_seconds(60) + 1us, 60s))
+  expect track.line?.angle == 250
+  track.expire(Window.ending_at(Moment.from_seconds(63), 60s))
+  expect track.line is none
+}
+
+test "bearings are dropped if the clock is set back to before them" {
+  var track = track_of([100, 200, 300])
+  track.expire(Window.ending_at(Moment.from_seconds(-2), 60s))
+  expect track.bearings == [at(0, 100)]
+}
