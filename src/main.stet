@@ -4,21 +4,27 @@ import net
 import serving
 import tasks
 import server/config
-import ./network { Network }
+import ./network { Network, Rules }
 import ./relay { Fusion }
 import ./stations
+
+type WindowLength = Duration where it > 0s, "must be longer than 0s"
+type Degrees = Int where 0 <= it < 90
 
 // Merges direction-finding bearings into a live fix for each frequency. TOKENS holds a NAME:TOKEN
 // pair for each station and mapping client, with commas between them.
 data Options is cli.Cli {
-  listen: net.Address,  // where datagrams arrive
-  stations: cli.File,   // a JSON file that says where each station stands
+  listen: net.Address,         // where datagrams arrive
+  stations: cli.File,          // a JSON file that says where each station stands
+  window: WindowLength = 60s,  // how long a bearing counts
+  min_angle: Degrees = 15,     // a fix needs two lines that cross at more than this many degrees
 }
 
 // The exit code is 2 for a bad option or setting, and 1 for any other failure.
 fn main() -> u8 {
   options = cli.read<Options>("bearing-relay") catch e { return cli.report(e) }
-  listings = stations.load(options.stations.path())
+  rules = Rules { window: options.window, min_crossing: options.min_angle * 10 }
+  network = Network(stations.load(options.stations.path()), rules)
   tokens = config.tokens_from_env("TOKENS")
 
   _serving = serving.begin()
@@ -26,7 +32,7 @@ fn main() -> u8 {
   port = LocalPort.of_socket(socket) else return io.report(1, "the socket has no port")
   Console.line("listening on {options.listen.line_with_port(port)}")
 
-  was_told_to_stop = with Fusion = Network(Set.of(listings.map(listing => copy listing.name))) {
+  was_told_to_stop = with Fusion = network {
     tasks.cancel_when(
       () => {
         relay.serve(socket, tokens)

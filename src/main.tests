@@ -1,5 +1,5 @@
 // These tests run the real main on a simulated network and clock.
-import server/scenarios { checkpoint, send_sigterm, udp_connect_to, write_bytes }
+import server/scenarios { checkpoint, send_sigterm, move_clock, udp_connect_to, wait, write_bytes }
 
 with scenarios
 
@@ -42,6 +42,78 @@ fn exchange(sender: Str, datagram: Str) -> Text {
 
 fn send(sender: Str, verb: Str, arguments: Str) -> Text {
   exchange(sender, "{verb} {sender} {token_of(sender)} {arguments}\n")
+}
+
+// Reports a bearing that was measured just now.
+fn report(station: Str, frequency: Int, angle: Int) {
+  now = Clock.now().ms()
+  expect send(station, "bearing", "{frequency} {now} {angle}") == "ok bearing {frequency} {now}\n"
+}
+
+fn query(frequency: Int) -> Text { send("map", "query", "{frequency}") }
+
+// The stations and bearings that a reply's fix comes from.
+fn lines_in(reply: Str) -> Text {
+  if reply.starts_with("nofix ") { return "none" }
+  (_, lines) = reply.trim().cut_text(" lines=")
+  lines else panic("that isn't a fix: {reply}")
+}
+
+test "two stations' bearings give a fix on their frequency" {
+  with_server(() => {
+    report("west", 7000, 900)
+    report("south", 7001, 0)
+    expect query(7000) == "nofix 7000\n"
+
+    report("south", 7000, 0)
+    expect query(7000)
+      == "fix 7000 lat=0.000000 lon=0.000000 major=951 minor=944 axis=0 lines=south:0,west:900\n"
+
+    expect query(7001) == "nofix 7001\n"
+  })
+}
+
+test "the operator sets the crossing angle" {
+  (min_angle, expected) = each(("29", "south:600,west:900"), ("30", "none"))
+  with_server(["--min-angle", min_angle], () => {
+    report("west", 7000, 900)
+    report("south", 7000, 600)
+    expect lines_in(query(7000)) == expected
+  })
+}
+
+test "bearings stop counting as they leave the window" {
+  with_server(["--window", "10s"], () => {
+    report("west", 7000, 800)
+    wait(4s)
+    report("south", 7000, 0)
+    report("west", 7000, 900)
+    wait(5s)
+    expect lines_in(query(7000)) == "south:0,west:850"
+    wait(1s)
+    expect lines_in(query(7000)) == "south:0,west:900"
+    wait(4s)
+    expect lines_in(query(7000)) == "none"
+  })
+}
+
+test "a bearing from outside the window is refused" {
+  (lead, reason) = each((-61s, "too-old"), (3s, "in-the-future"), (24h * 36_500, "in-the-future"))
+  with_server(() => {
+    report("south", 7000, 0)
+    time = (Clock.now() + lead).ms()
+    expect send("west", "bearing", "7000 {time} 900") == "refused bearing 7000 {time} {reason}\n"
+    expect lines_in(query(7000)) == "none"
+  })
+}
+
+test "no fix outlasts a jump of the clock" {
+  with_server(() => {
+    report("west", 7000, 900)
+    report("south", 7000, 0)
+    move_clock(each(1h, -1h))
+    expect lines_in(query(7000)) == "none"
+  })
 }
 
 test "a station's bearing is acknowledged" {

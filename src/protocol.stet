@@ -1,5 +1,6 @@
 // The text of the datagrams, which README.md describes.
 import ./angle { Angle }
+import ./fix { Fix }
 import ./network { Frequency, Refusal }
 import ./track { Bearing }
 
@@ -13,12 +14,12 @@ pub const denied = "denied\n"
 pub const malformed = "malformed\n"
 
 // No reply begins with one of these, so two servers can't keep answering each other.
-type Verb = bearing
+type Verb = bearing | query
 
 // A request is `VERB SENDER TOKEN ARGUMENTS…`.
 pub type Envelope { verb: Verb, pub sender: Str, pub token: Str, arguments: List<Str> }
 
-pub type Request = bearing(Frequency, Bearing)
+pub type Request = bearing(Frequency, Bearing) | query(Frequency)
 
 // Returns none if the datagram isn't meant for this server.
 pub fn open(datagram: [u8]) -> Envelope? {
@@ -35,6 +36,7 @@ pub fn Envelope.request(self) -> Request? {
       time: try parse_time(time),
       angle: try Angle.of(try angle.to_int()),
     })
+    (:query, [frequency]) => :query(try parse_frequency(frequency))
     else => none
   }
 }
@@ -47,6 +49,7 @@ fn parse_time(milliseconds: Str) -> Moment? { Moment.checked_from_ms(try millise
 fn Request.label(self) -> Text {
   match self {
     :bearing(frequency, bearing) => "bearing {frequency} {bearing.time.ms()}"
+    :query(frequency) => "query {frequency}"
   }
 }
 
@@ -55,7 +58,20 @@ pub fn Request.accepted(self) -> Text { "ok {@label()}\n" }
 pub fn Request.refused(self, refusal: Refusal) -> Text {
   reason = match refusal {
     :not_a_station => "not-a-station"
+    :too_old => "too-old"
+    :in_the_future => "in-the-future"
+    :too_many_frequencies => "too-many-frequencies"
   }
 
   "refused {@label()} {reason}\n"
 }
+
+pub fn describe(frequency: Frequency, found: Fix?) -> Text {
+  Fix { position, ellipse, lines } = found else return "nofix {frequency}\n"
+  place = "lat={degrees(position.latitude)} lon={degrees(position.longitude)}"
+  error = "major={ellipse.major} minor={ellipse.minor} axis={ellipse.direction}"
+  sources = lines.map(line => "{line.station}:{line.angle}").join(",")
+  "fix {frequency} {place} {error} lines={sources}\n"
+}
+
+fn degrees(microdegrees: Int) -> Text { (F64(microdegrees) / 1e6).to_fixed(6) }

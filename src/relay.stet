@@ -1,14 +1,26 @@
-// Answers each datagram.
+// Answers each datagram, and drops old bearings in between.
 import net
+import tasks
 import server/auth
 import server/config { Tokens }
 import ./network { Network }
 import ./protocol { Request }
 
-pub shared port Fusion = Network { report }
+const tick = 100ms
+
+pub shared port Fusion = Network { report, fix_at, expire }
 
 // Returns when it's canceled, or when the socket fails.
 pub fn serve(socket: net.Socket, tokens: Tokens) {
+  tasks.cancel_when(
+    () => answer_requests(socket, tokens),
+    () => {
+      while tasks.sleep(tick) is :woke { Fusion.expire(Clock.now()) }
+    },
+  )
+}
+
+fn answer_requests(socket: net.Socket, tokens: Tokens) {
   loop {
     var datagram = List<u8>()
     match Udp.receive(socket, edit datagram, protocol.max_request_size) {
@@ -30,9 +42,12 @@ fn answer(datagram: [u8], tokens: Tokens) -> Text? {
 }
 
 fn carry_out(request: Request, sender: Str) -> Text {
+  now = Clock.now()
   match request {
-    :bearing(frequency, bearing) => Fusion.report(sender, frequency, bearing)
+    :bearing(frequency, bearing) => {
+      Fusion.report(sender, frequency, bearing, now)
+      request.accepted()
+    }
+    :query(frequency) => protocol.describe(frequency, Fusion.fix_at(frequency, now))
   }
-
-  request.accepted()
 }

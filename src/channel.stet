@@ -1,0 +1,53 @@
+// Every station's track on one frequency, and the fix that they give.
+import ./angle { Angle }
+import ./fix { Fix, Line, fuse }
+import ./stations { Station }
+import ./track { Bearing, Track }
+import ./window { Window }
+
+pub type Channel {
+  pub readonly min_crossing: Angle,
+  pub readonly tracks: Map<Text, Track> = Map(),
+  pub readonly fix: Fix?,
+}
+  // The fix is never stale.
+  claim @fix == fuse(lines_of(@tracks), @min_crossing)
+  claim every name, track in @tracks { track.station.name == name }
+
+// They're sorted so that a fix doesn't depend on which station was heard first.
+fn lines_of(tracks: Map<Text, Track>) -> List<Line> {
+  claim every line in result {
+    tracks.get(line.station) is some(track) and track.line == line
+  }
+
+  require every name, track in tracks { track.station.name == name }
+
+  tracks.filter_map((_, track) => track.line).sorted_by(line => line.station[..])
+}
+
+pub fn Channel.new(min_crossing: Angle) -> Channel {
+  tracks = Map<Text, Track>()
+  Channel { min_crossing, fix: fuse(lines_of(tracks), min_crossing), tracks }
+}
+
+pub fn Channel.add(edit self, station: Station, bearing: Bearing) {
+  @tracks.get_or_insert_by(station.name, () => Track(station)).add(bearing)
+  @fix = fuse(lines_of(@tracks), @min_crossing)
+}
+
+pub fn Channel.is_within(self, window: Window) -> Bool {
+  claim result == every _, track in @tracks {
+    every bearing in track.bearings { window.has(bearing.time) }
+  }
+
+  @tracks.all((_, track) => track.is_within(window))
+}
+
+pub fn Channel.expire(edit self, window: Window) {
+  claim @is_within(window)
+
+  if @is_within(window) { return }
+  for _, edit track in @tracks { track.expire(window) }
+  @tracks.retain((_, track) => not track.bearings.is_empty())
+  @fix = fuse(lines_of(@tracks), @min_crossing)
+}
