@@ -1,8 +1,9 @@
 // Every station's track on one frequency, and the fix that they give.
 import ./angle { Angle }
+import ./calibration { Bearing }
 import ./fix { Fix, Line, fuse }
 import ./stations { Station }
-import ./track { Bearing, Track }
+import ./track { Track }
 import ./window { Window }
 
 pub type Channel {

@@ -1,9 +1,9 @@
 // The stations, and the bearings and the fix on each frequency.
 import ./angle { Angle }
+import ./calibration { Bearing }
 import ./channel { Channel }
 import ./fix { Fix }
 import ./stations { Station }
-import ./track { Bearing }
 import ./window { Window }
 
 // Each station has its own quota, so that one which goes wrong can't crowd out the others.

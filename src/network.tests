@@ -12,7 +12,7 @@ fn new_network() -> Network {
 }
 
 fn Network.hear(edit self, name: Str, frequency: Frequency, angle: Angle, time: Moment = start) {
-  @report(name, frequency, Bearing { time, angle }, time)
+  @report(name, frequency, Bearing { time, angle, calibration: 0 }, time)
 }
 
 test "a fix ends the moment that a bearing is too old, without waiting for a sweep" {

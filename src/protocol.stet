@@ -1,8 +1,8 @@
 // The text of the datagrams, which README.md describes.
 import ./angle { Angle }
+import ./calibration { Bearing }
 import ./fix { Fix }
 import ./network { Frequency, Refusal }
-import ./track { Bearing }
 
 pub const max_request_size = 512
 
@@ -35,6 +35,7 @@ pub fn Envelope.request(self) -> Request? {
     (:bearing, [frequency, time, angle]) => :bearing(try parse_frequency(frequency), Bearing {
       time: try parse_time(time),
       angle: try Angle.of(try angle.to_int()),
+      calibration: 0,
     })
     (:query, [frequency]) => :query(try parse_frequency(frequency))
     else => none

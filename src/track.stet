@@ -1,5 +1,6 @@
 // One station's recent bearings on one frequency, and the line that they add up to.
-import ./angle { Angle, full_turn }
+import ./angle { full_turn }
+import ./calibration { Bearing, Recalibration }
 import ./fix { Line }
 import ./stations { Station }
 import ./window { Window }
@@ -9,8 +10,6 @@ pub const max_bearings = 600
 // The length of the mean of the bearings' unit vectors: 1 if they all agree, and 0 if they cancel
 // out. Below this they're scattered by over 67 degrees, and their mean is mostly chance.
 const min_agreement = 0.5
-
-pub data Bearing { time: Moment, angle: Angle }
 
 pub type Track {
   pub readonly station: Station,
@@ -49,7 +48,7 @@ pub fn mean_line(station: Station, bearings: [Bearing]) -> Line? {
   Line {
     station: station.name,
     site: station.site,
-    angle: (reference + angle.from_radians(rightward.atan2(ahead))) % full_turn,
+    angle: angle.turn(reference, angle.from_radians(rightward.atan2(ahead))),
     error: angle.from_radians(scatter.hypot(angle.to_radians(station.accuracy))),
   }
 }
@@ -87,5 +86,13 @@ pub fn Track.expire(edit self, window: Window) {
 
   if @is_within(window) { return }
   @bearings.retain(bearing => window.has(bearing.time))
+  @line = mean_line(@station, @bearings)
+}
+
+pub fn Track.recalibrate(edit self, recalibration: Recalibration) {
+  claim @station == old @station
+  claim @bearings == (old @bearings).map(bearing => recalibration.apply_to(bearing))
+
+  @bearings = @bearings.map(bearing => recalibration.apply_to(bearing))
   @line = mean_line(@station, @bearings)
 }

@@ -1,9 +1,10 @@
+import ./angle { Angle, Correction }
 import ./sphere { Position }
 
 const hill = Station { name: "hill", site: Position { latitude: 0, longitude: 0 }, accuracy: 20 }
 
 fn at(seconds: Int, angle: Angle) -> Bearing {
-  Bearing { time: Moment.from_seconds(seconds), angle }
+  Bearing { time: Moment.from_seconds(seconds), angle, calibration: 0 }
 }
 
 fn track_of(angles: [Angle]) -> Track {
@@ -56,4 +57,11 @@ test "bearings are dropped if the clock is set back to before them" {
   var track = track_of([100, 200, 300])
   track.expire(Window.ending_at(Moment.from_seconds(-2), 60s))
   expect track.bearings == [at(0, 100)]
+}
+
+test "a line turns exactly as its bearings do" (angles: List<Angle>, correction: Correction) {
+  var track = track_of(angles)
+  expected = track.line.map(line => Line { ..line, angle: (line.angle + correction + 3600) % 3600 })
+  track.recalibrate(Recalibration { number: 1, time: Moment.epoch(), correction })
+  expect track.line == expected
 }
