@@ -6,14 +6,49 @@
 import ./angle { Angle, Correction }
 
 pub type Number = Int where 0 <= it < 1 << 32
+pub type NextNumber = Number where it > 0
 
 pub data Bearing { time: Moment, angle: Angle, calibration: Number }
 
-pub data Recalibration { number: Number, time: Moment, correction: Correction } where number > 0
+pub data Recalibration { number: NextNumber, time: Moment, correction: Correction }
 
 pub fn Recalibration.apply_to(self, bearing: Bearing) -> Bearing {
   claim result.angle == angle.turn(bearing.angle, @correction)
   claim result.calibration == @number and result.time == bearing.time
 
   Bearing { ..bearing, angle: angle.turn(bearing.angle, @correction), calibration: @number }
+}
+
+// The calibration that all of a station's held bearings are in. `correction` is what led to it from
+// the one before, if the server has been told.
+pub data Calibration {
+  number: Number = 0,
+  since: Moment = Moment.epoch(),
+  correction: Correction? = none,
+}
+
+pub fn Recalibration.outcome(self) -> Calibration {
+  Calibration { number: @number, since: @time, correction: @correction }
+}
+
+// Returns the bearing as it reads in this calibration, or none if there's no telling. One that the
+// latest recalibration overtook is turned, as it would have been had it arrived in time.
+pub fn Calibration.convert(self, bearing: Bearing) -> Bearing? {
+  claim if result is some(converted) { converted.calibration == @number }
+
+  if bearing.calibration == @number { return bearing }
+
+  // A bearing with the previous number but a later time is from a station that has lost count.
+  if bearing.calibration != @number - 1 or bearing.time > @since { return none }
+  Recalibration { number: @number, time: @since, correction: try @correction }.apply_to(bearing)
+}
+
+pub fn Calibration.is_followed_by(self, recalibration: Recalibration) -> Bool {
+  recalibration.number == @number + 1
+}
+
+// Whether the server learned this recalibration's number from a bearing that overtook it, so that
+// there's nothing for it to turn.
+pub fn Calibration.awaits(self, recalibration: Recalibration) -> Bool {
+  recalibration.number == @number and @correction is none
 }

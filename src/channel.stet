@@ -1,6 +1,6 @@
 // Every station's track on one frequency, and the fix that they give.
 import ./angle { Angle }
-import ./calibration { Bearing }
+import ./calibration { Bearing, Recalibration }
 import ./fix { Fix, Line, fuse }
 import ./stations { Station }
 import ./track { Track }
@@ -50,5 +50,11 @@ pub fn Channel.expire(edit self, window: Window) {
   if @is_within(window) { return }
   for _, edit track in @tracks { track.expire(window) }
   @tracks.retain((_, track) => not track.bearings.is_empty())
+  @fix = fuse(lines_of(@tracks), @min_crossing)
+}
+
+pub fn Channel.recalibrate(edit self, name: Str, recalibration: Recalibration) {
+  edit track = @tracks.get(name) else return
+  track.recalibrate(recalibration)
   @fix = fuse(lines_of(@tracks), @min_crossing)
 }

@@ -45,9 +45,15 @@ fn send(sender: Str, verb: Str, arguments: Str) -> Text {
 }
 
 // Reports a bearing that was measured just now.
-fn report(station: Str, frequency: Int, angle: Int) {
+fn report(station: Str, frequency: Int, angle: Int, calibration: Int = 0) {
   now = Clock.now().ms()
-  expect send(station, "bearing", "{frequency} {now} {angle}") == "ok bearing {frequency} {now}\n"
+  expect send(station, "bearing", "{frequency} {now} {angle} {calibration}")
+    == "ok bearing {frequency} {now}\n"
+}
+
+fn recalibrate(station: Str, number: Int, correction: Int) {
+  expect send(station, "recalibrate", "{number} {Clock.now().ms()} {correction}")
+    == "ok recalibrate {number}\n"
 }
 
 fn query(frequency: Int) -> Text { send("map", "query", "{frequency}") }
@@ -102,7 +108,7 @@ test "a bearing from outside the window is refused" {
   with_server(() => {
     report("south", 7000, 0)
     time = (Clock.now() + lead).ms()
-    expect send("west", "bearing", "7000 {time} 900") == "refused bearing 7000 {time} {reason}\n"
+    expect send("west", "bearing", "7000 {time} 900 0") == "refused bearing 7000 {time} {reason}\n"
     expect lines_in(query(7000)) == "none"
   })
 }
@@ -116,19 +122,64 @@ test "no fix outlasts a jump of the clock" {
   })
 }
 
+test "a recalibration moves every fix that its station is in, and its opposite moves them back" {
+  with_server(() => {
+    for frequency in [7000, 7001] {
+      report("west", frequency, 900)
+      report("south", frequency, 3550)
+      report("south", frequency, 3570)
+    }
+
+    before = [query(7000), query(7001)]
+    recalibrate("south", 1, 40)
+    for frequency in [7000, 7001] {
+      expect query(frequency).contains(" lat=0.000000 lon=0.000000 ")
+      expect lines_in(query(frequency)) == "south:0,west:900"
+    }
+
+    recalibrate("south", 2, -40)
+    expect [query(7000), query(7001)] == before
+  })
+}
+
+test "a station that's out of step is told the server's number" {
+  with_server(() => {
+    report("west", 7000, 900)
+    recalibrate("west", 1, 10)
+    now = Clock.now().ms()
+    expect send("west", "bearing", "7000 {now} 900 2")
+      == "refused bearing 7000 {now} wrong-calibration 1\n"
+
+    expect send("west", "recalibrate", "3 {now} 10")
+      == "refused recalibrate 3 wrong-calibration 1\n"
+  })
+}
+
 test "a station's bearing is acknowledged" {
   with_server(() => {
     now = Clock.now().ms()
-    expect send("west", "bearing", "7000 {now} 900") == "ok bearing 7000 {now}\n"
+    expect send("west", "bearing", "7000 {now} 900 0") == "ok bearing 7000 {now}\n"
   })
 }
 
 test "nobody reports in another station's name" {
   with_server(() => {
     now = Clock.now().ms()
-    expect exchange("east", "bearing west {token_of("east")} 7000 {now} 900") == "denied\n"
-    expect exchange("east", "bearing west {token_of("nobody")} 7000 {now} 900") == "denied\n"
-    expect send("map", "bearing", "7000 {now} 900") == "refused bearing 7000 {now} not-a-station\n"
+    expect exchange("east", "bearing west {token_of("east")} 7000 {now} 900 0") == "denied\n"
+    expect exchange("east", "bearing west {token_of("nobody")} 7000 {now} 900 0") == "denied\n"
+    expect send("map", "bearing", "7000 {now} 900 0")
+      == "refused bearing 7000 {now} not-a-station\n"
+  })
+}
+
+test "nobody recalibrates another station" {
+  with_server(() => {
+    report("west", 7000, 900)
+    report("south", 7000, 0)
+    now = Clock.now().ms()
+    expect exchange("east", "recalibrate west {token_of("east")} 1 {now} 50") == "denied\n"
+    expect send("map", "recalibrate", "1 {now} 50") == "refused recalibrate 1 not-a-station\n"
+    expect lines_in(query(7000)) == "south:0,west:900"
   })
 }
 
@@ -136,15 +187,20 @@ test "a request with a bad argument is malformed" {
   with_server(() => {
     now = Clock.now().ms()
     for arguments in [
-      "7000 {now} 3600",
-      "7000 {now} -1",
-      "0 {now} 900",
-      "7000 9223372036854775807 900",
-      "7000 {now}",
+      "7000 {now} 3600 0",
+      "7000 {now} -1 0",
+      "0 {now} 900 0",
+      "7000 9223372036854775807 900 0",
+      "7000 {now} 900",
+      "7000 {now} 900 -1",
       "7000 {now} 900 0 0",
-      "7.1MHz {now} 900",
+      "7.1MHz {now} 900 0",
     ] {
       expect send("west", "bearing", arguments) == "malformed\n"
+    }
+
+    for arguments in ["0 {now} 10", "4294967296 {now} 10", "1 {now} 3600", "1 {now} -3600"] {
+      expect send("west", "recalibrate", arguments) == "malformed\n"
     }
   })
 }
@@ -152,7 +208,7 @@ test "a request with a bad argument is malformed" {
 test "a datagram that isn't a request gets no reply" {
   with_server(() => {
     expect exchange("west", "denied\n") == ""
-    expect exchange("west", "bearing west short 7000 0 900") == ""
+    expect exchange("west", "bearing west short 7000 0 900 0") == ""
     expect send("west", "ok", "") == ""
     expect send("west", "bearing", "0".repeat(600)) == ""
     expect write_bytes("west", [0xff, 0xfe], 200ms).bytes().is_empty()

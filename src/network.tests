@@ -1,3 +1,5 @@
+import ./angle { Correction }
+import ./calibration { NextNumber }
 import ./sphere { Position }
 
 const start = Moment.from_seconds(1_800_000_000)
@@ -11,8 +13,29 @@ fn new_network() -> Network {
   Network(stations, Rules { window: 60s, min_crossing: 150 })
 }
 
-fn Network.hear(edit self, name: Str, frequency: Frequency, angle: Angle, time: Moment = start) {
-  @report(name, frequency, Bearing { time, angle, calibration: 0 }, time)
+fn Network.hear(
+  edit self,
+  name: Str,
+  frequency: Frequency,
+  angle: Angle,
+  time: Moment = start,
+  calibration: Number = 0,
+) {
+  @report(name, frequency, Bearing { time, angle, calibration }, time)
+}
+
+fn Network.turn_west(
+  edit self,
+  number: NextNumber,
+  correction: Correction,
+  time: Moment = start,
+) -> ignorable Outcome {
+  @recalibrate("west", Recalibration { number, time, correction }, time)
+}
+
+fn Network.angles(self, name: Str, frequency: Frequency) -> List<Angle> {
+  track = @channels.get(frequency)?.tracks.get(name) else return []
+  track.bearings.map(bearing => bearing.angle)
 }
 
 test "a fix ends the moment that a bearing is too old, without waiting for a sweep" {
@@ -34,4 +57,82 @@ test "a station that uses up its frequencies doesn't hold up another, and gets t
   network.expire(start + 61s)
   expect network.channels.is_empty()
   network.hear("west", 257, 900, start + 61s)
+}
+
+test "a recalibration can make a fix or end one, and lists only the fixes that it changed" {
+  var network = new_network()
+  for (frequency, angle) in [(1, 3100), (2, 900), (3, 900)] {
+    network.hear("west", frequency, angle)
+  }
+
+  for frequency in [1, 2, 4] { network.hear("south", frequency, 0) }
+  network.hear("east", 4, 2700)
+
+  :applied(changes) = network.turn_west(1, 1400) else panic("it wasn't applied")
+  expect changes.map(change => (change.frequency, change.before is none, change.after is none))
+    == [(1, true, false), (2, false, true)]
+
+  expect network.angles("west", 3) == [2300] and network.angles("south", 1) == [0]
+}
+
+test "a repeated recalibration turns nothing, and another with its number is refused" {
+  var network = new_network()
+  network.hear("west", 7000, 900)
+  network.turn_west(1, 10)
+  expect network.turn_west(1, 10) == :repeated
+  expect network.turn_west(1, 20) fails :wrong_calibration(1)
+  expect network.turn_west(1, 10, start + 1s) fails :wrong_calibration(1)
+  network.turn_west(2, 5)
+  expect network.turn_west(1, 10) fails :wrong_calibration(2)
+  expect network.angles("west", 7000) == [915]
+}
+
+test "a bearing that a recalibration overtook is turned as it arrives" {
+  var network = new_network()
+  network.turn_west(1, 10, start + 1s)
+  network.hear("west", 7000, 900)
+  expect network.angles("west", 7000) == [910]
+}
+
+test "a bearing that overtook its recalibration waits for it" {
+  var network = new_network()
+  network.hear("west", 7000, 900)
+  expect network.hear("west", 7000, 910, start + 2s, calibration: 1) fails :wrong_calibration(0)
+  network.turn_west(1, 10, start + 1s)
+  network.hear("west", 7000, 910, start + 2s, calibration: 1)
+  expect network.angles("west", 7000) == [910, 910]
+}
+
+test "a station that has lost count doesn't get its new bearings turned" {
+  var network = new_network()
+  network.hear("west", 7000, 900)
+  network.turn_west(1, 10)
+  expect network.hear("west", 7000, 910, start + 1s) fails :wrong_calibration(1)
+
+  network.expire(start + 61s)
+  network.hear("west", 7000, 910, start + 61s)
+  expect network.angles("west", 7000) == [910]
+}
+
+test "a new server takes a station's word for its number" {
+  var network = new_network()
+  network.hear("west", 7000, 910, start + 1s, calibration: 5)
+  network.turn_west(5, 10)
+  expect network.angles("west", 7000) == [910]
+  network.turn_west(6, 10, start + 2s)
+  expect network.angles("west", 7000) == [920]
+}
+
+test "a late datagram can't take a quiet station's number back" {
+  var network = new_network()
+  network.turn_west(1, 10, start + 1s)
+  network.turn_west(2, 10, start + 2s)
+  expect network.turn_west(1, 10, start + 1s) fails :wrong_calibration(2)
+  expect network.hear("west", 7000, 900) fails :wrong_calibration(2)
+}
+
+test "a recalibration from the future is refused" {
+  var network = new_network()
+  recalibration = Recalibration { number: 1, time: start + 3s, correction: 10 }
+  expect network.recalibrate("west", recalibration, start) fails :in_the_future
 }

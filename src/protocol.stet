@@ -1,6 +1,6 @@
 // The text of the datagrams, which README.md describes.
-import ./angle { Angle }
-import ./calibration { Bearing }
+import ./angle { Angle, Correction }
+import ./calibration { Bearing, NextNumber, Number, Recalibration }
 import ./fix { Fix }
 import ./network { Frequency, Refusal }
 
@@ -14,12 +14,12 @@ pub const denied = "denied\n"
 pub const malformed = "malformed\n"
 
 // No reply begins with one of these, so two servers can't keep answering each other.
-type Verb = bearing | query
+type Verb = bearing | recalibrate | query
 
 // A request is `VERB SENDER TOKEN ARGUMENTS…`.
 pub type Envelope { verb: Verb, pub sender: Str, pub token: Str, arguments: List<Str> }
 
-pub type Request = bearing(Frequency, Bearing) | query(Frequency)
+pub type Request = bearing(Frequency, Bearing) | recalibrate(Recalibration) | query(Frequency)
 
 // Returns none if the datagram isn't meant for this server.
 pub fn open(datagram: [u8]) -> Envelope? {
@@ -32,10 +32,18 @@ pub fn open(datagram: [u8]) -> Envelope? {
 // Returns none if an argument is missing, extra or out of range.
 pub fn Envelope.request(self) -> Request? {
   match (@verb, @arguments[..]) {
-    (:bearing, [frequency, time, angle]) => :bearing(try parse_frequency(frequency), Bearing {
+    (:bearing, [frequency, time, angle, number]) => :bearing(
+      try parse_frequency(frequency),
+      Bearing {
+        time: try parse_time(time),
+        angle: try Angle.of(try angle.to_int()),
+        calibration: try Number.of(try number.to_int()),
+      },
+    )
+    (:recalibrate, [number, time, correction]) => :recalibrate(Recalibration {
+      number: try NextNumber.of(try number.to_int()),
       time: try parse_time(time),
-      angle: try Angle.of(try angle.to_int()),
-      calibration: 0,
+      correction: try Correction.of(try correction.to_int()),
     })
     (:query, [frequency]) => :query(try parse_frequency(frequency))
     else => none
@@ -50,6 +58,7 @@ fn parse_time(milliseconds: Str) -> Moment? { Moment.checked_from_ms(try millise
 fn Request.label(self) -> Text {
   match self {
     :bearing(frequency, bearing) => "bearing {frequency} {bearing.time.ms()}"
+    :recalibrate(recalibration) => "recalibrate {recalibration.number}"
     :query(frequency) => "query {frequency}"
   }
 }
@@ -62,6 +71,7 @@ pub fn Request.refused(self, refusal: Refusal) -> Text {
     :too_old => "too-old"
     :in_the_future => "in-the-future"
     :too_many_frequencies => "too-many-frequencies"
+    :wrong_calibration(current) => "wrong-calibration {current}"
   }
 
   "refused {@label()} {reason}\n"

@@ -8,7 +8,7 @@ import ./protocol { Request }
 
 const tick = 100ms
 
-pub shared port Fusion = Network { report, fix_at, expire }
+pub shared port Fusion = Network { report, recalibrate, fix_at, expire }
 
 // Returns when it's canceled, or when the socket fails.
 pub fn serve(socket: net.Socket, tokens: Tokens) {
@@ -46,6 +46,10 @@ fn carry_out(request: Request, sender: Str) -> Text {
   match request {
     :bearing(frequency, bearing) => {
       Fusion.report(sender, frequency, bearing, now)
+      request.accepted()
+    }
+    :recalibrate(recalibration) => {
+      _ = Fusion.recalibrate(sender, recalibration, now)
       request.accepted()
     }
     :query(frequency) => protocol.describe(frequency, Fusion.fix_at(frequency, now))
