@@ -142,6 +142,25 @@ test "a recalibration moves every fix that its station is in, and its opposite m
   })
 }
 
+test "a recalibration is logged once, with each fix that it changed" {
+  with_server(() => {
+    report("west", 7000, 900)
+    report("south", 7000, 1800)
+    report("south", 7001, 1800)
+
+    since = checkpoint()
+    arguments = "1 {Clock.now().ms()} -1800"
+    for _ in 0..2 {
+      expect send("south", "recalibrate", arguments) == "ok recalibrate 1\n"
+    }
+
+    expect since.log_lines() == [
+      `info: recalibrated station="south" calibration=1 correction=-1800 fixes_changed=1`,
+      `info: fix changed station="south" from="nofix" to="0.000000,0.000000" frequency=7000`,
+    ]
+  })
+}
+
 test "a station that's out of step is told the server's number" {
   with_server(() => {
     report("west", 7000, 900)

@@ -85,4 +85,4 @@ pub fn describe(frequency: Frequency, found: Fix?) -> Text {
   "fix {frequency} {place} {error} lines={sources}\n"
 }
 
-fn degrees(microdegrees: Int) -> Text { (F64(microdegrees) / 1e6).to_fixed(6) }
+pub fn degrees(microdegrees: Int) -> Text { (F64(microdegrees) / 1e6).to_fixed(6) }

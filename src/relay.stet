@@ -1,8 +1,11 @@
 // Answers each datagram, and drops old bearings in between.
+import logging
 import net
 import tasks
 import server/auth
 import server/config { Tokens }
+import ./calibration { Recalibration }
+import ./fix { Fix }
 import ./network { Network }
 import ./protocol { Request }
 
@@ -49,9 +52,42 @@ fn carry_out(request: Request, sender: Str) -> Text {
       request.accepted()
     }
     :recalibrate(recalibration) => {
-      _ = Fusion.recalibrate(sender, recalibration, now)
+      recalibrate(sender, recalibration, now)
       request.accepted()
     }
     :query(frequency) => protocol.describe(frequency, Fusion.fix_at(frequency, now))
   }
+}
+
+fn recalibrate(station: Str, recalibration: Recalibration, now: Moment) {
+  // Old bearings go in the same step, so that each change that's logged is the correction's alone.
+  outcome = atomic Fusion {
+    Fusion.expire(now)
+    Fusion.recalibrate(station, recalibration, now)
+  }
+
+  :applied(changes) = outcome else return
+  logging.log(:info, "recalibrated", fields: [("station", "{station}")], numbers: [
+    ("calibration", recalibration.number),
+    ("correction", recalibration.correction),
+    ("fixes_changed", changes.size),
+  ])
+
+  for change in changes {
+    logging.log(
+      :info,
+      "fix changed",
+      fields: [
+        ("station", "{station}"),
+        ("from", "{place_of(change.before)}"),
+        ("to", "{place_of(change.after)}"),
+      ],
+      numbers: [("frequency", change.frequency)],
+    )
+  }
+}
+
+fn place_of(fix: Fix?) -> Text {
+  position = fix?.position else return "nofix"
+  "{protocol.degrees(position.latitude)},{protocol.degrees(position.longitude)}"
 }
