@@ -4,8 +4,9 @@ import net
 import serving
 import tasks
 import server/config
+import ./audience { Audience }
 import ./network { Network, Rules }
-import ./relay { Fusion }
+import ./relay { Fusion, Watchers }
 import ./stations
 
 type WindowLength = Duration where it > 0s, "must be longer than 0s"
@@ -32,7 +33,7 @@ fn main() -> u8 {
   port = LocalPort.of_socket(socket) else return io.report(1, "the socket has no port")
   Console.line("listening on {options.listen.line_with_port(port)}")
 
-  was_told_to_stop = with Fusion = network {
+  was_told_to_stop = with Fusion = network, Watchers = Audience(Clock.now()) {
     tasks.cancel_when(
       () => {
         relay.serve(socket, tokens)

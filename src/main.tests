@@ -1,5 +1,7 @@
 // These tests run the real main on a simulated network and clock.
-import server/scenarios { checkpoint, send_sigterm, move_clock, udp_connect_to, wait, write_bytes }
+import server/scenarios {
+  checkpoint, send_sigterm, start, move_clock, udp_connect_to, wait, write_bytes,
+}
 
 with scenarios
 
@@ -56,7 +58,17 @@ fn recalibrate(station: Str, number: Int, correction: Int) {
     == "ok recalibrate {number}\n"
 }
 
-fn query(frequency: Int) -> Text { send("map", "query", "{frequency}") }
+fn query(frequency: Int) -> Text { without_sequence(send("map", "query", "{frequency}")) }
+
+fn without_sequence(reply: Str) -> Text {
+  "{reply.words().filter(word => not word.starts_with("seq=")).join(" ")}\n"
+}
+
+fn sequence_in(reply: Str) -> Int {
+  reply.words().get(2)?.strip_prefix("seq=")?.to_int() else panic("there's no sequence: {reply}")
+}
+
+fn next_push(client: Str = "map") -> Text { exchange(client, "") }
 
 // The stations and bearings that a reply's fix comes from.
 fn lines_in(reply: Str) -> Text {
@@ -171,6 +183,78 @@ test "a station that's out of step is told the server's number" {
 
     expect send("west", "recalibrate", "3 {now} 10")
       == "refused recalibrate 3 wrong-calibration 1\n"
+  })
+}
+
+test "a watcher is pushed each change to its frequency, and nothing else" {
+  with_server(() => {
+    expect without_sequence(send("map", "watch", "7000")) == "nofix 7000\n"
+    expect send("other-map", "watch", "7001").starts_with("nofix 7001 ")
+    report("west", 7000, 900)
+    expect next_push() == ""
+
+    report("south", 7000, 0)
+    expect without_sequence(next_push()) == query(7000)
+    report("south", 7000, 0)
+    expect next_push() == ""
+
+    recalibrate("west", 1, -100)
+    expect lines_in(next_push()) == "south:0,west:800"
+    expect next_push() == "" and next_push("other-map") == ""
+  })
+}
+
+test "a watcher hears when a fix leaves the window" {
+  with_server(["--window", "5s"], () => {
+    report("west", 7000, 900)
+    report("south", 7000, 0)
+    expect lines_in(send("map", "watch", "7000")) == "south:0,west:900"
+    wait(4s)
+    expect next_push() == ""
+    wait(1s)
+    expect lines_in(next_push()) == "none"
+  })
+}
+
+test "a watch lasts for a minute from when it was last renewed, or until it's ended" {
+  with_server(() => {
+    for client in ["map", "other-map"] { _ = send(client, "watch", "7000") }
+    wait(30s)
+    _ = send("map", "watch", "7000")
+    wait(31s)
+    report("west", 7000, 900)
+    report("south", 7000, 0)
+    expect lines_in(next_push()) == "south:0,west:900" and next_push("other-map") == ""
+
+    expect send("map", "unwatch", "7000") == "ok unwatch 7000\n"
+    recalibrate("west", 1, -100)
+    expect next_push() == ""
+  })
+}
+
+test "a client that uses up its watches can renew them, and doesn't hold up another" {
+  with_server(() => {
+    for frequency in 1..=256 {
+      expect send("map", "watch", "{frequency}").starts_with("nofix ")
+    }
+
+    expect send("map", "watch", "257") == "refused watch 257 too-many-watches\n"
+    expect send("map", "watch", "256").starts_with("nofix ")
+    expect send("other-map", "watch", "257").starts_with("nofix ")
+    _ = send("map", "unwatch", "1")
+    expect send("map", "watch", "257").starts_with("nofix ")
+  })
+}
+
+test "the sequence rises, even across a restart" {
+  with_server(() => {
+    first = sequence_in(send("map", "watch", "7000"))
+    report("west", 7000, 900)
+    report("south", 7000, 0)
+    second = sequence_in(next_push())
+    send_sigterm()
+    start([])
+    expect first < second < sequence_in(send("map", "query", "7000"))
   })
 }
 

@@ -1,5 +1,6 @@
 // The text of the datagrams, which README.md describes.
 import ./angle { Angle, Correction }
+import ./audience { Notice }
 import ./calibration { Bearing, NextNumber, Number, Recalibration }
 import ./fix { Fix }
 import ./network { Frequency, Refusal }
@@ -12,14 +13,20 @@ const min_token_size = 16
 
 pub const denied = "denied\n"
 pub const malformed = "malformed\n"
+pub const too_many_watches = "too-many-watches"
 
 // No reply begins with one of these, so two servers can't keep answering each other.
-type Verb = bearing | recalibrate | query
+type Verb = bearing | recalibrate | query | watch | unwatch
 
 // A request is `VERB SENDER TOKEN ARGUMENTS…`.
 pub type Envelope { verb: Verb, pub sender: Str, pub token: Str, arguments: List<Str> }
 
-pub type Request = bearing(Frequency, Bearing) | recalibrate(Recalibration) | query(Frequency)
+pub type Request =
+  | bearing(Frequency, Bearing)
+  | recalibrate(Recalibration)
+  | query(Frequency)
+  | watch(Frequency)
+  | unwatch(Frequency)
 
 // Returns none if the datagram isn't meant for this server.
 pub fn open(datagram: [u8]) -> Envelope? {
@@ -46,6 +53,8 @@ pub fn Envelope.request(self) -> Request? {
       correction: try Correction.of(try correction.to_int()),
     })
     (:query, [frequency]) => :query(try parse_frequency(frequency))
+    (:watch, [frequency]) => :watch(try parse_frequency(frequency))
+    (:unwatch, [frequency]) => :unwatch(try parse_frequency(frequency))
     else => none
   }
 }
@@ -60,29 +69,32 @@ fn Request.label(self) -> Text {
     :bearing(frequency, bearing) => "bearing {frequency} {bearing.time.ms()}"
     :recalibrate(recalibration) => "recalibrate {recalibration.number}"
     :query(frequency) => "query {frequency}"
+    :watch(frequency) => "watch {frequency}"
+    :unwatch(frequency) => "unwatch {frequency}"
   }
 }
 
 pub fn Request.accepted(self) -> Text { "ok {@label()}\n" }
 
-pub fn Request.refused(self, refusal: Refusal) -> Text {
-  reason = match refusal {
+pub fn Request.refused(self, reason: Str) -> Text { "refused {@label()} {reason}\n" }
+
+pub fn reason_for(refusal: Refusal) -> Text {
+  match refusal {
     :not_a_station => "not-a-station"
     :too_old => "too-old"
     :in_the_future => "in-the-future"
     :too_many_frequencies => "too-many-frequencies"
     :wrong_calibration(current) => "wrong-calibration {current}"
   }
-
-  "refused {@label()} {reason}\n"
 }
 
-pub fn describe(frequency: Frequency, found: Fix?) -> Text {
-  Fix { position, ellipse, lines } = found else return "nofix {frequency}\n"
+pub fn describe(notice: Notice) -> Text {
+  subject = "{notice.frequency} seq={notice.sequence}"
+  Fix { position, ellipse, lines } = notice.fix else return "nofix {subject}\n"
   place = "lat={degrees(position.latitude)} lon={degrees(position.longitude)}"
   error = "major={ellipse.major} minor={ellipse.minor} axis={ellipse.direction}"
   sources = lines.map(line => "{line.station}:{line.angle}").join(",")
-  "fix {frequency} {place} {error} lines={sources}\n"
+  "fix {subject} {place} {error} lines={sources}\n"
 }
 
 pub fn degrees(microdegrees: Int) -> Text { (F64(microdegrees) / 1e6).to_fixed(6) }

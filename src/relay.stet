@@ -1,62 +1,89 @@
-// Answers each datagram, and drops old bearings in between.
+// Answers each datagram, and pushes fixes to the clients that watch them.
 import logging
-import net
+import net { Peer, Socket }
 import tasks
 import server/auth
 import server/config { Tokens }
+import ./audience { Audience, Notice, TooManyWatches }
 import ./calibration { Recalibration }
 import ./fix { Fix }
-import ./network { Network }
+import ./network { Frequency, Network, Refusal }
 import ./protocol { Request }
 
-const tick = 100ms
+// However fast the bearings come, a watcher gets at most one push this often for each frequency.
+const push_interval = 100ms
 
 pub shared port Fusion = Network { report, recalibrate, fix_at, expire }
+pub shared port Watchers = Audience { watch, unwatch, expire, frequencies, tell, announce }
 
 // Returns when it's canceled, or when the socket fails.
-pub fn serve(socket: net.Socket, tokens: Tokens) {
-  tasks.cancel_when(
-    () => answer_requests(socket, tokens),
-    () => {
-      while tasks.sleep(tick) is :woke { Fusion.expire(Clock.now()) }
-    },
-  )
+pub fn serve(socket: Socket, tokens: Tokens) {
+  tasks.cancel_when(() => answer_requests(socket, tokens), () => push_fixes(socket))
 }
 
-fn answer_requests(socket: net.Socket, tokens: Tokens) {
+// A datagram that can't be sent is like one that's lost, which clients have to allow for anyway.
+fn send(socket: Socket, peer: Peer, text: Str) { _ = Udp.reply(socket, peer, text) }
+
+fn push_fixes(socket: Socket) {
+  while tasks.sleep(push_interval) is :woke {
+    for notice in due_notices() { send(socket, notice.peer, protocol.describe(notice)) }
+  }
+}
+
+// All the fixes are read in one step, so a round of pushes has all of a recalibration or none of
+// it.
+fn due_notices() -> List<Notice> {
+  Watchers.expire(Clock.monotonic())
+  now = Clock.now()
+  atomic Fusion {
+    Fusion.expire(now)
+    Watchers.frequencies()
+      .flat_map(frequency => Watchers.announce(frequency, Fusion.fix_at(frequency, now)))
+  }
+}
+
+fn answer_requests(socket: Socket, tokens: Tokens) {
   loop {
     var datagram = List<u8>()
     match Udp.receive(socket, edit datagram, protocol.max_request_size) {
-      :ok(_, peer) => if answer(datagram, tokens) is some(reply) {
-        _ = Udp.reply(socket, peer, reply)  // A reply that isn't sent is like one that's lost.
-      }
+      :ok(_, peer) => if answer(datagram, peer, tokens) is some(reply) { send(socket, peer, reply) }
       :refused | :timed_out => {}
       :closed | :canceled | :malformed => return
     }
   }
 }
 
-fn answer(datagram: [u8], tokens: Tokens) -> Text? {
+fn answer(datagram: [u8], peer: Peer, tokens: Tokens) -> Text? {
   envelope = try protocol.open(datagram)
   owner = auth.verify_token_text(envelope.token, tokens) else return protocol.denied
   if owner.subject != envelope.sender { return protocol.denied }
   request = envelope.request() else return protocol.malformed
-  carry_out(request, owner.subject) catch refusal { request.refused(refusal) }
+  carry_out(request, owner.subject, peer) catch e {
+    match e {
+      Refusal(refusal) => request.refused(protocol.reason_for(refusal))
+      TooManyWatches(_) => request.refused(protocol.too_many_watches)
+    }
+  }
 }
 
-fn carry_out(request: Request, sender: Str) -> Text {
+fn carry_out(request: Request, sender: Str, peer: Peer) -> Text {
   now = Clock.now()
   match request {
-    :bearing(frequency, bearing) => {
-      Fusion.report(sender, frequency, bearing, now)
-      request.accepted()
+    :bearing(frequency, bearing) => Fusion.report(sender, frequency, bearing, now)
+    :recalibrate(recalibration) => recalibrate(sender, recalibration, now)
+    :query(frequency) => return current_fix(peer, frequency, now)
+    :watch(frequency) => {
+      Watchers.watch(sender, peer, frequency, Clock.monotonic())
+      return current_fix(peer, frequency, now)
     }
-    :recalibrate(recalibration) => {
-      recalibrate(sender, recalibration, now)
-      request.accepted()
-    }
-    :query(frequency) => protocol.describe(frequency, Fusion.fix_at(frequency, now))
+    :unwatch(frequency) => Watchers.unwatch(sender, peer, frequency)
   }
+
+  request.accepted()
+}
+
+fn current_fix(peer: Peer, frequency: Frequency, now: Moment) -> Text {
+  protocol.describe(Watchers.tell(peer, frequency, Fusion.fix_at(frequency, now)))
 }
 
 fn recalibrate(station: Str, recalibration: Recalibration, now: Moment) {
