@@ -9,7 +9,6 @@ pub type Correction = Int where -full_turn < it < full_turn
 
 pub fn turn(angle: Angle, correction: Correction) -> Angle {
   claim never panics
-  claim 0 <= result <= 3599
   claim result - angle - correction is -3600 | 0 | 3600
 
   (angle + correction).floor_mod(full_turn)

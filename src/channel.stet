@@ -15,6 +15,10 @@ pub type Channel {
   claim @fix == fuse(lines_of(@tracks), @min_crossing)
   claim every name, track in @tracks { track.station.name == name }
 
+pub spec fn Channel.held(self, name: Text) -> [Bearing] {
+  if @tracks.get(name) is some(track) { track.bearings } else { [] }
+}
+
 // They're sorted so that a fix doesn't depend on which station was heard first.
 fn lines_of(tracks: Map<Text, Track>) -> List<Line> {
   claim every line in result {
@@ -27,11 +31,22 @@ fn lines_of(tracks: Map<Text, Track>) -> List<Line> {
 }
 
 pub fn Channel.new(min_crossing: Angle) -> Channel {
+  claim result.min_crossing == min_crossing and result.tracks.is_empty()
+
   tracks = Map<Text, Track>()
   Channel { min_crossing, fix: fuse(lines_of(tracks), min_crossing), tracks }
 }
 
 pub fn Channel.add(edit self, station: Station, bearing: Bearing) {
+  claim @min_crossing == old @min_crossing
+  claim every other: Text {
+    other == station.name or @held(other) == (old self).held(other)
+  }
+
+  claim every held in @held(station.name) {
+    held == bearing or (old self).held(station.name).has(held)
+  }
+
   @tracks.get_or_insert_by(station.name, () => Track(station)).add(bearing)
   @fix = fuse(lines_of(@tracks), @min_crossing)
 }
@@ -45,7 +60,10 @@ pub fn Channel.is_within(self, window: Window) -> Bool {
 }
 
 pub fn Channel.expire(edit self, window: Window) {
-  claim @is_within(window)
+  claim @min_crossing == old @min_crossing
+  claim every name: Text {
+    @held(name) == (old self).held(name).filter(bearing => window.has(bearing.time))
+  }
 
   if @is_within(window) { return }
   for _, edit track in @tracks { track.expire(window) }
@@ -53,7 +71,20 @@ pub fn Channel.expire(edit self, window: Window) {
   @fix = fuse(lines_of(@tracks), @min_crossing)
 }
 
+pub spec fn Channel.is_recalibrated_from(
+  self,
+  before: Channel,
+  name: Text,
+  recalibration: Recalibration,
+) -> Bool {
+  @min_crossing == before.min_crossing
+    and @held(name) == before.held(name).map(bearing => recalibration.apply_to(bearing))
+    and every other: Text { other == name or @held(other) == before.held(other) }
+}
+
 pub fn Channel.recalibrate(edit self, name: Str, recalibration: Recalibration) {
+  claim @is_recalibrated_from(old self, name, recalibration)
+
   edit track = @tracks.get(name) else return
   track.recalibrate(recalibration)
   @fix = fuse(lines_of(@tracks), @min_crossing)

@@ -2,8 +2,9 @@
 import ./angle { Angle }
 import ./calibration { Bearing, Calibration, Number, Recalibration }
 import ./channel { Channel }
-import ./fix { Fix }
+import ./fix { Fix, has_crossing }
 import ./stations { Station }
+import ./track { mean_line }
 import ./window { Window }
 
 // Each station has its own quota, so that one which goes wrong can't crowd out the others.
@@ -31,6 +32,22 @@ pub type Network {
   members: Map<Text, Member>,
   channels: Map<Frequency, Channel> = Map(),
 }
+  // All of a station's bearings, on every frequency, are in the same calibration.
+  claim every _, channel in @channels {
+    every name: Text {
+      every bearing in channel.held(name) {
+        @members.get(name) is some(member) and bearing.calibration == member.calibration.number
+      }
+    }
+  }
+  claim every _, channel in @channels { channel.min_crossing == @rules.min_crossing }
+  claim every name, member in @members { member.station.name == name }
+
+spec fn Network.held(self, name: Text, frequency: Frequency) -> [Bearing] {
+  if @channels.get(frequency) is some(channel) { channel.held(name) } else { [] }
+}
+
+spec fn Network.number_of(self, name: Text) -> Number? { @members.get(name)?.calibration.number }
 
 pub fn Network.new(stations: [Station], rules: Rules) -> Network {
   Network { rules, members: Map.of(stations, station => (station.name, Member { station })) }
@@ -56,6 +73,22 @@ fn Network.may_renumber(self, name: Str, current: Calibration, time: Moment) -> 
 
 pub fn Network.report(edit self, name: Str, frequency: Frequency, bearing: Bearing, now: Moment)
     fails Refusal {
+  // A report changes at most its own station's bearings on its own frequency.
+  claim every other: Text, elsewhere: Frequency {
+    (succeeds and other == name and elsewhere == frequency)
+      or @held(other, elsewhere) == (old self).held(other, elsewhere)
+  }
+
+  // What's added is the bearing as it came, or turned by the one recalibration that it missed.
+  claim every held in @held(name, frequency) {
+    (old self).held(name, frequency).has(held)
+      or held == bearing
+      or (bearing.calibration == held.calibration - 1
+        and held.time == bearing.time
+        and @members[name].calibration.correction is some(correction)
+        and held.angle == angle.turn(bearing.angle, correction))
+  }
+
   Member { station, calibration } = @members.get(name) else fail :not_a_station
   window = @window(now)
   if bearing.time < window.earliest { fail :too_old }
@@ -81,22 +114,31 @@ pub fn Network.recalibrate(
   recalibration: Recalibration,
   now: Moment,
 ) -> Outcome fails Refusal {
+  spec is_next = (old self).number_of(name) == recalibration.number - 1
+
+  // The next recalibration is accepted, and it isn't the next one again afterward.
+  claim if is_next and recalibration.time <= now { succeeds }
+  claim if succeeds { @number_of(name) == recalibration.number }
+
+  // It turns each of the station's bearings. No other call turns any, and nobody else's change.
+  claim every other: Text, frequency: Frequency {
+    @held(other, frequency)
+      == if succeeds and is_next and other == name {
+        (old self).held(other, frequency).map(bearing => recalibration.apply_to(bearing))
+      } else {
+        (old self).held(other, frequency)
+      }
+  }
+
   current = (@members.get(name) else fail :not_a_station).calibration
   if recalibration.time > @window(now).latest { fail :in_the_future }
   if current == recalibration.outcome() { return :repeated }
 
-  var changes = List<Change>()
-  if current.is_followed_by(recalibration) {
-    for frequency, edit channel in @channels {
-      if not channel.tracks.has(name) { continue }
-      before = channel.fix
-      channel.recalibrate(name, recalibration)
-      if channel.fix != before {
-        changes.push(Change { frequency, before, after: channel.fix })
-      }
-    }
-  } else if not (current.awaits(recalibration)
-      or @may_renumber(name, current, recalibration.time)) {
+  changes = if current.is_followed_by(recalibration) {
+    recalibrate_all(edit @channels, name, recalibration)
+  } else if current.awaits(recalibration) or @may_renumber(name, current, recalibration.time) {
+    []
+  } else {
     fail :wrong_calibration(current.number)
   }
 
@@ -104,8 +146,64 @@ pub fn Network.recalibrate(
   :applied(changes)
 }
 
+fn recalibrate_all(
+  edit channels: Map<Frequency, Channel>,
+  name: Str,
+  recalibration: Recalibration,
+) -> List<Change> {
+  claim every frequency: Frequency { channels.has(frequency) == (old channels).has(frequency) }
+  claim every frequency, channel in channels {
+    channel.is_recalibrated_from((old channels)[frequency], name, recalibration)
+  }
+
+  var changes = List<Change>()
+  for frequency, edit channel in channels {
+    invariant every key, value in channels {
+      if _rest.has(key) {
+        identical(value, (old channels)[key])
+      } else {
+        value.is_recalibrated_from((old channels)[key], name, recalibration)
+      }
+    }
+
+    if not channel.tracks.has(name) { continue }
+    before = channel.fix
+    channel.recalibrate(name, recalibration)
+    if channel.fix != before {
+      changes.push(Change { frequency, before, after: channel.fix })
+    }
+  }
+
+  changes
+}
+
 // This is the only way to read a fix, so none is served with bearings that have left the window.
 pub fn Network.fix_at(edit self, frequency: Frequency, now: Moment) -> Fix? {
+  claim result == @channels.get(frequency)?.fix
+  claim if result is some(fix) { has_crossing(fix.lines, @rules.min_crossing) }
+
+  // Each line is drawn from just the bearings that are now held for its station.
+  claim if result is some(fix) {
+    every line in fix.lines {
+      @channels[frequency].tracks.get(line.station) is some(track)
+        and mean_line(track.station, @held(line.station, frequency)) == line
+    }
+  }
+
+  // None of those is too old, or in any calibration but the station's current one.
+  claim every name: Text {
+    every bearing in @held(name, frequency) {
+      now.micros() - bearing.time.micros() <= @rules.window.micros()
+        and @number_of(name) == bearing.calibration
+    }
+  }
+
+  // And no bearing that's within the window was dropped.
+  claim every name: Text {
+    @held(name, frequency)
+      == (old self).held(name, frequency).filter(bearing => @window(now).has(bearing.time))
+  }
+
   window = @window(now)
   edit channel = @channels.get(frequency) else return none
   channel.expire(window)
@@ -114,6 +212,11 @@ pub fn Network.fix_at(edit self, frequency: Frequency, now: Moment) -> Fix? {
 
 // Frees the memory and the quota of bearings that have left the window.
 pub fn Network.expire(edit self, now: Moment) {
+  claim every name: Text, frequency: Frequency {
+    @held(name, frequency)
+      == (old self).held(name, frequency).filter(bearing => @window(now).has(bearing.time))
+  }
+
   window = @window(now)
   for _, edit channel in @channels { channel.expire(window) }
   @channels.retain((_, channel) => not channel.tracks.is_empty())
