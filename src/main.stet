@@ -1,3 +1,6 @@
+// A panic while the shared state is being changed would end the server, and lose every bearing.
+must only panic explicitly
+
 import cli
 import io
 import net

@@ -34,12 +34,14 @@ fn push_fixes(socket: Socket) {
 // it.
 fn due_notices() -> List<Notice> {
   Watchers.expire(Clock.monotonic())
+  watched = Watchers.frequencies()
   now = Clock.now()
-  atomic Fusion {
+  fixes = atomic Fusion {
     Fusion.expire(now)
-    Watchers.frequencies()
-      .flat_map(frequency => Watchers.announce(frequency, Fusion.fix_at(frequency, now)))
+    Map.of(watched, frequency => (frequency, Fusion.fix_at(frequency, now)))
   }
+
+  Watchers.announce(fixes)
 }
 
 fn answer_requests(socket: Socket, tokens: Tokens) {
