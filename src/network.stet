@@ -71,6 +71,11 @@ fn Network.may_renumber(self, name: Str, current: Calibration, time: Moment) -> 
   time > current.since and not @channels.any((_, channel) => channel.tracks.has(name))
 }
 
+// A recalibration never lowers the number, since an old one may be sent again with a new time.
+fn Network.may_skip_to(self, name: Str, current: Calibration, next: Recalibration) -> Bool {
+  next.number > current.number and @may_renumber(name, current, next.time)
+}
+
 pub fn Network.report(edit self, name: Str, frequency: Frequency, bearing: Bearing, now: Moment)
     fails Refusal {
   // A report changes at most its own station's bearings on its own frequency.
@@ -136,7 +141,7 @@ pub fn Network.recalibrate(
 
   changes = if current.is_followed_by(recalibration) {
     recalibrate_all(edit @channels, name, recalibration)
-  } else if current.awaits(recalibration) or @may_renumber(name, current, recalibration.time) {
+  } else if current.awaits(recalibration) or @may_skip_to(name, current, recalibration) {
     []
   } else {
     fail :wrong_calibration(current.number)

@@ -123,11 +123,19 @@ test "a new server takes a station's word for its number" {
   expect network.angles("west", 7000) == [920]
 }
 
+test "a recalibration may skip numbers only while there's nothing to turn" {
+  var network = new_network()
+  network.turn_west(5, 10)
+  network.hear("west", 7000, 900, calibration: 5)
+  expect network.turn_west(7, 10, start + 1s) fails :wrong_calibration(5)
+}
+
 test "a late datagram can't take a quiet station's number back" {
   var network = new_network()
   network.turn_west(1, 10, start + 1s)
   network.turn_west(2, 10, start + 2s)
   expect network.turn_west(1, 10, start + 1s) fails :wrong_calibration(2)
+  expect network.turn_west(1, 10, start + 3s) fails :wrong_calibration(2)
   expect network.hear("west", 7000, 900) fails :wrong_calibration(2)
 }
 

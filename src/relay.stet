@@ -13,6 +13,12 @@ import ./protocol { Request }
 // However fast the bearings come, a watcher gets at most one push this often for each frequency.
 const push_interval = 100ms
 
+// A send waits while the socket's buffer is full, and the datagrams behind it wait too.
+const send_timeout = 50ms
+
+// A receive is begun again this often, so that one which hangs can't leave the server deaf.
+const receive_timeout = 1s
+
 pub shared port Fusion = Network { report, recalibrate, fix_at, expire }
 pub shared port Watchers = Audience { watch, unwatch, expire, frequencies, tell, announce }
 
@@ -22,7 +28,9 @@ pub fn serve(socket: Socket, tokens: Tokens) {
 }
 
 // A datagram that can't be sent is like one that's lost, which clients have to allow for anyway.
-fn send(socket: Socket, peer: Peer, text: Str) { _ = Udp.reply(socket, peer, text) }
+fn send(socket: Socket, peer: Peer, text: Str) {
+  _ = tasks.limit_waits(send_timeout, () => Udp.reply(socket, peer, text))
+}
 
 fn push_fixes(socket: Socket) {
   while tasks.sleep(push_interval) is :woke {
@@ -47,7 +55,11 @@ fn due_notices() -> List<Notice> {
 fn answer_requests(socket: Socket, tokens: Tokens) {
   loop {
     var datagram = List<u8>()
-    match Udp.receive(socket, edit datagram, protocol.max_request_size) {
+    received = tasks.limit_waits(receive_timeout, () => {
+      Udp.receive(socket, edit datagram, protocol.max_request_size)
+    })
+
+    match received {
       :ok(_, peer) => if answer(datagram, peer, tokens) is some(reply) { send(socket, peer, reply) }
       :refused | :timed_out => {}
       :closed | :canceled | :malformed => return
