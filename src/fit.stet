@@ -88,15 +88,20 @@ fn Equations.ellipse(self, line_count: Int) -> Ellipse? {
   Ellipse { major, minor, direction: direction % (angle.full_turn / 2) }
 }
 
-// `start` is any point where two of the rays meet. Returns none if the lines single out no point.
+// `start` is a first guess. Returns none if the lines single out no point.
 pub fn best_fit(observations: [Observation], start: Vector) -> Estimate? {
-  // A first round with equal weights keeps the result from depending on which two those were.
+  // A first round with equal weights keeps the result from depending on that guess.
   var point = try Equations.at(start, observations, _ => 1.0).improve(start)
   for _ in 0..max_rounds {
     next = try weighted_equations(point, observations).improve(point)
     step = (next - point).length()
     point = next
     if step < settled_step { break }
+  }
+
+  // The opposite point on the Earth fits just as well, and a distant start can lead to that one.
+  if observations.count(observation => observation.ray.origin.dot(point) > 0.0) == 0 {
+    point = -point
   }
 
   Estimate {

@@ -50,6 +50,11 @@ test "lines that disagree make the ellipse larger" {
   expect disagreeing.minor > 10 * agreeing.minor
 }
 
+test "a guess on the far side of the Earth leads to the same point" {
+  start = Position.from_degrees(10.0, 120.0)
+  expect estimate([observe(0.0, -0.1, 900), observe(-0.1, 0.0, 0)], start).position() == origin
+}
+
 expect best_fit([observe(0.0, -0.1, 900), observe(0.0, -0.2, 900)], origin.point()) is none
 
 fn Estimate.encloses(self, truth: Position) -> Bool {

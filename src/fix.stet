@@ -10,6 +10,10 @@ pub data Fix { position: Position, ellipse: Ellipse, lines: List<Line> }
 
 fn Line.ray(self) -> Ray { Ray(@site, @angle) }
 
+fn Line.observation(self) -> Observation {
+  Observation { ray: @ray(), error: angle.to_radians(@error) }
+}
+
 // Returns where two stations' lines cross, if that's ahead of both and at more than `min_crossing`.
 pub fn crossing(a: Line, b: Line, min_crossing: Angle) -> Vector? {
   claim if result is not none { a.station != b.station }
@@ -54,19 +58,21 @@ pub fn fuse(take lines: List<Line>, min_crossing: Angle) -> Fix? {
     every line in fix.lines { (old lines).has(line) }
   }
 
-  var kept = lines
+  start = try first_crossing(lines, min_crossing)
+  var observations = lines.map(line => line.observation()), kept = lines
   loop {
+    invariant observations.size == kept.size
     invariant every line in kept { (old lines).has(line) }
 
-    start = try first_crossing(kept, min_crossing)
-    observations =
-      kept.map(line => Observation { ray: line.ray(), error: angle.to_radians(line.error) })
     estimate = try fit.best_fit(observations, start)
     worst = facing_away(observations, estimate.point) else {
+      // The lines that crossed may have been left out since. Looking is slow, so it waits till now.
+      if first_crossing(kept, min_crossing) is none { return none }
       position = Position.from_point(estimate.point)
       return Fix { position, ellipse: estimate.ellipse, lines: kept }
     }
 
     _ = kept.remove(worst)
+    _ = observations.remove(worst)
   }
 }
