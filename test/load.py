@@ -1,0 +1,118 @@
+#!/usr/bin/env python3
+"""Drives the built server over real sockets, at the largest sizes that its limits allow."""
+import json
+import math
+import os
+import socket
+import subprocess
+import time
+
+STATIONS = [f"station-{i:08}" for i in range(64)]
+MAX_BEARINGS = 600
+MAX_FREQUENCIES = 256
+BUSY = 146_565_000
+TOKEN = "-0123456789abcdef"
+BATCH = 32  # few enough that no socket's buffer overflows
+
+
+def write_stations():
+    """Puts the stations on a ring around 0N 0E, and returns each one's bearing to its center."""
+    listings, bearings = [], {}
+    for i, name in enumerate(STATIONS):
+        tenths = i * 56
+        radians = math.radians(tenths / 10)
+        listings.append({
+            "name": name,
+            "latitude": -0.1 * math.cos(radians) / 0.9933,  # Here a degree north is the shorter.
+            "longitude": -0.1 * math.sin(radians),
+        })
+        bearings[name] = tenths
+    with open("stations.json", "w") as file:
+        json.dump({"stations": listings}, file)
+    return bearings
+
+
+def connect():
+    client = socket.socket(socket.AF_INET, socket.SOCK_DGRAM)
+    client.setsockopt(socket.SOL_SOCKET, socket.SO_RCVBUF, 4 << 20)
+    client.settimeout(30)
+    client.connect(("127.0.0.1", int(os.environ["PORT"])))
+    return client
+
+
+def exchange(client, requests):
+    replies = []
+    for start in range(0, len(requests), BATCH):
+        batch = requests[start:start + BATCH]
+        for verb, sender, arguments in batch:
+            client.send(f"{verb} {sender} {sender}{TOKEN} {arguments}".encode())
+        replies += [client.recv(4096).decode() for _ in batch]
+    return replies
+
+
+def expect_ok(what, client, requests):
+    began = time.monotonic()
+    for reply in exchange(client, requests):
+        assert reply.startswith("ok "), reply
+    print(f"{what}: {len(requests)} in {time.monotonic() - began:.3f} s")
+
+
+def fields(reply):
+    assert reply.startswith("fix "), reply
+    return dict(word.split("=") for word in reply.split()[2:])
+
+
+def lines(reply):
+    return {name: int(tenths) for name, tenths in
+            (line.split(":") for line in fields(reply)["lines"].split(","))}
+
+
+def check(bearings):
+    client, watcher = connect(), connect()
+    now = int(time.time() * 1000)
+    frequencies = range(BUSY, BUSY + MAX_FREQUENCIES)
+
+    expect_ok("full tracks on one frequency", client, [
+        ("bearing", name, f"{BUSY} {now - MAX_BEARINGS + i} {bearings[name]} 0")
+        for i in range(MAX_BEARINGS) for name in STATIONS])
+    expect_ok("every station on all its frequencies", client, [
+        ("bearing", name, f"{frequency} {now} {bearings[name]} 0")
+        for frequency in frequencies for name in STATIONS])
+    [reply] = exchange(client, [("bearing", STATIONS[0], f"1 {now} 0 0")])
+    assert reply == f"refused bearing 1 {now} too-many-frequencies\n", reply
+
+    for reply in exchange(watcher, [("watch", "map", frequency) for frequency in frequencies]):
+        assert lines(reply) == bearings, reply
+        assert abs(float(fields(reply)["lat"])) < 1e-4 and abs(float(fields(reply)["lon"])) < 1e-4
+
+    turned = STATIONS[5]
+    expect_ok("a recalibration of 256 fixes", client, [("recalibrate", turned, f"1 {now} 100")])
+    expected = {**bearings, turned: bearings[turned] + 100}
+    assert lines(watcher.recv(4096).decode()) == expected
+    for reply in exchange(client, [("query", "map", frequency) for frequency in frequencies]):
+        assert lines(reply) == expected, reply
+
+    # The slowest fix to work out is one whose stations are left out one at a time.
+    expect_ok("every station turned away", client, [
+        ("recalibrate", name, f"{2 if name == turned else 1} {now} 1800") for name in STATIONS])
+    assert exchange(client, [("query", "map", BUSY)])[0].startswith("nofix ")
+
+
+def main():
+    bearings = write_stations()
+    tokens = ",".join(f"{name}:{name}{TOKEN}" for name in STATIONS + ["map"])
+    command = [os.environ["PROGRAM"], "--listen", f"127.0.0.1:{os.environ['PORT']}",
+               "--stations", "stations.json", "--window", "1h"]
+    with open("server.log", "w") as log:
+        server = subprocess.Popen(
+            command, env={**os.environ, "TOKENS": tokens}, stdout=subprocess.PIPE, stderr=log)
+    try:
+        assert server.stdout.readline().startswith(b"listening on ")
+        check(bearings)
+        server.terminate()
+        assert server.wait(10) == 0
+    finally:
+        server.kill()
+
+
+main()
