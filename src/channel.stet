@@ -3,7 +3,7 @@ import ./angle { Angle }
 import ./calibration { Bearing, Recalibration }
 import ./fix { Fix, Line, fuse }
 import ./stations { Station }
-import ./track { Track }
+import ./track { Track, max_bearings }
 import ./window { Window }
 
 pub type Channel {
@@ -43,6 +43,7 @@ pub fn Channel.add(edit self, station: Station, bearing: Bearing) {
     other == station.name or @held(other) == (old self).held(other)
   }
 
+  claim if (old self).held(station.name).size < max_bearings { @held(station.name).has(bearing) }
   claim every held in @held(station.name) {
     held == bearing or (old self).held(station.name).has(held)
   }

@@ -4,7 +4,7 @@ import ./calibration { Bearing, Calibration, Number, Recalibration }
 import ./channel { Channel }
 import ./fix { Fix, has_crossing }
 import ./stations { Station }
-import ./track { mean_line }
+import ./track { max_bearings, mean_line }
 import ./window { Window }
 
 // Each station has its own quota, so that one which goes wrong can't crowd out the others.
@@ -82,6 +82,11 @@ pub fn Network.report(edit self, name: Str, frequency: Frequency, bearing: Beari
   claim every other: Text, elsewhere: Frequency {
     (succeeds and other == name and elsewhere == frequency)
       or @held(other, elsewhere) == (old self).held(other, elsewhere)
+  }
+
+  // A bearing that's accepted is held, unless its track was full.
+  claim if succeeds and (old self).held(name, frequency).size < max_bearings {
+    any held in @held(name, frequency) { held.time == bearing.time }
   }
 
   // What's added is the bearing as it came, or turned by the one recalibration that it missed.
