@@ -14,3 +14,16 @@
 5. Bearings older than the window never contribute to a fix.
 6. A fix that is served is never stale: it's the one that the bearings held at that moment give.
 7. Nobody can report or recalibrate in another station's name.
+
+## Other rules that a user would notice
+- A station's bearings on a frequency are averaged into one line. If they're scattered by more than about 67 degrees, it has no line.
+- The fit weights each line by its station's accuracy, its scatter and its range, so near and steady stations count for more. The ellipse grows if three or more lines disagree by more than that explains.
+- The crossing angle is the smaller one where two lines meet, rounded to a tenth. So stations that face each other give no fix.
+- Lines have to cross ahead of both stations, within 10,000 km. A station that has the fix behind it is left out.
+- Frequencies match only if they're equal to the hertz.
+- A bearing that's exactly as old as the window still counts. If the server's clock is set back, bearings that are then over 2 s ahead are dropped.
+- A bearing replaces one with the same station, frequency and time. Only a station's newest 600 on a frequency are kept.
+- A bearing that arrives after the recalibration that followed it is turned then. One that missed two is refused, and so is one that arrives before its own recalibration.
+- While none of a station's bearings is held, the server takes its calibration number from any bearing that's newer than the last change of that number. A recalibration may then skip numbers, but never lowers it.
+- The file lists at most 64 stations, and a name has at most 16 characters, so that a fix fits in one small datagram.
+- Anyone with a token may query and watch every frequency.
