@@ -1,5 +1,5 @@
 // The stations, and the bearings and the fix on each frequency.
-import ./angle { Angle }
+import ./angle { Angle, Correction }
 import ./calibration { Bearing, Calibration, Number, Recalibration }
 import ./channel { Channel }
 import ./fix { Fix, has_crossing }
@@ -49,6 +49,11 @@ spec fn Network.held(self, name: Text, frequency: Frequency) -> [Bearing] {
 
 spec fn Network.number_of(self, name: Text) -> Number? { @members.get(name)?.calibration.number }
 
+// The correction that led to a station's current calibration, if it's known.
+spec fn Network.correction_of(self, name: Text) -> Correction? {
+  (try @members.get(name)).calibration.correction
+}
+
 pub fn Network.new(stations: [Station], rules: Rules) -> Network {
   Network { rules, members: Map.of(stations, station => (station.name, Member { station })) }
 }
@@ -84,6 +89,8 @@ pub fn Network.report(edit self, name: Str, frequency: Frequency, bearing: Beari
       or @held(other, elsewhere) == (old self).held(other, elsewhere)
   }
 
+  claim @correction_of(name) is none or @correction_of(name) == (old self).correction_of(name)
+
   // A bearing that's accepted is held, unless its track was full.
   claim if succeeds and (old self).held(name, frequency).size < max_bearings {
     any held in @held(name, frequency) { held.time == bearing.time }
@@ -95,7 +102,7 @@ pub fn Network.report(edit self, name: Str, frequency: Frequency, bearing: Beari
       or held == bearing
       or (bearing.calibration == held.calibration - 1
         and held.time == bearing.time
-        and @members[name].calibration.correction is some(correction)
+        and (old self).correction_of(name) is some(correction)
         and held.angle == angle.turn(bearing.angle, correction))
   }
 
@@ -129,6 +136,7 @@ pub fn Network.recalibrate(
   // The next recalibration is accepted, and it isn't the next one again afterward.
   claim if is_next and recalibration.time <= now { succeeds }
   claim if succeeds { @number_of(name) == recalibration.number }
+  claim if succeeds { @correction_of(name) == recalibration.correction }
 
   // It turns each of the station's bearings. No other call turns any, and nobody else's change.
   claim every other: Text, frequency: Frequency {
@@ -210,8 +218,8 @@ pub fn Network.fix_at(edit self, frequency: Frequency, now: Moment) -> Fix? {
 
   // And no bearing that's within the window was dropped.
   claim every name: Text {
-    @held(name, frequency)
-      == (old self).held(name, frequency).filter(bearing => @window(now).has(bearing.time))
+    @held(name, frequency) == (old self).held(name, frequency)
+      .filter(bearing => Window.ending_at(now, @rules.window).has(bearing.time))
   }
 
   window = @window(now)
@@ -223,8 +231,8 @@ pub fn Network.fix_at(edit self, frequency: Frequency, now: Moment) -> Fix? {
 // Frees the memory and the quota of bearings that have left the window.
 pub fn Network.expire(edit self, now: Moment) {
   claim every name: Text, frequency: Frequency {
-    @held(name, frequency)
-      == (old self).held(name, frequency).filter(bearing => @window(now).has(bearing.time))
+    @held(name, frequency) == (old self).held(name, frequency)
+      .filter(bearing => Window.ending_at(now, @rules.window).has(bearing.time))
   }
 
   window = @window(now)
