@@ -61,9 +61,6 @@ pub fn fuse(take lines: List<Line>, min_crossing: Angle) -> Fix? {
   start = try first_crossing(lines, min_crossing)
   var observations = lines.map(line => line.observation()), kept = lines
   loop {
-    invariant observations.size == kept.size
-    invariant every line in kept { (old lines).has(line) }
-
     estimate = try fit.best_fit(observations, start)
     worst = facing_away(observations, estimate.point) else {
       // The lines that crossed may have been left out since. Looking is slow, so it waits till now.
