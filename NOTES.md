@@ -2,6 +2,7 @@
 
 ## Open questions about the spec
 - **Does a correction also apply to later bearings?** We assume not: the station has mended its antenna, so only what it measured before is turned. Datagrams can be reordered, so each bearing says which calibration it was measured under.
+- **Which point "best fits" lines that disagree?** We take the one with the least weighted sum of squared distances, where the weights come from the ranges to that same point (Stansfield's fit). Lines that disagree badly can have more than one such point, and then the server gives the first that it finds.
 - **Who may report or recalibrate?** The spec doesn't say, and a UDP sender is easy to forge. So every station and mapping client has a token.
 - **Where are the stations?** A bearing carries no position, so the operator lists them in a file. A station can't move while the server runs.
 - **Must anything survive a restart?** We assume not, since bearings only matter for one window.
@@ -14,6 +15,7 @@
 5. Bearings older than the window never contribute to a fix.
 6. A fix that is served is never stale: it's the one that the bearings held at that moment give.
 7. Nobody can report or recalibrate in another station's name.
+8. A fix's position and ellipse come from just the lines that it lists, and the fit has settled there.
 
 ## Other rules that a user would notice
 - A station's bearings on a frequency are averaged into one line. If they're scattered by more than about 67 degrees, it has no line.

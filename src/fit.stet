@@ -6,8 +6,16 @@
 import ./angle { Angle }
 import ./sphere { Compass, Ray, Vector, meters_per_radian }
 
-const max_rounds = 30
 const settled_step = 0.01 / meters_per_radian
+
+// Lines that roughly agree settle within the first few rounds. `settle` explains the others.
+const plain_rounds = 10
+const max_rounds = 300
+const rounds_between_leaps = 5
+const max_leaps = 10
+
+// How far apart the points are that a slope is measured between.
+const probe_step = 0.1 / meters_per_radian
 
 // Without this, a station right beside the point would have an infinite weight.
 const min_range = 100.0 / meters_per_radian
@@ -88,28 +96,88 @@ fn Equations.ellipse(self, line_count: Int) -> Ellipse? {
   Ellipse { major, minor, direction: direction % (angle.full_turn / 2) }
 }
 
-// `start` is a first guess. Returns none if the lines single out no point.
-pub fn best_fit(observations: [Observation], start: Vector) -> Estimate? {
-  // A first round with equal weights keeps the result from depending on that guess.
-  var point = try Equations.at(start, observations, _ => 1.0).improve(start)
-  for _ in 0..max_rounds {
-    next = try weighted_equations(point, observations).improve(point)
-    step = (next - point).length()
-    point = next
-    if step < settled_step { break }
+fn weighted_equations(point: Vector, observations: [Observation]) -> Equations {
+  Equations.at(point, observations, observation => observation.weight_at(point))
+}
+
+// One round: the point that fits best if the lines are weighted by their ranges from `point`.
+fn refit(observations: [Observation], point: Vector) -> Vector? {
+  weighted_equations(point, observations).improve(point)
+}
+
+// Whether one more round would move the point by less than a centimeter.
+pub spec fn is_settled(observations: [Observation], point: Vector) -> Bool {
+  refit(observations, point) is some(next) and (next - point).length() < settled_step
+}
+
+// If lines disagree badly, plain rounds can swing back and forth, circle, or creep on for thousands
+// of rounds. Going half way stops most of the swinging, and leaping deals with the rest.
+fn settle(observations: [Observation], start: Vector) -> Vector? {
+  claim if result is some(point) { is_settled(observations, point) }
+
+  var point = start
+  for round in 0..max_rounds {
+    next = try refit(observations, point)
+    if (next - point).length() < settled_step { return point }
+
+    is_slow = round >= plain_rounds
+    if is_slow and round % rounds_between_leaps == 0 and leap(observations, point) is some(found) {
+      return found
+    }
+
+    point = if is_slow { try (point + next).normalize() } else { next }
   }
+
+  none
+}
+
+// Looks for a point that a round doesn't move, by Newton's method. It only works from nearby.
+fn leap(observations: [Observation], start: Vector) -> Vector? {
+  claim if result is some(point) { is_settled(observations, point) }
+
+  var point = start
+  for _ in 0..max_leaps {
+    Compass { east, north } = Compass.at(point)
+    step = try step_from(observations, point)
+    by_east = (try step_from(observations, point + east.scale(probe_step))) - step
+    by_north = (try step_from(observations, point + north.scale(probe_step))) - step
+
+    // Otherwise this is heading for a saddle, which is the divide between two better points.
+    determinant = by_east.cross(by_north).dot(point)
+    if determinant <= 0.0 { return none }
+    if step.length() < settled_step { return point }
+
+    eastward = by_north.cross(step).dot(point) / determinant * probe_step
+    northward = step.cross(by_east).dot(point) / determinant * probe_step
+    point = try (point + east.scale(eastward) + north.scale(northward)).normalize()
+  }
+
+  none
+}
+
+fn step_from(observations: [Observation], point: Vector) -> Vector? {
+  (try refit(observations, point)) - point
+}
+
+// `start` is a first guess. Returns none if the lines single out no point, or if the fit doesn't
+// settle.
+pub fn best_fit(observations: [Observation], start: Vector) -> Estimate? {
+  claim if result is some(estimate) { is_settled(observations, estimate.point) }
+  claim if result is some(estimate) {
+    weighted_equations(estimate.point, observations).ellipse(observations.size) == estimate.ellipse
+  }
+
+  // A first round with equal weights keeps the result from depending on that guess.
+  rough = try Equations.at(start, observations, _ => 1.0).improve(start)
+  var point = try settle(observations, rough)
 
   // The opposite point on the Earth fits just as well, and a distant start can lead to that one.
   if observations.count(observation => observation.ray.origin.dot(point) > 0.0) == 0 {
-    point = -point
+    point = try settle(observations, -point)
   }
 
   Estimate {
     point,
     ellipse: try weighted_equations(point, observations).ellipse(observations.size),
   }
-}
-
-fn weighted_equations(point: Vector, observations: [Observation]) -> Equations {
-  Equations.at(point, observations, observation => observation.weight_at(point))
 }

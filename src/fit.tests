@@ -88,3 +88,68 @@ test "the transmitter is inside the ellipse 95 times in 100" {
 
   expect low <= hits / 4 <= high
 }
+
+// `error` is in degrees.
+data Sighting { site: Position, bearing: Angle, error: F64 = 2.0 }
+
+fn Sighting.observation(self) -> Observation {
+  Observation { ray: Ray(@site, @bearing), error: @error.to_radians() }
+}
+
+// A plain model of one round, on a flat map around `position` that's drawn by Vincenty's formula.
+// Returns how many meters away the least sum of squares is, with the weights that the lines have
+// at `position`.
+fn distance_to_best(sightings: [Sighting], position: Position) -> F64 {
+  var xx = 0.0, xy = 0.0, yy = 0.0, x_miss = 0.0, y_miss = 0.0
+  for Sighting { site, bearing, error } in sightings {
+    outward = geodesy.shortest_path(site, position)
+    off_course = (F64(bearing) / 10.0 - outward.azimuth).to_radians()
+    direction = (geodesy.azimuth(position, site) + 180.0).to_radians() + off_course
+    (x, y) = (direction.cos(), -direction.sin())
+    miss = outward.meters * off_course.sin()
+    weight = 1.0 / (error * max(outward.meters, 100.0)).powi(2)
+    xx += weight * x * x
+    xy += weight * x * y
+    yy += weight * y * y
+    x_miss += weight * x * miss
+    y_miss += weight * y * miss
+  }
+
+  (yy * x_miss - xy * y_miss).hypot(xx * y_miss - xy * x_miss) / (xx * yy - xy * xy)
+}
+
+fn sighting(latitude: F64, longitude: F64, bearing: Angle) -> Sighting {
+  Sighting { site: Position.from_degrees(latitude, longitude), bearing }
+}
+
+test "the fit settles where repeating it would swing back and forth" {
+  sightings = [
+    sighting(51.962516, 4.821032, 896),
+    sighting(52.083353, 4.854992, 766),
+    sighting(51.932981, 5.155051, 3315),
+  ]
+
+  // This is where 30 plain rounds end up.
+  expect distance_to_best(sightings, Position.from_degrees(52.067245, 4.980027)).is_near(875.0, 5.0)
+
+  fit = estimate(sightings.map(Sighting.observation), start: sightings[0].site)
+  expect distance_to_best(sightings, fit.position()) < 1.0
+}
+
+test "the point fits best though one station points at random" {
+  truth = Position.from_degrees(52.0, 5.0)
+  var rng = random.new(7)
+  for _ in 0..3000 {
+    var sightings = List<Sighting>()
+    for at in 0..3 + rng.below(3) {
+      site = Position.from_degrees(51.8 + 0.4 * rng.float(), 4.7 + 0.6 * rng.float())
+      error = 1.0 + 3.0 * rng.float()
+      wrong_by = if at == 0 { 360.0 * rng.float() } else { error * normal_deviate(edit rng) }
+      sightings.push(Sighting { site, bearing: geodesy.bearing(site, truth, wrong_by), error })
+    }
+
+    // The sphere and the model's ellipsoid differ a little, which shows along a very long ellipse.
+    fit = estimate(sightings.map(Sighting.observation), start: truth)
+    expect distance_to_best(sightings, fit.position()) < 1.0 + F64(fit.ellipse.major) / 2000.0
+  }
+}

@@ -3,17 +3,23 @@ import ./angle { Angle }
 import ./sphere { Position }
 
 const flattening = 1.0 / 298.257223563
+const polar_radius = 6_356_752.314
 
 fn reduced_latitude(position: Position) -> F64 {
   ((1.0 - flattening) * (F64(position.latitude) / 1e6).to_radians().tan()).atan()
 }
 
 // The direction in which the shortest path leaves `from`, in degrees from true north.
-pub fn azimuth(from: Position, to: Position) -> F64 {
+pub fn azimuth(from: Position, to: Position) -> F64 { shortest_path(from, to).azimuth }
+
+pub data Geodesic { azimuth: F64, meters: F64 }
+
+// The length leaves out the terms in the square of the flattening, which are a few in a million.
+pub fn shortest_path(from: Position, to: Position) -> Geodesic {
   u1 = reduced_latitude(from)
   u2 = reduced_latitude(to)
   longitude = (F64(to.longitude - from.longitude) / 1e6).to_radians()
-  var lambda = longitude, east = 0.0, north = 0.0
+  var lambda = longitude, east = 0.0, north = 0.0, arc = 0.0
   for _ in 0..20 {
     east = u2.cos() * lambda.sin()
     north = u1.cos() * u2.sin() - u1.sin() * u2.cos() * lambda.cos()
@@ -29,9 +35,10 @@ pub fn azimuth(from: Position, to: Position) -> F64 {
     c = flattening / 16.0 * cos2_alpha * (4.0 + flattening * (4.0 - 3.0 * cos2_alpha))
     series = sigma + c * sigma.sin() * (middle + c * sigma.cos() * (2.0 * middle * middle - 1.0))
     lambda = longitude + (1.0 - c) * flattening * sin_alpha * series
+    arc = sigma + flattening / 2.0 * cos2_alpha * (sigma - sigma.sin() * middle)
   }
 
-  east.atan2(north).to_degrees()
+  Geodesic { azimuth: east.atan2(north).to_degrees(), meters: polar_radius * arc }
 }
 
 // What a station at `from` would report if it were wrong by `error` degrees.
@@ -52,8 +59,10 @@ pub fn distance(from: Position, to: Position) -> F64 {
   east.hypot(north)
 }
 
-// Flinders Peak to Buninyong is 306° 52' 05.37", in the Geocentric Datum of Australia's manual.
-expect azimuth(
-  Position.from_degrees(-37.951033, 144.424868),
-  Position.from_degrees(-37.652821, 143.926496),
-).is_near(306.86816 - 360.0, 0.001)
+// It's 306° 52' 05.37" and 54,972.271 m, in the Geocentric Datum of Australia's manual.
+test "the path from Flinders Peak to Buninyong" {
+  from = Position.from_degrees(-37.951033, 144.424868)
+  to = Position.from_degrees(-37.652821, 143.926496)
+  expect azimuth(from, to).is_near(306.86816 - 360.0, 0.001)
+  expect shortest_path(from, to).meters.is_near(54_972.271, 1.0)
+}
