@@ -106,8 +106,13 @@ fn refit(observations: [Observation], point: Vector) -> Vector? {
 }
 
 // Whether one more round would move the point by less than a centimeter.
-pub spec fn is_settled(observations: [Observation], point: Vector) -> Bool {
+spec fn is_settled(observations: [Observation], point: Vector) -> Bool {
   refit(observations, point) is some(next) and (next - point).length() < settled_step
+}
+
+pub spec fn Estimate.fits(self, observations: [Observation]) -> Bool {
+  is_settled(observations, @point)
+    and weighted_equations(@point, observations).ellipse(observations.size) == @ellipse
 }
 
 // If lines disagree badly, plain rounds can swing back and forth, circle, or creep on for thousands
@@ -162,10 +167,7 @@ fn step_from(observations: [Observation], point: Vector) -> Vector? {
 // `start` is a first guess. Returns none if the lines single out no point, or if the fit doesn't
 // settle.
 pub fn best_fit(observations: [Observation], start: Vector) -> Estimate? {
-  claim if result is some(estimate) { is_settled(observations, estimate.point) }
-  claim if result is some(estimate) {
-    weighted_equations(estimate.point, observations).ellipse(observations.size) == estimate.ellipse
-  }
+  claim if result is some(estimate) { estimate.fits(observations) }
 
   // A first round with equal weights keeps the result from depending on that guess.
   rough = try Equations.at(start, observations, _ => 1.0).improve(start)

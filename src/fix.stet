@@ -1,6 +1,6 @@
 // Decides whether the stations' lines give a fix, and which of them it comes from.
 import ./angle { Angle }
-import ./fit { Ellipse, Observation }
+import ./fit { Ellipse, Estimate, Observation }
 import ./sphere { Position, Ray, Vector }
 
 // All that one station says about one frequency. `error` is a standard deviation, in tenths.
@@ -12,6 +12,17 @@ fn Line.ray(self) -> Ray { Ray(@site, @angle) }
 
 fn Line.observation(self) -> Observation {
   Observation { ray: @ray(), error: angle.to_radians(@error) }
+}
+
+// Whether the position is where the fit of the listed lines has settled, ahead of all their
+// stations, and the ellipse is theirs at that point.
+pub spec fn Fix.fits_its_lines(self) -> Bool {
+  observations = @lines.map(line => line.observation())
+  any point: Vector {
+    Estimate { point, ellipse: @ellipse }.fits(observations)
+      and @position == Position.from_point(point)
+      and every observation in observations { observation.ray.faces(point) }
+  }
 }
 
 // Returns where two stations' lines cross, if that's ahead of both and at more than `min_crossing`.
@@ -51,25 +62,47 @@ fn facing_away(observations: [Observation], point: Vector) -> Int? {
   if observations[worst].ray.faces(point) { none } else { worst }
 }
 
-pub fn fuse(take lines: List<Line>, min_crossing: Angle) -> Fix? {
-  // A fix comes from some of the lines that were given, and two of those cross widely enough.
-  claim if result is some(fix) { has_crossing(fix.lines, min_crossing) }
-  claim if result is some(fix) {
-    every line in fix.lines { (old lines).has(line) }
-  }
+// The fix that uses every one of these lines. No other function makes a fix.
+pub fn fix_from(lines: [Line], min_crossing: Angle) -> Fix? {
+  claim if result is some(fix) { fix.lines == lines and has_crossing(lines, min_crossing) }
+  claim if result is some(fix) { fix.fits_its_lines() }
 
   start = try first_crossing(lines, min_crossing)
-  var observations = lines.map(line => line.observation()), kept = lines
-  loop {
-    estimate = try fit.best_fit(observations, start)
-    worst = facing_away(observations, estimate.point) else {
-      // The lines that crossed may have been left out since. Looking is slow, so it waits till now.
-      if first_crossing(kept, min_crossing) is none { return none }
-      position = Position.from_point(estimate.point)
-      return Fix { position, ellipse: estimate.ellipse, lines: kept }
-    }
+  observations = lines.map(line => line.observation())
+  Estimate { point, ellipse } = try fit.best_fit(observations, start)
+  if not observations.all(observation => observation.ray.faces(point)) { return none }
+  Fix { position: Position.from_point(point), ellipse, lines: copy lines }
+}
 
+// Leaves out the station that faces furthest away and fits the rest again, until all face the fit.
+fn lines_that_face(lines: [Line], start: Vector) -> List<Line> {
+  claim every line in result { lines.has(line) }
+
+  var observations = lines.map(line => line.observation()), kept = copy lines
+  while fit.best_fit(observations, start) is some(estimate)
+      and facing_away(observations, estimate.point) is some(worst) {
     _ = kept.remove(worst)
     _ = observations.remove(worst)
   }
+
+  kept
+}
+
+pub fn fuse(lines: [Line], min_crossing: Angle) -> Fix? {
+  // A fix comes from some of the lines that were given, and two of those cross widely enough.
+  claim if result is some(fix) { has_crossing(fix.lines, min_crossing) }
+  claim if result is some(fix) {
+    every line in fix.lines { lines.has(line) }
+  }
+
+  // Its position and ellipse are those of the lines that it lists, and owe nothing to any other.
+  claim if result is some(fix) {
+    fix.fits_its_lines() and fix_from(fix.lines, min_crossing) == fix
+  }
+
+  // No line is left out if they all give a fix together.
+  claim if fix_from(lines, min_crossing) is some(fix) { result == fix }
+
+  start = try first_crossing(lines, min_crossing)
+  fix_from(lines, min_crossing) else fix_from(lines_that_face(lines, start), min_crossing)
 }

@@ -42,6 +42,12 @@ test "a station that faces away from the fix is left out of it" {
   expect fix?.position == origin and fix?.lines == [west(900), south(0)]
 }
 
+test "a line's error sets how much it counts" {
+  // The other two lines pass 1.9 km apart, and equal errors would put the fix half way between.
+  steady = fuse([Line { ..east(2800), error: 200 }, west(900), south(0)], 150)
+  expect steady?.position.latitude is some(170..=180)
+}
+
 test "a station that's left out doesn't count toward the crossing" {
   expect fuse([west(900), east(2700), south(1800)], 150) is none
 }

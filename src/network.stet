@@ -199,6 +199,7 @@ fn recalibrate_all(
 pub fn Network.fix_at(edit self, frequency: Frequency, now: Moment) -> Fix? {
   claim result == @channels.get(frequency)?.fix
   claim if result is some(fix) { has_crossing(fix.lines, @rules.min_crossing) }
+  claim if result is some(fix) { fix.fits_its_lines() }
 
   // Each line is drawn from just the bearings that are now held for its station.
   claim if result is some(fix) {
