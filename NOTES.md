@@ -16,12 +16,14 @@
 6. A fix that is served is never stale: it's the one that the bearings held at that moment give.
 7. Nobody can report or recalibrate in another station's name.
 8. A fix's position and ellipse come from just the lines that it lists, and the fit has settled there.
+9. If two stations alone would give a fix, there is one, whatever the others report.
 
 ## Other rules that a user would notice
 - A station's bearings on a frequency are averaged into one line. If they're scattered by more than about 67 degrees, it has no line.
 - The fit weights each line by its station's accuracy, its scatter and its range, so near and steady stations count for more. The ellipse grows if three or more lines disagree by more than that explains.
 - The crossing angle is the smaller one where two lines meet, rounded to a tenth. So stations that face each other give no fix.
-- Lines have to cross ahead of both stations, within 10,000 km. A station that has the fix behind it is left out.
+- Lines have to cross ahead of both stations, within 10,000 km. While any station has the fit behind it, the one that faces furthest away is left out, and the rest are fitted again.
+- If the lines that remain don't cross, or their fit doesn't settle, the fix is from just two that do cross: the first such pair, with the stations in order of name.
 - Frequencies match only if they're equal to the hertz.
 - A bearing that's exactly as old as the window still counts. If the server's clock is set back, bearings that are then over 2 s ahead are dropped.
 - A bearing replaces one with the same station, frequency and time. Only a station's newest 600 on a frequency are kept.

@@ -36,13 +36,15 @@ pub fn crossing(a: Line, b: Line, min_crossing: Angle) -> Vector? {
 }
 
 pub spec fn has_crossing(lines: [Line], min_crossing: Angle) -> Bool {
-  any a in lines {
-    any b in lines { crossing(a, b, min_crossing) is not none }
+  any later in 0..lines.size {
+    any earlier in 0..later {
+      crossing(lines[later], lines[earlier], min_crossing) is not none
+    }
   }
 }
 
 fn first_crossing(lines: [Line], min_crossing: Angle) -> Vector? {
-  claim if result is not none { has_crossing(lines, min_crossing) }
+  claim (result is not none) == has_crossing(lines, min_crossing)
 
   for at, a in lines {
     for b in lines[..at] {
@@ -88,6 +90,34 @@ fn lines_that_face(lines: [Line], start: Vector) -> List<Line> {
   kept
 }
 
+// Whether some two of the lines would give a fix if they were the only ones.
+pub spec fn has_pair_with_fix(lines: [Line], min_crossing: Angle) -> Bool {
+  any later in 0..lines.size {
+    any earlier in 0..later {
+      pair_fix(lines[earlier], lines[later], min_crossing) is not none
+    }
+  }
+}
+
+pub fn pair_fix(a: Line, b: Line, min_crossing: Angle) -> Fix? { fix_from([a, b], min_crossing) }
+
+// A stray line can pull the fit behind a good station, so that the wrong one is left out and the
+// rest don't cross. This is the last resort then, or if the fit doesn't settle.
+fn first_pair_fix(lines: [Line], min_crossing: Angle) -> Fix? {
+  claim (result is not none) == has_pair_with_fix(lines, min_crossing)
+  claim if result is some(fix) {
+    fix_from(fix.lines, min_crossing) == fix and every line in fix.lines { lines.has(line) }
+  }
+
+  for at, later in lines {
+    for earlier in lines[..at] {
+      if pair_fix(earlier, later, min_crossing) is some(fix) { return fix }
+    }
+  }
+
+  none
+}
+
 pub fn fuse(lines: [Line], min_crossing: Angle) -> Fix? {
   // A fix comes from some of the lines that were given, and two of those cross widely enough.
   claim if result is some(fix) { has_crossing(fix.lines, min_crossing) }
@@ -103,6 +133,11 @@ pub fn fuse(lines: [Line], min_crossing: Angle) -> Fix? {
   // No line is left out if they all give a fix together.
   claim if fix_from(lines, min_crossing) is some(fix) { result == fix }
 
+  // No line can take away a fix that two others would give.
+  claim if has_pair_with_fix(lines, min_crossing) { result is not none }
+
   start = try first_crossing(lines, min_crossing)
-  fix_from(lines, min_crossing) else fix_from(lines_that_face(lines, start), min_crossing)
+  fix_from(lines, min_crossing)
+    else fix_from(lines_that_face(lines, start), min_crossing)
+    else first_pair_fix(lines, min_crossing)
 }

@@ -1,3 +1,4 @@
+import random
 import ./geodesy
 
 const origin = Position { latitude: 0, longitude: 0 }
@@ -48,6 +49,26 @@ test "a line's error sets how much it counts" {
   expect steady?.position.latitude is some(170..=180)
 }
 
+test "a station that points away can't take away the fix of two that cross" {
+  // The stray line pulls the fit behind one of the others, and that one faces furthest away.
+  north = line("north", 52.066056, 4.785861, 1165)
+  stray = line("stray", 52.199463, 4.769913, 2287)
+  southern = line("south", 51.821152, 5.030537, 3561)
+  expect fuse([north, southern, stray], 150)?.lines == [north, southern]
+}
+
+test "if the fit doesn't settle, the fix is from two lines that cross" {
+  lines = [
+    line("a", 51.913474, 5.163652, 620),
+    line("b", 52.007592, 5.030836, 2500),
+    line("c", 52.095796, 5.211751, 2331),
+  ]
+
+  start = first_crossing(lines, 150) else panic("they don't cross")
+  expect fit.best_fit(lines.map(Line.observation), start) is none
+  expect fuse(lines, 150)?.lines == [lines[1], lines[2]]
+}
+
 test "a station that's left out doesn't count toward the crossing" {
   expect fuse([west(900), east(2700), south(1800)], 150) is none
 }
@@ -75,18 +96,50 @@ test "a transmitter is found anywhere on Earth" {
 
 type Step = Int where -5 <= it <= 5
 
-test "any lines give either no fix, or one that its stations all face" (
-  rays: List<(Step, Step, Angle)>,
-) {
+fn lines_from(rays: [(Step, Step, Angle)]) -> List<Line> {
   var lines = List<Line>()
   for at, (north, east, angle) in rays {
     lines.push(line("s{at}", F64(north) / 100.0, F64(east) / 100.0, angle))
   }
 
-  fix = fuse(lines, 150) else return
+  lines
+}
+
+test "any lines give either no fix, or one that its stations all face" (
+  rays: List<(Step, Step, Angle)>,
+) {
+  fix = fuse(lines_from(rays), 150) else return
   expect fix.lines.size >= 2 and fix.ellipse.major >= fix.ellipse.minor > 0
   for used in fix.lines {
     miss = geodesy.azimuth(used.site, fix.position) - F64(used.angle) / 10.0
     expect miss.to_radians().cos() > -0.1  // The position is rounded, and may be a meter away.
   }
+}
+
+test "lines give a fix whenever two of them cross, whichever way round the two are taken" (
+  rays: List<(Step, Step, Angle)>,
+) {
+  lines = lines_from(rays)
+  has_pair = lines.any(a => lines.any(b => crossing(a, b, 150) is not none))
+  expect (fuse(lines, 150) is not none) == has_pair
+}
+
+test "two lines that cross give a fix where they cross, at any range and with any errors" {
+  var rng = random.new(7), count = 0
+  for _ in 0..20_000 {
+    reach = (10.0).pow(5.7 * rng.float() - 4.0)  // from 10 m to 5,000 km
+    lines = ["a", "b"].map(station => Line {
+      station,
+      site: Position.from_degrees(30.0 + reach * rng.float(), reach * rng.float()),
+      angle: rng.below(3600),
+      error: 1 + rng.below(900),
+    })
+
+    point = crossing(lines[0], lines[1], 0) else continue
+    fix = fuse(lines, 0) else panic("there's no fix")
+    expect geodesy.distance(fix.position, Position.from_point(point)) < 1.0
+    count += 1
+  }
+
+  expect count > 4000
 }
