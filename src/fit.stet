@@ -31,9 +31,11 @@ pub data Ellipse { major: Int, minor: Int, direction: Angle }
 
 pub data Estimate { point: Vector, ellipse: Ellipse }
 
-// The normal equations for a step east and north: a symmetric matrix and a gradient. `misfit` is
-// the weighted sum of squares before that step.
+// The normal equations for a step east and north from `point`: a symmetric matrix and a gradient.
+// `misfit` is the weighted sum of squares before that step.
 type Equations {
+  point: Vector,
+  compass: Compass,
   east_east: F64 = 0.0,
   east_north: F64 = 0.0,
   north_north: F64 = 0.0,
@@ -48,7 +50,7 @@ fn Equations.at(
   weight_of: fn(Observation) -> F64,
 ) -> Equations {
   compass = Compass.at(point)
-  var sums = Equations {}
+  var sums = Equations { point, compass }
   for observation in observations {
     weight = weight_of(observation)
     miss = observation.ray.normal.dot(point)
@@ -66,18 +68,17 @@ fn Equations.at(
 }
 
 fn Observation.weight_at(self, point: Vector) -> F64 {
-  range = max(@ray.origin.cross(point).length(), min_range)
-  1.0 / (@error * range).powi(2)
+  range_squared = max(@ray.origin.cross(point).length_squared(), min_range * min_range)
+  1.0 / (@error * @error * range_squared)
 }
 
 fn Equations.determinant(self) -> F64 { @east_east * @north_north - @east_north * @east_north }
 
 // Returns the point moved by the solution, or none if the lines are parallel there.
-fn Equations.improve(self, point: Vector) -> Vector? {
-  Compass { east, north } = Compass.at(point)
+fn Equations.improve(self) -> Vector? {
   eastward = (@east_north * @north - @north_north * @east) / @determinant()
   northward = (@east_north * @east - @east_east * @north) / @determinant()
-  (point + east.scale(eastward) + north.scale(northward)).normalize()
+  (@point + @compass.east.scale(eastward) + @compass.north.scale(northward)).normalize()
 }
 
 // Returns none if the lines are parallel, so that the ellipse has no end.
@@ -102,7 +103,7 @@ fn weighted_equations(point: Vector, observations: [Observation]) -> Equations {
 
 // One round: the point that fits best if the lines are weighted by their ranges from `point`.
 fn refit(observations: [Observation], point: Vector) -> Vector? {
-  weighted_equations(point, observations).improve(point)
+  weighted_equations(point, observations).improve()
 }
 
 // Whether one more round would move the point by less than a centimeter.
@@ -170,7 +171,7 @@ pub fn best_fit(observations: [Observation], start: Vector) -> Estimate? {
   claim if result is some(estimate) { estimate.fits(observations) }
 
   // A first round with equal weights keeps the result from depending on that guess.
-  rough = try Equations.at(start, observations, _ => 1.0).improve(start)
+  rough = try Equations.at(start, observations, _ => 1.0).improve()
   var point = try settle(observations, rough)
 
   // The opposite point on the Earth fits just as well, and a distant start can lead to that one.

@@ -30,9 +30,12 @@ pub fn crossing(a: Line, b: Line, min_crossing: Angle) -> Vector? {
   claim if result is not none { a.station != b.station }
   claim if result is not none { a.ray().crossing_angle(b.ray()) > min_crossing }
 
-  if a.station == b.station { return none }
-  (ray_a, ray_b) = (a.ray(), b.ray())
-  if ray_a.crossing_angle(ray_b) > min_crossing { ray_a.meeting_point(ray_b) } else { none }
+  if a.station == b.station { none } else { wide_crossing(a.ray(), b.ray(), min_crossing) }
+}
+
+fn wide_crossing(a: Ray, b: Ray, min_crossing: Angle) -> Vector? {
+  point = try a.meeting_point(b)
+  if a.crossing_angle(b) > min_crossing { point } else { none }
 }
 
 pub spec fn has_crossing(lines: [Line], min_crossing: Angle) -> Bool {
@@ -46,10 +49,23 @@ pub spec fn has_crossing(lines: [Line], min_crossing: Angle) -> Bool {
 fn first_crossing(lines: [Line], min_crossing: Angle) -> Vector? {
   claim (result is not none) == has_crossing(lines, min_crossing)
 
-  for at, a in lines {
-    for b in lines[..at] {
-      if crossing(a, b, min_crossing) is some(point) { return point }
+  // Drawing a ray is the slow part, so each is drawn once.
+  var rays = List<Ray>()
+  for later, line in lines {
+    invariant rays.size == later and every at in 0..later { identical(rays[at], lines[at].ray()) }
+    invariant every a in 0..later {
+      every b in 0..a { crossing(lines[a], lines[b], min_crossing) is none }
     }
+
+    ray = line.ray()
+    for earlier in 0..later {
+      invariant every b in 0..earlier { crossing(line, lines[b], min_crossing) is none }
+
+      if line.station == lines[earlier].station { continue }
+      if wide_crossing(ray, rays[earlier], min_crossing) is some(point) { return point }
+    }
+
+    rays.push(ray)
   }
 
   none

@@ -94,6 +94,11 @@ test "a transmitter is found anywhere on Earth" {
   expect fix.lines.size == 3 and geodesy.distance(truth, fix.position) < 150.0 * reach
 }
 
+test "a transmitter is found at a pole" {
+  lines = [line("a", 89.0, 0.0, 0), line("b", 89.0, 90.0, 0), line("c", 88.0, -135.0, 0)]
+  expect fuse(lines, 150)?.position.latitude == 90_000_000
+}
+
 type Step = Int where -5 <= it <= 5
 
 fn lines_from(rays: [(Step, Step, Angle)]) -> List<Line> {

@@ -46,8 +46,8 @@ pub fn unit(vector: Vector) -> Vector { vector.scale(1.0 / vector.length()) }
 pub data Compass { east: Vector, north: Vector }
 
 pub fn Compass.at(point: Vector) -> Compass {
-  longitude = point.y.atan2(point.x)
-  east = Vec3 { x: -longitude.sin(), y: longitude.cos(), z: 0.0 }
+  // At a pole, any direction will do for east.
+  east = Vec3 { x: -point.y, y: point.x, z: 0.0 }.normalize() else Vec3 { x: 0.0, y: 1.0, z: 0.0 }
   Compass { east, north: point.cross(east) }
 }
 
