@@ -3,7 +3,7 @@ import ./angle { Angle }
 import ./calibration { Bearing, Recalibration }
 import ./fix { Fix, Line, fuse }
 import ./stations { Station }
-import ./track { Track, max_bearings }
+import ./track { Track, keeps_newest, max_bearings }
 import ./window { Window }
 
 pub type Channel {
@@ -14,6 +14,7 @@ pub type Channel {
   // The fix is never stale.
   claim @fix == fuse(lines_of(@tracks), @min_crossing)
   claim every name, track in @tracks { track.station.name == name }
+  claim every _, track in @tracks { not track.bearings.is_empty() }
 
 pub spec fn Channel.held(self, name: Text) -> [Bearing] {
   if @tracks.get(name) is some(track) { track.bearings } else { [] }
@@ -47,6 +48,8 @@ pub fn Channel.add(edit self, station: Station, bearing: Bearing) {
   claim every held in @held(station.name) {
     held == bearing or (old self).held(station.name).has(held)
   }
+
+  claim keeps_newest((old self).held(station.name), bearing, @held(station.name))
 
   @tracks.get_or_insert_by(station.name, () => Track(station)).add(bearing)
   @fix = fuse(lines_of(@tracks), @min_crossing)

@@ -4,7 +4,7 @@ import ./calibration { Bearing, Calibration, Number, Recalibration }
 import ./channel { Channel }
 import ./fix { Fix, has_crossing }
 import ./stations { Station }
-import ./track { max_bearings, mean_line }
+import ./track { keeps_newest, max_bearings, mean_line }
 import ./window { Window }
 
 // Each station has its own quota, so that one which goes wrong can't crowd out the others.
@@ -54,6 +54,30 @@ spec fn Network.correction_of(self, name: Text) -> Correction? {
   (try @members.get(name)).calibration.correction
 }
 
+// How a bearing reads in its station's current calibration: as it came, or turned by the one
+// recalibration that overtook it.
+spec fn Network.reading_of(self, name: Text, bearing: Bearing) -> Bearing? {
+  Calibration { number, since, correction } = (try @members.get(name)).calibration
+  if bearing.calibration == number { return bearing }
+  if bearing.calibration + 1 != number or bearing.time > since { return none }
+  Bearing { ..bearing, angle: angle.turn(bearing.angle, try correction), calibration: number }
+}
+
+spec fn Network.is_timely(self, time: Moment, now: Moment) -> Bool {
+  -2_000_000 <= now.micros() - time.micros() <= @rules.window.micros()
+}
+
+spec fn Network.is_within_quota(self, name: Text, frequency: Frequency) -> Bool {
+  opaque
+
+  not @held(name, frequency).is_empty()
+    or @channels.count((_, channel) => not channel.held(name).is_empty()) < 256
+}
+
+spec fn Network.is_silent(self, name: Text) -> Bool {
+  every _, channel in @channels { channel.held(name).is_empty() }
+}
+
 pub fn Network.new(stations: [Station], rules: Rules) -> Network {
   Network { rules, members: Map.of(stations, station => (station.name, Member { station })) }
 }
@@ -65,6 +89,12 @@ fn Network.frequency_count(self, name: Str) -> Int {
 }
 
 fn Network.has_room(self, name: Str, frequency: Frequency) -> Bool {
+  claim result == @is_within_quota(name, frequency)
+
+  prove every _, channel in @channels {
+    channel.tracks.has(name) == not channel.held(name).is_empty()
+  }
+
   (@channels.get(frequency) is some(channel) and channel.tracks.has(name))
     or @frequency_count(name) < max_frequencies_per_station
 }
@@ -73,6 +103,8 @@ fn Network.has_room(self, name: Str, frequency: Frequency) -> Bool {
 // for its number. That gets the two back in step after either one restarts. The time keeps a late
 // datagram from taking the number back.
 fn Network.may_renumber(self, name: Str, current: Calibration, time: Moment) -> Bool {
+  claim result == (time > current.since and @is_silent(name))
+
   time > current.since and not @channels.any((_, channel) => channel.tracks.has(name))
 }
 
@@ -83,6 +115,22 @@ fn Network.may_skip_to(self, name: Str, current: Calibration, next: Recalibratio
 
 pub fn Network.report(edit self, name: Str, frequency: Frequency, bearing: Bearing, now: Moment)
     fails Refusal {
+  spec reading = (old self).reading_of(name, bearing)
+
+  // A bearing is accepted just when it's a listed station's, in time, within that station's quota,
+  // and either in a calibration that the server can read, or the news of another one.
+  claim succeeds
+    == ((old @members).get(name) is some(member)
+      and (old self).is_timely(bearing.time, now)
+      and (old self).is_within_quota(name, frequency)
+      and (reading is not none
+        or ((old self).is_silent(name) and bearing.time > member.calibration.since)))
+
+  // It's held with the station's others on that frequency, up to the newest 600.
+  claim if succeeds {
+    keeps_newest((old self).held(name, frequency), reading else bearing, @held(name, frequency))
+  }
+
   // A report changes at most its own station's bearings on its own frequency.
   claim every other: Text, elsewhere: Frequency {
     (succeeds and other == name and elsewhere == frequency)

@@ -55,12 +55,25 @@ pub fn mean_line(station: Station, bearings: [Bearing]) -> Line? {
 
 pub fn Track.new(take station: Station) -> Track { Track { station } }
 
+// Whether `after` has the new bearing, and each one from before that it didn't replace. The only
+// excuse for lacking one is to be full of newer ones.
+pub spec fn keeps_newest(before: [Bearing], added: Bearing, after: [Bearing]) -> Bool {
+  (after.has(added) or is_full_after(after, added.time)) and every held in before {
+    held.time == added.time or after.has(held) or is_full_after(after, held.time)
+  }
+}
+
+spec fn is_full_after(bearings: [Bearing], time: Moment) -> Bool {
+  bearings.size == 600 and every bearing in bearings { bearing.time > time }
+}
+
 // A bearing replaces one with the same time, so a repeated datagram counts once. A full track drops
 // its oldest.
 pub fn Track.add(edit self, bearing: Bearing) {
   claim @station == old @station
   claim every held in @bearings { held == bearing or (old @bearings).has(held) }
   claim if (old @bearings).size < max_bearings { @bearings.has(bearing) }
+  claim keeps_newest(old @bearings, bearing, @bearings)
 
   at = @bearings.find_where(held => held.time >= bearing.time) else @bearings.size
   if at < @bearings.size and @bearings[at].time == bearing.time {
