@@ -1,7 +1,7 @@
 // Every station's track on one frequency, and the fix that they give.
 import ./angle { Angle }
 import ./calibration { Bearing, Recalibration }
-import ./fix { Fix, Line, fuse }
+import ./fix { Fix, Line, fuse, give_a_fix }
 import ./stations { Station }
 import ./track { Track, keeps_newest, max_bearings }
 import ./window { Window }
@@ -15,15 +15,29 @@ pub type Channel {
   claim @fix == fuse(lines_of(@tracks), @min_crossing)
   claim every name, track in @tracks { track.station.name == name }
   claim every _, track in @tracks { not track.bearings.is_empty() }
+  // There is a fix if any two stations' lines would give one.
+  claim every _, one in @tracks {
+    every _, other in @tracks {
+      if one.line is some(a) and other.line is some(b) and give_a_fix(a, b, @min_crossing) {
+        @fix is not none
+      }
+    }
+  }
 
 pub spec fn Channel.held(self, name: Text) -> [Bearing] {
   if @tracks.get(name) is some(track) { track.bearings } else { [] }
 }
 
+pub fn Channel.lines(self) -> List<Line> { lines_of(@tracks) }
+
 // They're sorted so that a fix doesn't depend on which station was heard first.
 fn lines_of(tracks: Map<Text, Track>) -> List<Line> {
   claim every line in result {
     tracks.get(line.station) is some(track) and track.line == line
+  }
+
+  claim every _, track in tracks {
+    if track.line is some(line) { result.has(line) }
   }
 
   require every name, track in tracks { track.station.name == name }
@@ -63,8 +77,12 @@ pub fn Channel.is_within(self, window: Window) -> Bool {
   @tracks.all((_, track) => track.is_within(window))
 }
 
+pub spec fn Channel.keeps_stations_of(self, before: Channel) -> Bool {
+  every name, track in @tracks { before.tracks.get(name)?.station == track.station }
+}
+
 pub fn Channel.expire(edit self, window: Window) {
-  claim @min_crossing == old @min_crossing
+  claim @min_crossing == old @min_crossing and @keeps_stations_of(old self)
   claim every name: Text {
     @held(name) == (old self).held(name).filter(bearing => window.has(bearing.time))
   }
@@ -82,6 +100,7 @@ pub spec fn Channel.is_recalibrated_from(
   recalibration: Recalibration,
 ) -> Bool {
   @min_crossing == before.min_crossing
+    and @keeps_stations_of(before)
     and @held(name) == before.held(name).map(bearing => recalibration.apply_to(bearing))
     and every other: Text { other == name or @held(other) == before.held(other) }
 }

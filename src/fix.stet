@@ -107,7 +107,7 @@ fn lines_that_face(lines: [Line], start: Vector) -> List<Line> {
 }
 
 // Whether some two of the lines would give a fix if they were the only ones.
-pub spec fn has_pair_with_fix(lines: [Line], min_crossing: Angle) -> Bool {
+spec fn has_pair_with_fix(lines: [Line], min_crossing: Angle) -> Bool {
   any later in 0..lines.size {
     any earlier in 0..later {
       pair_fix(lines[earlier], lines[later], min_crossing) is not none
@@ -115,7 +115,12 @@ pub spec fn has_pair_with_fix(lines: [Line], min_crossing: Angle) -> Bool {
   }
 }
 
-pub fn pair_fix(a: Line, b: Line, min_crossing: Angle) -> Fix? { fix_from([a, b], min_crossing) }
+// The same for two lines, whichever comes first.
+pub spec fn give_a_fix(a: Line, b: Line, min_crossing: Angle) -> Bool {
+  pair_fix(a, b, min_crossing) is not none and pair_fix(b, a, min_crossing) is not none
+}
+
+fn pair_fix(a: Line, b: Line, min_crossing: Angle) -> Fix? { fix_from([a, b], min_crossing) }
 
 // A stray line can pull the fit behind a good station, so that the wrong one is left out and the
 // rest don't cross. This is the last resort then, or if the fit doesn't settle.
@@ -150,7 +155,11 @@ pub fn fuse(lines: [Line], min_crossing: Angle) -> Fix? {
   claim if fix_from(lines, min_crossing) is some(fix) { result == fix }
 
   // No line can take away a fix that two others would give.
-  claim if has_pair_with_fix(lines, min_crossing) { result is not none }
+  claim every a in lines {
+    every b in lines {
+      if give_a_fix(a, b, min_crossing) { result is not none }
+    }
+  }
 
   start = try first_crossing(lines, min_crossing)
   fix_from(lines, min_crossing)

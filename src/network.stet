@@ -2,7 +2,7 @@
 import ./angle { Angle, Correction }
 import ./calibration { Bearing, Calibration, Number, Recalibration }
 import ./channel { Channel }
-import ./fix { Fix, has_crossing }
+import ./fix { Fix, Line, fix_from, give_a_fix, has_crossing }
 import ./stations { Station }
 import ./track { keeps_newest, max_bearings, mean_line }
 import ./window { Window }
@@ -42,9 +42,18 @@ pub type Network {
   }
   claim every _, channel in @channels { channel.min_crossing == @rules.min_crossing }
   claim every name, member in @members { member.station.name == name }
+  // Each line starts where the operator put its station.
+  claim every _, channel in @channels {
+    every name, track in channel.tracks { @members.get(name)?.station == track.station }
+  }
 
 spec fn Network.held(self, name: Text, frequency: Frequency) -> [Bearing] {
   if @channels.get(frequency) is some(channel) { channel.held(name) } else { [] }
+}
+
+// The line that a listed station's held bearings add up to.
+spec fn Network.line_of(self, name: Text, frequency: Frequency) -> Line? {
+  mean_line((try @members.get(name)).station, @held(name, frequency))
 }
 
 spec fn Network.number_of(self, name: Text) -> Number? { @members.get(name)?.calibration.number }
@@ -251,13 +260,25 @@ pub fn Network.fix_at(edit self, frequency: Frequency, now: Moment) -> Fix? {
 
   // Each line is drawn from just the bearings that are now held for its station.
   claim if result is some(fix) {
-    every line in fix.lines {
-      @channels[frequency].tracks.get(line.station) is some(track)
-        and mean_line(track.station, @held(line.station, frequency)) == line
+    every line in fix.lines { @line_of(line.station, frequency) == line }
+  }
+
+  // There is a fix if any two stations' lines would give one.
+  claim every one: Text, other: Text {
+    if @line_of(one, frequency) is some(a) and @line_of(other, frequency) is some(b) {
+      if give_a_fix(a, b, @rules.min_crossing) { result is not none }
     }
   }
 
-  // None of those is too old, or in any calibration but the station's current one.
+  // It uses every station's line, if they give a fix together.
+  claim if @channels.get(frequency) is some(channel)
+      and fix_from(channel.lines(), @rules.min_crossing) is some(fix) {
+    result == fix and every name: Text {
+      if @line_of(name, frequency) is some(line) { fix.lines.has(line) }
+    }
+  }
+
+  // No held bearing is too old, or in any calibration but the station's current one.
   claim every name: Text {
     every bearing in @held(name, frequency) {
       now.micros() - bearing.time.micros() <= @rules.window.micros()
@@ -274,6 +295,7 @@ pub fn Network.fix_at(edit self, frequency: Frequency, now: Moment) -> Fix? {
   window = @window(now)
   edit channel = @channels.get(frequency) else return none
   channel.expire(window)
+  prove every name: Text { @line_of(name, frequency) == channel.tracks.get(name)?.line }
   channel.fix
 }
 
