@@ -12,6 +12,10 @@ import ./network { Network, Rules }
 import ./relay { Fusion, Watchers }
 import ./stations
 
+// `relay.answer` checks the sender's token, and nothing else may act in anybody's name.
+claim never uses Fusion.report except [relay.answer]
+claim never uses Fusion.recalibrate except [relay.answer]
+
 type WindowLength = Duration where it > 0s, "must be longer than 0s"
 type Degrees = Int where 0 <= it < 90
 

@@ -286,6 +286,29 @@ test "nobody recalibrates another station" {
   })
 }
 
+test "without its own token a sender learns nothing, not even which names there are" {
+  with_server(() => {
+    since = checkpoint()
+    now = Clock.now().ms()
+    for name in ["west", "map", "nobody"] {
+      for token in [token_of("east"), token_of("nobody"), "{token_of(name)}0"] {
+        for (verb, arguments) in [
+          ("bearing", "7000 {now} 900 0"),
+          ("bearing", "malformed"),
+          ("recalibrate", "1 {now} 50"),
+          ("query", "7000"),
+          ("watch", "7000"),
+          ("unwatch", "7000"),
+        ] {
+          expect exchange("east", "{verb} {name} {token} {arguments}") == "denied\n"
+        }
+      }
+    }
+
+    expect since.log_lines().is_empty()
+  })
+}
+
 test "a request with a bad argument is malformed" {
   with_server(() => {
     now = Clock.now().ms()

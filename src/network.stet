@@ -87,6 +87,13 @@ spec fn Network.is_silent(self, name: Text) -> Bool {
   every _, channel in @channels { channel.held(name).is_empty() }
 }
 
+// Whether every other station has the same place and calibration as before.
+spec fn Network.has_other_members_of(self, before: Network, name: Text) -> Bool {
+  every other: Text {
+    other == name or @members.get(other) == before.members.get(other)
+  }
+}
+
 pub fn Network.new(stations: [Station], rules: Rules) -> Network {
   Network { rules, members: Map.of(stations, station => (station.name, Member { station })) }
 }
@@ -146,6 +153,8 @@ pub fn Network.report(edit self, name: Str, frequency: Frequency, bearing: Beari
       or @held(other, elsewhere) == (old self).held(other, elsewhere)
   }
 
+  claim @has_other_members_of(old self, name)
+  claim if fails or reading is not none { identical(@members, old @members) }
   claim @correction_of(name) is none or @correction_of(name) == (old self).correction_of(name)
 
   // A bearing that's accepted is held, unless its track was full.
@@ -205,6 +214,9 @@ pub fn Network.recalibrate(
       }
   }
 
+  claim @has_other_members_of(old self, name)
+  claim if fails { identical(self, old self) }
+
   current = (@members.get(name) else fail :not_a_station).calibration
   if recalibration.time > @window(now).latest { fail :in_the_future }
   if current == recalibration.outcome() { return :repeated }
@@ -254,6 +266,7 @@ fn recalibrate_all(
 
 // This is the only way to read a fix, so none is served with bearings that have left the window.
 pub fn Network.fix_at(edit self, frequency: Frequency, now: Moment) -> Fix? {
+  claim identical(@members, old @members)
   claim result == @channels.get(frequency)?.fix
   claim if result is some(fix) { has_crossing(fix.lines, @rules.min_crossing) }
   claim if result is some(fix) { fix.fits_its_lines() }
@@ -301,6 +314,7 @@ pub fn Network.fix_at(edit self, frequency: Frequency, now: Moment) -> Fix? {
 
 // Frees the memory and the quota of bearings that have left the window.
 pub fn Network.expire(edit self, now: Moment) {
+  claim identical(@members, old @members)
   claim every name: Text, frequency: Frequency {
     @held(name, frequency) == (old self).held(name, frequency)
       .filter(bearing => Window.ending_at(now, @rules.window).has(bearing.time))

@@ -67,7 +67,47 @@ fn answer_requests(socket: Socket, tokens: Tokens) {
   }
 }
 
+// Whether the datagram gives this name, and `tokens` was found to list its token under that name.
+spec fn is_signed_by(datagram: [u8], name: Str, tokens: Tokens) -> Bool {
+  protocol.open(datagram) is some(envelope)
+    and envelope.sender == name
+    and any auth.verify_token_text(token, known) returned owner {
+      token == envelope.token and identical(known, tokens) and owner?.subject == name
+    }
+}
+
+spec fn request_in(datagram: [u8]) -> Request? { (try protocol.open(datagram)).request() }
+
+spec fn is_passed_on(request: Request?) -> Bool {
+  (request is not some(:bearing(_, _)) or Fusion.report called)
+    and (request is not some(:recalibrate(_)) or Fusion.recalibrate called)
+}
+
 fn answer(datagram: [u8], peer: Peer, tokens: Tokens) -> Text? {
+  // Nothing is done in a name unless the datagram has that name's token, and asks for just that.
+  claim before Fusion.report(name, frequency, bearing, _) {
+    is_signed_by(datagram, name, tokens) and request_in(datagram) == :bearing(frequency, bearing)
+  }
+
+  claim before Fusion.recalibrate(name, recalibration, _) {
+    is_signed_by(datagram, name, tokens) and request_in(datagram) == :recalibrate(recalibration)
+  }
+
+  claim before Watchers.watch(name, _, _, _) { is_signed_by(datagram, name, tokens) }
+  claim before Watchers.unwatch(name, _, _) { is_signed_by(datagram, name, tokens) }
+
+  // Without its own token, a sender gets the same reply whatever names and tokens there are.
+  claim match protocol.open(datagram) {
+    none => result is none
+    some(envelope) => is_signed_by(datagram, envelope.sender, tokens) or result == protocol.denied
+  }
+
+  // With it, a bearing or a recalibration is always passed on.
+  claim if protocol.open(datagram) is some(envelope) {
+    auth.verify_token_text(envelope.token, _) called
+      and (not is_signed_by(datagram, envelope.sender, tokens) or is_passed_on(envelope.request()))
+  }
+
   envelope = try protocol.open(datagram)
   owner = auth.verify_token_text(envelope.token, tokens) else return protocol.denied
   if owner.subject != envelope.sender { return protocol.denied }
