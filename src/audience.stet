@@ -17,6 +17,8 @@ pub data Notice { peer: Peer, sequence: Int, frequency: Frequency, fix: Fix? }
 type Watch { client: Text, until: MonotonicTime, told: Fix? = none }
 
 pub type Audience { sequence: Int, watches: Map<(Peer, Frequency), Watch> = Map() }
+  // No number is used twice, since `tell` gives out each one as it's reached.
+  claim every method { @sequence >= old @sequence }
 
 // Counting from the time in microseconds keeps the sequence rising across a restart.
 pub fn Audience.new(now: Moment) -> Audience { Audience { sequence: now.micros() } }
@@ -45,20 +47,66 @@ pub fn Audience.expire(edit self, now: MonotonicTime) {
 }
 
 pub fn Audience.frequencies(self) -> List<Frequency> {
+  claim every key, _ in @watches { result.has(key.1) }
+
   Set.of(@watches.map(((_, frequency), _) => frequency)).keys()
 }
 
 // Makes a notice for one peer, who may or may not be watching.
 pub fn Audience.tell(edit self, peer: Peer, frequency: Frequency, fix: Fix?) -> Notice {
+  claim result.peer == peer and result.frequency == frequency and result.fix == fix
+  claim old @sequence < result.sequence and result.sequence == @sequence
+  claim every key: (Peer, Frequency) {
+    if key == (peer, frequency) and (old @watches).get(key) is some(watch) {
+      @watches.get(key) == Watch { ..watch, told: fix }
+    } else {
+      @watches.get(key) == (old @watches).get(key)
+    }
+  }
+
   if edit @watches.get((peer, frequency)) is some(watch) { watch.told = fix }
   @sequence += 1
   Notice { peer, sequence: @sequence, frequency, fix }
 }
 
+spec fn Audience.is_due(self, key: (Peer, Frequency), fixes: Map<Frequency, Fix?>) -> Bool {
+  @watches.get(key) is some(watch) and fixes.get(key.1) is some(fix) and watch.told != fix
+}
+
 // Makes a notice for each watcher of these frequencies who was last told something else.
 pub fn Audience.announce(edit self, fixes: Map<Frequency, Fix?>) -> List<Notice> {
+  // Each notice goes to a watcher of its frequency, and has that frequency's fix.
+  claim every notice in result {
+    (old @watches).has((notice.peer, notice.frequency))
+      and fixes.get(notice.frequency) is some(fix)
+      and notice.fix == fix
+  }
+
+  // Their numbers rise, from above all earlier ones.
+  claim every at, notice in result {
+    old @sequence < notice.sequence <= @sequence
+      and every earlier in result[..at] { earlier.sequence < notice.sequence }
+  }
+
+  // No watcher misses a change, or is told of it again next time.
+  claim every key, _ in old @watches { @watches.has(key) and not @is_due(key, fixes) }
+  claim every key, _ in old @watches {
+    if (old self).is_due(key, fixes) {
+      any notice in result { (notice.peer, notice.frequency) == key }
+    }
+  }
+
   var notices = List<Notice>()
-  for (peer, frequency) in @watches.keys() {
+  keys = @watches.keys()
+  for at, (peer, frequency) in keys {
+    invariant every key in keys[at..] { @watches.get(key) == (old @watches).get(key) }
+    invariant every key in keys[..at] { @watches.has(key) and not @is_due(key, fixes) }
+    invariant every key in keys[..at] {
+      if (old self).is_due(key, fixes) {
+        any notice in notices { (notice.peer, notice.frequency) == key }
+      }
+    }
+
     if fixes.get(frequency) is some(fix) and not @was_told(peer, frequency, fix) {
       notices.push(@tell(peer, frequency, fix))
     }

@@ -33,14 +33,38 @@ fn send(socket: Socket, peer: Peer, text: Str) {
 }
 
 fn push_fixes(socket: Socket) {
+  // Each push is a notice of the latest round, and goes to that notice's peer.
+  claim before Udp.reply(_, peer, text) {
+    last due_notices() returned notices and any notice in notices {
+      notice.peer == peer and text == protocol.describe(notice).bytes
+    }
+  }
+
   while tasks.sleep(push_interval) is :woke {
     for notice in due_notices() { send(socket, notice.peer, protocol.describe(notice)) }
   }
 }
 
+// Whether this is the fix that was read for the frequency, at the clock's latest time.
+spec fn is_current(frequency: Frequency, fix: Fix?) -> Bool {
+  last Clock.now() returned now
+    and any Fusion.fix_at(asked, time) returned found {
+      asked == frequency and time == now and found == fix
+    }
+}
+
 // All the fixes are read in one step, so a round of pushes has all of a recalibration or none of
-// it.
-fn due_notices() -> List<Notice> {
+// it. These ports never wait, so no newer fix can be given a lower sequence number meanwhile.
+fn due_notices() -> List<Notice> uses Clock, Fusion, Watchers {
+  // What's announced is the current fix of each frequency that's watched, and nothing else.
+  claim before Watchers.announce(fixes) {
+    (every frequency, fix in fixes { is_current(frequency, fix) })
+      and last Watchers.frequencies() returned watched
+      and every frequency in watched { fixes.has(frequency) }
+  }
+
+  claim last Watchers.announce(_) returned notices and identical(notices, result)
+
   Watchers.expire(Clock.monotonic())
   watched = Watchers.frequencies()
   now = Clock.now()
@@ -53,6 +77,11 @@ fn due_notices() -> List<Notice> {
 }
 
 fn answer_requests(socket: Socket, tokens: Tokens) {
+  // A reply is the answer to the latest datagram, and goes to its sender.
+  claim before Udp.reply(_, peer, text) {
+    last answer(_, sender, _) returned reply and sender == peer and reply?.bytes == text
+  }
+
   loop {
     var datagram = List<u8>()
     received = tasks.limit_waits(receive_timeout, () => {
@@ -81,6 +110,7 @@ spec fn request_in(datagram: [u8]) -> Request? { (try protocol.open(datagram)).r
 spec fn is_passed_on(request: Request?) -> Bool {
   (request is not some(:bearing(_, _)) or Fusion.report called)
     and (request is not some(:recalibrate(_)) or Fusion.recalibrate called)
+    and (request is not some(:query(_)) or Watchers.tell called)
 }
 
 fn answer(datagram: [u8], peer: Peer, tokens: Tokens) -> Text? {
@@ -96,13 +126,22 @@ fn answer(datagram: [u8], peer: Peer, tokens: Tokens) -> Text? {
   claim before Watchers.watch(name, _, _, _) { is_signed_by(datagram, name, tokens) }
   claim before Watchers.unwatch(name, _, _) { is_signed_by(datagram, name, tokens) }
 
+  // A query or a watch is answered with the current fix of the frequency that it names.
+  claim before Watchers.tell(to, frequency, fix) {
+    to == peer
+      and is_current(frequency, fix)
+      and (request_in(datagram) == :query(frequency) or request_in(datagram) == :watch(frequency))
+  }
+
+  claim every Watchers.tell(_, _, _) returned notice { result == protocol.describe(notice) }
+
   // Without its own token, a sender gets the same reply whatever names and tokens there are.
   claim match protocol.open(datagram) {
     none => result is none
     some(envelope) => is_signed_by(datagram, envelope.sender, tokens) or result == protocol.denied
   }
 
-  // With it, a bearing or a recalibration is always passed on.
+  // With it, a bearing, a recalibration or a query is always passed on.
   claim if protocol.open(datagram) is some(envelope) {
     auth.verify_token_text(envelope.token, _) called
       and (not is_signed_by(datagram, envelope.sender, tokens) or is_passed_on(envelope.request()))
@@ -136,7 +175,8 @@ fn carry_out(request: Request, sender: Str, peer: Peer) -> Text {
   request.accepted()
 }
 
-fn current_fix(peer: Peer, frequency: Frequency, now: Moment) -> Text {
+// As in `due_notices`, nothing waits between reading the fix and numbering it.
+fn current_fix(peer: Peer, frequency: Frequency, now: Moment) -> Text uses Fusion, Watchers {
   protocol.describe(Watchers.tell(peer, frequency, Fusion.fix_at(frequency, now)))
 }
 
