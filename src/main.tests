@@ -2,6 +2,8 @@
 import server/scenarios {
   checkpoint, send_sigterm, start, move_clock, udp_connect_to, wait, write_bytes,
 }
+import ./geodesy
+import ./sphere { Position }
 
 with scenarios
 
@@ -346,5 +348,138 @@ test "the server stops when it's told to" {
     since = checkpoint()
     send_sigterm()
     expect since.exit_codes() == [0] and checkpoint().at - since.at < 1000
+  })
+}
+
+// Every bearing stays within 20 degrees of `toward_origin`, so two lines always give a fix.
+table Reporter | site: Position                                | toward_origin: Int {
+  west         | Position { latitude: 0, longitude: -100_000 } | 900
+  south        | Position { latitude: -100_000, longitude: 0 } | 0
+}
+
+type Frequency = Int where 7000 <= it <= 7001
+type Offset = Int where -100 <= it <= 100
+
+type Action =
+  | hear(Reporter, Frequency, Offset)
+  | hear_both(Frequency, Offset, Offset)
+  | turn(Reporter)
+  | turn_before_hearing(Reporter, Frequency, Offset)  // The recalibration overtakes the bearing.
+  | pause
+
+type Actions = List<Action> where it.size <= 20
+
+data Heard { reporter: Reporter, frequency: Int, time: Int, offset: Int }
+
+// A plain list of all that the stations have said.
+type Model { heard: List<Heard> = [], calibrations: [Int; 2] = [0, 0] }
+
+// Actions come on whole seconds, so no bearing leaves this window while the fixes are compared.
+const model_window_ms = 4900
+
+fn Model.hear(edit self, heard: Heard, calibration: Int) {
+  Heard { reporter, frequency, time, offset } = heard
+  angle = (reporter.toward_origin + offset).floor_mod(3600)
+  expect send(reporter.name, "bearing", "{frequency} {time} {angle} {calibration}")
+    == "ok bearing {frequency} {time}\n"
+
+  @heard.push(heard)
+}
+
+fn Model.hear_now(edit self, reporter: Reporter, frequency: Int, offset: Int) {
+  @hear(Heard { reporter, frequency, time: Clock.now().ms(), offset }, @calibrations[Int(reporter)])
+}
+
+fn correction_numbered(number: Int) -> Int {
+  if number % 2 == 1 { 73 } else { -73 }
+}
+
+fn Model.turn(edit self, reporter: Reporter) {
+  @calibrations[Int(reporter)] += 1
+  number = @calibrations[Int(reporter)]
+  recalibrate(reporter.name, number, correction_numbered(number))
+  for edit heard in @heard {
+    if heard.reporter == reporter { heard.offset += correction_numbered(number) }
+  }
+}
+
+fn Model.take(edit self, action: Action) {
+  match action {
+    :hear(reporter, frequency, offset) => @hear_now(reporter, frequency, offset)
+    :hear_both(frequency, west, south) => {
+      @hear_now(:west, frequency, west)
+      @hear_now(:south, frequency, south)
+    }
+    :turn(reporter) => @turn(reporter)
+    :turn_before_hearing(reporter, frequency, offset) => {
+      (time, before) = (Clock.now().ms(), @calibrations[Int(reporter)])
+      @turn(reporter)
+      @hear(Heard { reporter, frequency, time, offset }, before)
+      @heard[@heard.size - 1].offset += correction_numbered(before + 1)
+    }
+    :pause => {}
+  }
+}
+
+// In degrees from true north.
+fn Model.mean(self, reporter: Reporter, frequency: Int) -> F64? {
+  now = Clock.now().ms()
+  angles = @heard
+    .filter(heard => heard.reporter == reporter and heard.frequency == frequency)
+    .filter(heard => now - heard.time <= model_window_ms)
+    .map(heard => (F64(reporter.toward_origin + heard.offset) / 10.0).to_radians())
+
+  if angles.is_empty() { return none }
+  angles.sum(angle => angle.sin()).atan2(angles.sum(angle => angle.cos())).to_degrees()
+}
+
+fn number_after(prefix: Str, reply: Str) -> F64 {
+  (_, rest) = reply.replace(",", " ").cut_text(prefix)
+  rest?.words().first()?.to_float() else panic("there's no {prefix} in {reply}")
+}
+
+fn degrees_between(a: F64, b: F64) -> F64 { ((a - b + 180.0).floor_mod(360.0) - 180.0).abs() }
+
+fn Model.expect_fix(self, frequency: Int, reply: Str) {
+  if Reporter.all.any(reporter => @mean(reporter, frequency) is none) {
+    expect without_sequence(reply) == "nofix {frequency}\n"
+    return
+  }
+
+  expect reply.starts_with("fix {frequency} ")
+  position = Position.from_degrees(number_after("lat=", reply), number_after("lon=", reply))
+  for reporter in Reporter.all {
+    listed = number_after("{reporter.name}:", reply) / 10.0
+    mean = @mean(reporter, frequency) else panic("there's no mean")
+    expect degrees_between(listed, mean) < 0.0501  // It's rounded to a tenth.
+    expect degrees_between(listed, geodesy.azimuth(reporter.site, position)) < 0.005
+  }
+}
+
+test "queries and pushes agree with a plain list of bearings" (actions: Actions) {
+  with_server(["--window", "{model_window_ms}ms"], () => {
+    var model = Model {}, shown = Map<Text, Text>(), sequence = 0
+    for frequency in ["7000", "7001"] { shown[frequency] = send("other-map", "watch", frequency) }
+
+    began = Clock.now()
+    for step, action in actions {
+      wait(began + 1s * (step + 1) - Clock.now())
+      model.take(action)
+      loop {
+        push = next_push("other-map")
+        frequency = push.words().get(1) else break
+        expect sequence_in(push) > sequence
+        sequence = sequence_in(push)
+        shown[frequency] = push
+      }
+
+      for frequency in [7000, 7001] {
+        reply = send("map", "query", "{frequency}")
+        model.expect_fix(frequency, reply)
+        expect without_sequence(reply) == without_sequence(shown["{frequency}"])
+        expect sequence_in(reply) > sequence
+        sequence = sequence_in(reply)
+      }
+    }
   })
 }
