@@ -43,6 +43,12 @@ test "a near station counts for more than a far one" {
   expect fit.position().latitude is 97..=101 and fit.position().longitude == 0
 }
 
+test "a station counts as if it were at least 100 m away" {
+  // One degree is 1.75 m at 100 m, and 2.4477 times that is 4.3 m.
+  fit = estimate([observe(0.0, each(-0.0001, -0.0008), 900), observe(-0.1, 0.0, 0)])
+  expect fit.ellipse.minor == 5
+}
+
 test "lines that disagree make the ellipse larger" {
   two = [observe(0.0, -0.1, 900), observe(-0.1, 0.0, 0)]
   agreeing = estimate([two[0], two[1], observe(0.0, 0.1, 2700)]).ellipse
@@ -134,6 +140,16 @@ test "the fit settles where repeating it would swing back and forth" {
 
   fit = estimate(sightings.map(Sighting.observation), start: sightings[0].site)
   expect distance_to_best(sightings, fit.position()) < 1.0
+}
+
+test "a slow fit ends where 1,000 plain rounds would, and not at the saddle 5 km away" {
+  sightings = [
+    sighting(52.07, 4.705, 1529),
+    sighting(52.1, 4.855, 1381),
+    sighting(52.17, 5.185, 2139),
+  ]
+  fit = estimate(sightings.map(Sighting.observation), start: Position.from_degrees(52.0, 5.0))
+  expect geodesy.distance(fit.position(), Position.from_degrees(52.065283, 4.882305)) < 1.0
 }
 
 test "the point fits best though one station points at random" {

@@ -99,6 +99,10 @@ fn lines_that_face(lines: [Line], start: Vector) -> List<Line> {
   var observations = lines.map(line => line.observation()), kept = copy lines
   while fit.best_fit(observations, start) is some(estimate)
       and facing_away(observations, estimate.point) is some(worst) {
+    // The two lists stay in step, so that it's the worst line that is left out.
+    invariant observations.size == kept.size
+      and every at, line in kept { identical(observations[at], line.observation()) }
+
     _ = kept.remove(worst)
     _ = observations.remove(worst)
   }

@@ -43,6 +43,14 @@ test "a station that faces away from the fix is left out of it" {
   expect fix?.position == origin and fix?.lines == [west(900), south(0)]
 }
 
+test "only the stations that face away are left out, wherever they are in the list" {
+  good = [west(900), south(0), line("north", 0.1, 0.0, 1800), line("far", -0.2, -0.2, 452)]
+  var lines = copy good[..]
+  lines.insert(each(0..=4), east(850))
+  lines.insert(each(0..=5), line("stray", 0.2, 0.2, 400))
+  expect fuse(lines, 150) == fuse(good, 150) and fuse(lines, 150)?.lines == copy good[..]
+}
+
 test "a line's error sets how much it counts" {
   // The other two lines pass 1.9 km apart, and equal errors would put the fix half way between.
   steady = fuse([Line { ..east(2800), error: 200 }, west(900), south(0)], 150)

@@ -31,6 +31,11 @@ test "bearings that point every way give no line" {
   expect track_of([0, 1200, 2400, 100]).line is none
 }
 
+test "a line allows for bearings that are up to 60 degrees to either side" {
+  expect track_of([301, 1499]).line?.angle == 900
+  expect track_of([299, 1501]).line is none
+}
+
 test "bearings are kept in order of time, once each" {
   var track = Track(hill)
   for bearing in [at(2, 20), at(1, 10), at(3, 30), at(2, 20), at(1, 11)] { track.add(bearing) }
