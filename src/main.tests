@@ -12,7 +12,7 @@ const stations_file = """
   \{"stations": [
     \{"name": "west", "latitude": 0, "longitude": -0.1},
     \{"name": "south", "latitude": -0.1, "longitude": 0},
-    \{"name": "east", "latitude": 0, "longitude": 0.1}
+    \{"name": "east", "latitude": 0, "longitude": 0.1, "accuracy": 0.5}
   ]}
   """
 
@@ -102,6 +102,28 @@ test "the operator sets the crossing angle" {
   })
 }
 
+test "by default lines have to cross at more than 15 degrees, and bearings count for a minute" {
+  with_server(() => {
+    for (frequency, angle) in [(7000, 749), (7001, 750)] {
+      report("west", frequency, 900)
+      report("south", frequency, angle)
+    }
+
+    wait(59.9s)
+    expect lines_in(query(7000)) == "south:749,west:900" and lines_in(query(7001)) == "none"
+    wait(0.2s)
+    expect lines_in(query(7000)) == "none"
+  })
+}
+
+test "a station's accuracy sets the width of the ellipse across its line" {
+  with_server(() => {
+    report("east", 7000, 2700)
+    report("south", 7000, 0)
+    expect query(7000).contains(" major=944 minor=238 axis=900 ")  // 238 is a quarter of 951.
+  })
+}
+
 test "bearings stop counting as they leave the window" {
   with_server(["--window", "10s"], () => {
     report("west", 7000, 800)
@@ -175,6 +197,30 @@ test "a recalibration is logged once, with each fix that it changed" {
   })
 }
 
+test "a recalibration isn't logged as changing a fix that had left the window" {
+  with_server(() => {
+    report("west", 7000, 900)
+    report("south", 7000, 0)
+    move_clock(1h)  // Waiting would let the regular sweep drop the bearings first.
+    since = checkpoint()
+    recalibrate("south", 1, 50)
+    expect since.log_lines()
+      == [`info: recalibrated station="south" calibration=1 correction=50 fixes_changed=0`]
+  })
+}
+
+test "a station gets its frequencies back as they leave the window, though nobody asks for them" {
+  with_server(["--window", "5s"], () => {
+    for frequency in 1..=256 { report("west", frequency, 900) }
+    now = Clock.now().ms()
+    expect send("west", "bearing", "257 {now} 900 0")
+      == "refused bearing 257 {now} too-many-frequencies\n"
+
+    wait(6s)
+    report("west", 257, 900)
+  })
+}
+
 test "a station that's out of step is told the server's number" {
   with_server(() => {
     report("west", 7000, 900)
@@ -203,6 +249,52 @@ test "a watcher is pushed each change to its frequency, and nothing else" {
     recalibrate("west", 1, -100)
     expect lines_in(next_push()) == "south:0,west:800"
     expect next_push() == "" and next_push("other-map") == ""
+  })
+}
+
+test "a recalibration is pushed to every watcher of every frequency" {
+  with_server(() => {
+    for frequency in 1..=10 {
+      report("west", frequency, 900)
+      report("south", frequency, frequency)
+      for client in ["map", "other-map"] { _ = send(client, "watch", "{frequency}") }
+    }
+
+    recalibrate("west", 1, -100)
+    expected =
+      List.filled_by(10, at => without_sequence(send("east", "query", "{at + 1}"))).sorted()
+    for client in ["map", "other-map"] {
+      expect List.filled_by(10, _ => without_sequence(next_push(client))).sorted() == expected
+      expect next_push(client) == ""
+    }
+  })
+}
+
+test "a watcher gets ten pushes a second, however fast the fix changes" {
+  with_server(() => {
+    _ = send("map", "watch", "7000")
+    report("west", 7000, 900)
+    report("south", 7000, 0)
+    until = Clock.now() + 1s
+    var number = 0
+    while Clock.now() < until {
+      number += 1
+      recalibrate("west", number, 1)
+    }
+
+    var count = 0
+    while next_push() != "" { count += 1 }
+    expect number > 100 and count is 10..=11  // The last change may be pushed after that second.
+  })
+}
+
+test "a client can't end another's watch, even from the same address" {
+  with_server(() => {
+    _ = send("map", "watch", "7000")
+    expect exchange("map", "unwatch other-map {token_of("other-map")} 7000") == "ok unwatch 7000\n"
+    report("west", 7000, 900)
+    report("south", 7000, 0)
+    expect lines_in(next_push()) == "south:0,west:900"
   })
 }
 
@@ -330,6 +422,14 @@ test "a request with a bad argument is malformed" {
     for arguments in ["0 {now} 10", "4294967296 {now} 10", "1 {now} 3600", "1 {now} -3600"] {
       expect send("west", "recalibrate", arguments) == "malformed\n"
     }
+  })
+}
+
+test "a request may have 512 bytes, and no more" {
+  with_server(() => {
+    request = "query map {token_of("map")} 7000"
+    expect exchange("map", request.pad_end(512)).starts_with("nofix 7000 ")
+    expect exchange("map", request.pad_end(513)) == ""
   })
 }
 

@@ -1,0 +1,74 @@
+import fake_net
+import net { Peer }
+import ./fit { Ellipse }
+import ./fix { Line }
+import ./sphere { Position }
+
+const token = "0123456789abcdef"
+
+type Milliseconds = Int where 0 <= it < 1 << 45
+
+fn read_request(text: Str) -> Request? { (try open(text)).request() }
+
+test "a bearing is read as it was sent" (
+  frequency: Frequency,
+  ms: Milliseconds,
+  angle: Angle,
+  calibration: Number,
+) {
+  expect read_request("bearing hill {token} {frequency} {ms} {angle} {calibration}\n")
+    == :bearing(frequency, Bearing { time: Moment.from_ms(ms), angle, calibration })
+}
+
+test "a recalibration is read as it was sent" (
+  number: NextNumber,
+  ms: Milliseconds,
+  correction: Correction,
+) {
+  expect read_request("recalibrate hill {token} {number} {ms} {correction}\n")
+    == :recalibrate(Recalibration { number, time: Moment.from_ms(ms), correction })
+}
+
+expect open("query map {token} 1") is not none and open("query map {token[1..]} 1") is none
+
+test reason_for {
+  :not_a_station        => "not-a-station"
+  :too_old              => "too-old"
+  :in_the_future        => "in-the-future"
+  :too_many_frequencies => "too-many-frequencies"
+  :wrong_calibration(7) => "wrong-calibration 7"
+}
+
+type Microdegrees = Int where -180_000_000 <= it <= 180_000_000
+
+test "a coordinate is written exactly" (microdegrees: Microdegrees) {
+  expect degrees(microdegrees).replace(".", "").to_int() == microdegrees
+}
+
+// Only a datagram's arrival can make a Peer.
+fn some_peer() -> Peer {
+  server = net.listen_udp("127.0.0.1", 8090)
+  :ok(client) = Udp.connect("127.0.0.1", 8090) else panic("there's no socket")
+  _ = Udp.write(client, "hello")
+  var datagram = List<u8>()
+  :ok(_, peer) = Udp.receive(server, edit datagram, 16) else panic("nothing arrived")
+  peer
+}
+
+test "each part of a fix is written in its own place"
+    with fake_net.Network = fake_net.new_fake_network(fake_net.Faults {}),
+      Udp = fake_net.FakeUdp {} {
+  site = Position { latitude: 1, longitude: 2 }
+  fix = Fix {
+    position: Position { latitude: -33_900_001, longitude: 151_000_020 },
+    ellipse: Ellipse { major: 951, minor: 88, direction: 1234 },
+    lines: [
+      Line { station: "hill", site, angle: 3599, error: 20 },
+      Line { station: "pier", site, angle: 7, error: 30 },
+    ],
+  }
+
+  expect describe(Notice { peer: some_peer(), sequence: 42, frequency: 7000, fix })
+    == "fix 7000 seq=42 lat=-33.900001 lon=151.000020 major=951 minor=88 axis=1234 "
+      + "lines=hill:3599,pier:7\n"
+}
