@@ -3,6 +3,7 @@
 import json
 import math
 import os
+import random
 import socket
 import subprocess
 import time
@@ -96,6 +97,16 @@ def check(bearings):
     expect_ok("every station turned away", client, [
         ("recalibrate", name, f"{2 if name == turned else 1} {now} 1800") for name in STATIONS])
     assert exchange(client, [("query", "map", BUSY)])[0].startswith("nofix ")
+
+    # The fit takes longest to settle when the stations point at random. Some two of them cross.
+    chance = random.Random(7)
+    scattered = frequencies[1:33]
+    expect_ok("stations that point at random", client, [
+        ("bearing", name, f"{frequency} {now} {chance.randrange(3600)} {2 if name == turned else 1}")
+        for frequency in scattered for name in STATIONS])
+    expect_ok("a recalibration of their fixes", client, [("recalibrate", turned, f"3 {now} 100")])
+    for reply in exchange(client, [("query", "map", frequency) for frequency in scattered]):
+        assert len(lines(reply)) >= 2, reply
 
 
 def main():
