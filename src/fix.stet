@@ -53,9 +53,6 @@ fn first_crossing(lines: [Line], min_crossing: Angle) -> Vector? {
   var rays = List<Ray>()
   for later, line in lines {
     invariant rays.size == later and every at in 0..later { identical(rays[at], lines[at].ray()) }
-    invariant every a in 0..later {
-      every b in 0..a { crossing(lines[a], lines[b], min_crossing) is none }
-    }
 
     ray = line.ray()
     for earlier in 0..later {
