@@ -198,11 +198,14 @@ test "a recalibration is logged once, with each fix that it changed" {
 }
 
 test "a recalibration isn't logged as changing a fix that had left the window" {
-  with_server(() => {
+  // The regular sweep may drop the bearings first, but not for all of these delays.
+  delay = each(0ms, 30ms, 60ms)
+  with_server(["--window", "10ms"], () => {
+    since = checkpoint()
+    wait(delay)
     report("west", 7000, 900)
     report("south", 7000, 0)
-    move_clock(1h)  // Waiting would let the regular sweep drop the bearings first.
-    since = checkpoint()
+    wait(15ms)
     recalibrate("south", 1, 50)
     expect since.log_lines()
       == [`info: recalibrated station="south" calibration=1 correction=50 fixes_changed=0`]
@@ -547,7 +550,9 @@ fn Model.expect_fix(self, frequency: Int, reply: Str) {
   }
 
   expect reply.starts_with("fix {frequency} ")
-  position = Position.from_degrees(number_after("lat=", reply), number_after("lon=", reply))
+  (latitude, longitude) = (number_after("lat=", reply), number_after("lon=", reply))
+  expect latitude.abs() <= 90.0 and longitude.abs() <= 180.0
+  position = Position.from_degrees(latitude, longitude)
   for reporter in Reporter.all {
     listed = number_after("{reporter.name}:", reply) / 10.0
     mean = @mean(reporter, frequency) else panic("there's no mean")
