@@ -3,6 +3,7 @@
 ## Open questions about the spec
 - **Does a correction also apply to later bearings?** We assume not: the station has mended its antenna, so only what it measured before is turned. Datagrams can be reordered, so each bearing says which calibration it was measured under.
 - **Which point "best fits" lines that disagree?** We take the one with the least weighted sum of squared distances, where the weights come from the ranges to that same point (Stansfield's fit). Lines that disagree badly can have more than one such point, and then the server gives the first that it finds.
+- **Is a doubtful fix better than none?** We assume so. If a stray station spoils the fit, the fix is from two lines that cross, and one of those may be the stray one. Its `lines` show which were used.
 - **Who may report or recalibrate?** The spec doesn't say, and a UDP sender is easy to forge. So every station and mapping client has a token.
 - **Where are the stations?** A bearing carries no position, so the operator lists them in a file. A station can't move while the server runs.
 - **Must anything survive a restart?** We assume not, since bearings only matter for one window.
@@ -17,10 +18,12 @@
 7. Nobody can report or recalibrate in another station's name.
 8. A fix's position and ellipse come from just the lines that it lists, and the fit has settled there.
 9. If two stations alone would give a fix, there is one, whatever the others report.
+10. A valid bearing is accepted, and its station's others are kept.
+11. A reply or a push has the current fix of the frequency that it names, and a higher `seq` than those before it.
 
 ## Other rules that a user would notice
 - A station's bearings on a frequency are averaged into one line. If they're scattered by more than about 67 degrees, it has no line.
-- The fit weights each line by its station's accuracy, its scatter and its range, so near and steady stations count for more. The ellipse grows if three or more lines disagree by more than that explains.
+- The fit weights each line by its station's accuracy, its scatter and its range, so near and steady stations count for more. A range under 100 m counts as 100 m. The ellipse grows if three or more lines disagree by more than that explains.
 - The crossing angle is the smaller one where two lines meet, rounded to a tenth. So stations that face each other give no fix.
 - Lines have to cross ahead of both stations, within 10,000 km. While any station has the fit behind it, the one that faces furthest away is left out, and the rest are fitted again.
 - If the lines that remain don't cross, or their fit doesn't settle, the fix is from just two that do cross: the first such pair, with the stations in order of name.
@@ -30,4 +33,5 @@
 - A bearing that arrives after the recalibration that followed it is turned then. One that missed two is refused, and so is one that arrives before its own recalibration.
 - While none of a station's bearings is held, the server takes its calibration number from any bearing that's newer than the last change of that number. A recalibration may then skip numbers, but never lowers it.
 - The file lists at most 64 stations, and a name has at most 16 characters, so that a fix fits in one small datagram.
+- `seq` starts from the server's clock. If that is set back and the server restarts, `seq` can fall.
 - Anyone with a token may query and watch every frequency.
