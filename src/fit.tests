@@ -128,7 +128,7 @@ fn sighting(latitude: F64, longitude: F64, bearing: Angle) -> Sighting {
   Sighting { site: Position.from_degrees(latitude, longitude), bearing }
 }
 
-test "the fit settles where repeating it would swing back and forth" {
+test "the fit settles where plain rounds would circle for ever" {
   sightings = [
     sighting(51.962516, 4.821032, 896),
     sighting(52.083353, 4.854992, 766),

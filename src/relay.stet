@@ -78,6 +78,10 @@ fn due_notices() -> List<Notice> uses Clock, Fusion, Watchers {
 
 fn answer_requests(socket: Socket, tokens: Tokens) {
   // A reply is the answer to the latest datagram, and goes to its sender.
+  claim before answer(_, peer, _) {
+    last Udp.receive(_, _, _) returned received and received is :ok(_, sender) and sender == peer
+  }
+
   claim before Udp.reply(_, peer, text) {
     last answer(_, sender, _) returned reply and sender == peer and reply?.bytes == text
   }
@@ -111,6 +115,7 @@ spec fn is_passed_on(request: Request?) -> Bool {
   (request is not some(:bearing(_, _)) or Fusion.report called)
     and (request is not some(:recalibrate(_)) or Fusion.recalibrate called)
     and (request is not some(:query(_)) or Watchers.tell called)
+    and (request is not some(:watch(_)) or Watchers.tell called or Watchers.watch failed _)
 }
 
 fn answer(datagram: [u8], peer: Peer, tokens: Tokens) -> Text? {
@@ -141,7 +146,7 @@ fn answer(datagram: [u8], peer: Peer, tokens: Tokens) -> Text? {
     some(envelope) => is_signed_by(datagram, envelope.sender, tokens) or result == protocol.denied
   }
 
-  // With it, a bearing, a recalibration or a query is always passed on.
+  // With it, a bearing, a recalibration, a query or a watch is always passed on.
   claim if protocol.open(datagram) is some(envelope) {
     auth.verify_token_text(envelope.token, _) called
       and (not is_signed_by(datagram, envelope.sender, tokens) or is_passed_on(envelope.request()))

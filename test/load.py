@@ -100,9 +100,10 @@ def check(bearings):
 
     # The fit takes longest to settle when the stations point at random. Some two of them cross.
     chance = random.Random(7)
+    numbers = {name: 2 if name == turned else 1 for name in STATIONS}
     scattered = frequencies[1:33]
     expect_ok("stations that point at random", client, [
-        ("bearing", name, f"{frequency} {now} {chance.randrange(3600)} {2 if name == turned else 1}")
+        ("bearing", name, f"{frequency} {now} {chance.randrange(3600)} {numbers[name]}")
         for frequency in scattered for name in STATIONS])
     expect_ok("a recalibration of their fixes", client, [("recalibrate", turned, f"3 {now} 100")])
     for reply in exchange(client, [("query", "map", frequency) for frequency in scattered]):
