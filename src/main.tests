@@ -237,6 +237,23 @@ test "a station that's out of step is told the server's number" {
   })
 }
 
+test "a station that has lost count isn't told that its bearings were turned when they weren't" {
+  with_server(() => {
+    // The server is new, so it takes the station's number from this bearing.
+    report("west", 7000, 800, calibration: 1)
+    report("south", 7000, 0)
+
+    // The station restarts with its antenna mended, and counts from 1 again.
+    wait(5s)
+    expect send("west", "recalibrate", "1 {Clock.now().ms()} 100")
+      == "refused recalibrate 1 wrong-calibration 1\n"
+
+    recalibrate("west", 2, 100)
+    report("west", 7000, 900, calibration: 2)
+    expect lines_in(query(7000)) == "south:0,west:900"
+  })
+}
+
 test "a watcher is pushed each change to its frequency, and nothing else" {
   with_server(() => {
     expect without_sequence(send("map", "watch", "7000")) == "nofix 7000\n"
