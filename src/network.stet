@@ -198,9 +198,10 @@ pub fn Network.recalibrate(
   now: Moment,
 ) -> Outcome fails Refusal {
   spec is_next = (old self).number_of(name) == recalibration.number - 1
+  spec is_repeat = (old @members).get(name)?.calibration == recalibration.outcome()
 
   // The next recalibration is accepted, and it isn't the next one again afterward.
-  claim if is_next and recalibration.time <= now { succeeds }
+  claim if (is_next or is_repeat) and recalibration.time <= now { succeeds }
   claim if succeeds { @number_of(name) == recalibration.number }
   claim if succeeds { @correction_of(name) == recalibration.correction }
 
@@ -212,6 +213,16 @@ pub fn Network.recalibrate(
       } else {
         (old self).held(other, frequency)
       }
+  }
+
+  // Whatever its number, a new one is never accepted with a bearing from before it left unturned.
+  claim if succeeds and not is_repeat {
+    every frequency: Frequency {
+      every at, bearing in (old self).held(name, frequency) {
+        bearing.time >= recalibration.time
+          or @held(name, frequency).get(at) == recalibration.apply_to(bearing)
+      }
+    }
   }
 
   claim @has_other_members_of(old self, name)
