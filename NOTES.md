@@ -32,6 +32,7 @@
 - A bearing replaces one with the same station, frequency and time. Only a station's newest 600 on a frequency are kept.
 - A bearing that arrives after the recalibration that followed it is turned then. One that missed two is refused, and so is one that arrives before its own recalibration.
 - While none of a station's bearings is held, the server takes its calibration number from any bearing that's newer than the last change of that number. A recalibration may then skip numbers, but never lowers it.
+- If the server took a number from a bearing, the recalibration with that number turns nothing. So it's refused if a bearing from before its time is held, and the station has to send it under the next number.
 - The file lists at most 64 stations, and a name has at most 16 characters, so that a fix fits in one small datagram.
 - `seq` starts from the server's clock. If that is set back and the server restarts, `seq` can fall.
 - Anyone with a token may query and watch every frequency.

@@ -47,8 +47,8 @@ pub fn Calibration.is_followed_by(self, recalibration: Recalibration) -> Bool {
   recalibration.number == @number + 1
 }
 
-// Whether the server learned this recalibration's number from a bearing that overtook it, so that
-// there's nothing for it to turn.
+// Whether the server learned this recalibration's number from a bearing, and hasn't been told its
+// correction.
 pub fn Calibration.awaits(self, recalibration: Recalibration) -> Bool {
   recalibration.number == @number and @correction is none
 }

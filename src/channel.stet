@@ -28,6 +28,13 @@ pub spec fn Channel.held(self, name: Text) -> [Bearing] {
   if @tracks.get(name) is some(track) { track.bearings } else { [] }
 }
 
+// Whether the station has a bearing here that was measured before `time`.
+pub fn Channel.has_before(self, name: Str, time: Moment) -> Bool {
+  claim result == any bearing in @held(name) { bearing.time < time }
+
+  @tracks.get(name)?.bearings.first() is some(oldest) and oldest.time < time
+}
+
 pub fn Channel.lines(self) -> List<Line> { lines_of(@tracks) }
 
 // They're sorted so that a fix doesn't depend on which station was heard first.

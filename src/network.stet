@@ -129,6 +129,12 @@ fn Network.may_skip_to(self, name: Str, current: Calibration, next: Recalibratio
   next.number > current.number and @may_renumber(name, current, next.time)
 }
 
+// Whether the bearings that told the server this number merely overtook its recalibration. If one
+// is older than that, the station has lost count and is using the number again.
+fn Network.was_overtaken(self, name: Str, current: Calibration, late: Recalibration) -> Bool {
+  current.awaits(late) and @channels.all((_, channel) => not channel.has_before(name, late.time))
+}
+
 pub fn Network.report(edit self, name: Str, frequency: Frequency, bearing: Bearing, now: Moment)
     fails Refusal {
   spec reading = (old self).reading_of(name, bearing)
@@ -234,7 +240,8 @@ pub fn Network.recalibrate(
 
   changes = if current.is_followed_by(recalibration) {
     recalibrate_all(edit @channels, name, recalibration)
-  } else if current.awaits(recalibration) or @may_skip_to(name, current, recalibration) {
+  } else if @was_overtaken(name, current, recalibration)
+      or @may_skip_to(name, current, recalibration) {
     []
   } else {
     fail :wrong_calibration(current.number)

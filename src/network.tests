@@ -123,6 +123,16 @@ test "a new server takes a station's word for its number" {
   expect network.angles("west", 7000) == [920]
 }
 
+test "a recalibration with the number of the held bearings can't be newer than any of them" {
+  var network = new_network()
+  network.hear("south", 7000, 0, start - 1s)
+  network.hear("west", 7000, 910, start + 1s, calibration: 5)
+  for time in [start + 1s, start] { network.hear("west", 7001, 910, time, calibration: 5) }
+
+  expect network.turn_west(5, 10, start + 1ms) fails :wrong_calibration(5)
+  expect network.turn_west(5, 10, start) == :applied([])
+}
+
 test "a recalibration may skip numbers only while there's nothing to turn" {
   var network = new_network()
   network.turn_west(5, 10)
