@@ -318,6 +318,22 @@ test "a client can't end another's watch, even from the same address" {
   })
 }
 
+test "two clients at one address each have their own watch, and share its pushes" {
+  is_ended = each(true, false)
+  with_server(() => {
+    other = "other-map {token_of("other-map")} 7000"
+    _ = send("map", "watch", "7000")
+    expect exchange("map", "watch {other}").starts_with("nofix 7000 ")
+    if is_ended {
+      expect exchange("map", "unwatch {other}") == "ok unwatch 7000\n"
+    }
+
+    report("west", 7000, 900)
+    report("south", 7000, 0)
+    expect next_push().ends_with(" lines=south:0,west:900\n") and next_push() == ""
+  })
+}
+
 test "a watcher hears when a fix leaves the window" {
   with_server(["--window", "5s"], () => {
     report("west", 7000, 900)
