@@ -23,6 +23,24 @@ pub type Audience { sequence: Int, watches: Map<(Peer, Frequency), Watch> = Map(
 // Counting from the time in microseconds keeps the sequence rising across a restart.
 pub fn Audience.new(now: Moment) -> Audience { Audience { sequence: now.micros() } }
 
+// When a client's watch of a frequency from an address ends, if it has one.
+spec fn Audience.end_of(self, client: Text, key: (Peer, Frequency)) -> MonotonicTime? {
+  if @watches.get(key) is some(watch) and watch.client == client { watch.until } else { none }
+}
+
+// Whether every watch but this one ends just when it did before.
+spec fn Audience.keeps_others_of(
+  self,
+  before: Audience,
+  client: Text,
+  key: (Peer, Frequency),
+) -> Bool {
+  every name: Text, elsewhere: (Peer, Frequency) {
+    (name == client and elsewhere == key)
+      or @end_of(name, elsewhere) == before.end_of(name, elsewhere)
+  }
+}
+
 fn Audience.is_watching(self, client: Str, peer: Peer, frequency: Frequency) -> Bool {
   @watches.get((peer, frequency)) is some(watch) and watch.client == client
 }
@@ -34,15 +52,27 @@ fn Audience.has_room(self, client: Str) -> Bool {
 // Begins a watch, or renews it.
 pub fn Audience.watch(edit self, client: Str, peer: Peer, frequency: Frequency, now: MonotonicTime)
     fails TooManyWatches {
+  claim if succeeds { @end_of(client, (peer, frequency)) == now + 60s }
+  claim @keeps_others_of(old self, client, (peer, frequency))
+
   if not (@is_watching(client, peer, frequency) or @has_room(client)) { fail TooManyWatches {} }
   @watches[(peer, frequency)] = Watch { client, until: now + lease }
 }
 
 pub fn Audience.unwatch(edit self, client: Str, peer: Peer, frequency: Frequency) {
+  claim @end_of(client, (peer, frequency)) is none
+  claim @keeps_others_of(old self, client, (peer, frequency))
+
   if @is_watching(client, peer, frequency) { @watches.swap_remove((peer, frequency)) }
 }
 
 pub fn Audience.expire(edit self, now: MonotonicTime) {
+  // A watch ends when its own time is up, and no sooner.
+  claim every client: Text, key: (Peer, Frequency) {
+    @end_of(client, key)
+      == if (old self).end_of(client, key) is some(end) and now < end { end } else { none }
+  }
+
   @watches.retain((_, watch) => now < watch.until)
 }
 
