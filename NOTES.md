@@ -20,6 +20,7 @@
 9. If two stations alone would give a fix, there is one, whatever the others report.
 10. A valid bearing is accepted, and its station's others are kept.
 11. A reply or a push has the current fix of the frequency that it names, and a higher `seq` than those before it.
+12. Nobody can end or shorten another client's watch.
 
 ## Other rules that a user would notice
 - A station's bearings on a frequency are averaged into one line. If they're scattered by more than about 67 degrees, it has no line.
@@ -36,3 +37,4 @@
 - The file lists at most 64 stations, and a name has at most 16 characters, so that a fix fits in one small datagram.
 - `seq` starts from the server's clock. If that is set back and the server restarts, `seq` can fall.
 - Anyone with a token may query and watch every frequency.
+- Clients that watch a frequency from the same address and port get one push between them, until the last of their watches ends.

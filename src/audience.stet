@@ -14,9 +14,12 @@ pub data TooManyWatches {}
 // notice has a higher `sequence`.
 pub data Notice { peer: Peer, sequence: Int, frequency: Frequency, fix: Fix? }
 
-type Watch { client: Text, until: MonotonicTime, told: Fix? = none }
+// Clients can share an address, and then they share its pushes. Each has its own end time.
+type Watch { ends: Map<Text, MonotonicTime> = Map(), told: Fix? = none }
 
 pub type Audience { sequence: Int, watches: Map<(Peer, Frequency), Watch> = Map() }
+  // Nothing is pushed to an address once its last client has gone.
+  claim every _, watch in @watches { not watch.ends.is_empty() }
   // No number is used twice, since `tell` gives out each one as it's reached.
   claim every method { @sequence >= old @sequence }
 
@@ -25,7 +28,7 @@ pub fn Audience.new(now: Moment) -> Audience { Audience { sequence: now.micros()
 
 // When a client's watch of a frequency from an address ends, if it has one.
 spec fn Audience.end_of(self, client: Text, key: (Peer, Frequency)) -> MonotonicTime? {
-  if @watches.get(key) is some(watch) and watch.client == client { watch.until } else { none }
+  (try @watches.get(key)).ends.get(client)
 }
 
 // Whether every watch but this one ends just when it did before.
@@ -42,11 +45,11 @@ spec fn Audience.keeps_others_of(
 }
 
 fn Audience.is_watching(self, client: Str, peer: Peer, frequency: Frequency) -> Bool {
-  @watches.get((peer, frequency)) is some(watch) and watch.client == client
+  @watches.get((peer, frequency)) is some(watch) and watch.ends.has(client)
 }
 
 fn Audience.has_room(self, client: Str) -> Bool {
-  @watches.count((_, watch) => watch.client == client) < max_watches_per_client
+  @watches.count((_, watch) => watch.ends.has(client)) < max_watches_per_client
 }
 
 // Begins a watch, or renews it.
@@ -56,14 +59,16 @@ pub fn Audience.watch(edit self, client: Str, peer: Peer, frequency: Frequency, 
   claim @keeps_others_of(old self, client, (peer, frequency))
 
   if not (@is_watching(client, peer, frequency) or @has_room(client)) { fail TooManyWatches {} }
-  @watches[(peer, frequency)] = Watch { client, until: now + lease }
+  @watches.get_or_insert((peer, frequency), Watch {}).ends[client] = now + lease
 }
 
 pub fn Audience.unwatch(edit self, client: Str, peer: Peer, frequency: Frequency) {
   claim @end_of(client, (peer, frequency)) is none
   claim @keeps_others_of(old self, client, (peer, frequency))
 
-  if @is_watching(client, peer, frequency) { @watches.swap_remove((peer, frequency)) }
+  edit watch = @watches.get((peer, frequency)) else return
+  watch.ends.swap_remove(client)
+  if watch.ends.is_empty() { @watches.swap_remove((peer, frequency)) }
 }
 
 pub fn Audience.expire(edit self, now: MonotonicTime) {
@@ -73,7 +78,8 @@ pub fn Audience.expire(edit self, now: MonotonicTime) {
       == if (old self).end_of(client, key) is some(end) and now < end { end } else { none }
   }
 
-  @watches.retain((_, watch) => now < watch.until)
+  for _, edit watch in @watches { watch.ends.retain((_, end) => now < end) }
+  @watches.retain((_, watch) => not watch.ends.is_empty())
 }
 
 pub fn Audience.frequencies(self) -> List<Frequency> {
