@@ -2,11 +2,15 @@
 
 ## Open questions about the spec
 - **Does a correction also apply to later bearings?** We assume not: the station has mended its antenna, so only what it measured before is turned. Datagrams can be reordered, so each bearing says which calibration it was measured under.
+- **May a station that restarts count from 0 again?** We assume so, while none of its bearings is held. But then a datagram from before the restart can't be told from a new one. A late repeat of recalibration 1 turns the station's new bearings, against rule 2. If numbers never fell, that couldn't happen, but a station that ignores `wrong-calibration` would be shut out until the server restarts.
 - **Which point "best fits" lines that disagree?** We take the one with the least weighted sum of squared distances, where the weights come from the ranges to that same point (Stansfield's fit). Lines that disagree badly can have more than one such point, and then the server gives the first that it finds.
-- **Is a doubtful fix better than none?** We assume so. If a stray station spoils the fit, the fix is from two lines that cross, and one of those may be the stray one. Its `lines` show which were used.
+- **Is a doubtful fix better than none?** We assume so. If a stray station spoils the fit, the fix is from two lines that cross, and one of those may be the stray one. Its `lines` show which were used. It's rare, but four stations that agree exactly can lose to a fifth in this way.
+- **Should a station that disagrees with the rest be left out?** We assume not, unless it faces away from the fit. With one station pointing at random, the ellipse holds the transmitter about 70 times in 100 with three stations, 80 with five and 90 with twelve. The fit can also land beside the stray station, kilometers off, with an ellipse that's only meters wide.
+- **Does the ellipse have to hold 95 in 100 far outside the network?** We assume not. For transmitters up to 300 km from stations that are within 50 km of each other, it holds about 85. Those give a fix mostly when errors widen the crossing, and that puts the fix too near.
+- **Do pushes have to be paced?** We assume not, so a round is sent all at once. If a recalibration changes 256 fixes of 64 stations each, a client with Linux's default receive buffer gets about 100, and shows the old fix for the rest until it renews its watches.
 - **Who may report or recalibrate?** The spec doesn't say, and a UDP sender is easy to forge. So every station and mapping client has a token.
 - **Where are the stations?** A bearing carries no position, so the operator lists them in a file. A station can't move while the server runs.
-- **Must anything survive a restart?** We assume not, since bearings only matter for one window.
+- **Must anything survive a restart?** We assume not, since bearings only matter for one window. But `seq` starts from the server's clock. If that is set back and the server restarts, `seq` falls, and clients that go by it ignore every fix until it has caught up.
 
 ## Rules that must always hold
 1. A turned bearing is between 0 and 3599 tenths, and turning it back by the same correction restores it exactly.
@@ -34,7 +38,6 @@
 - A bearing that arrives after the recalibration that followed it is turned then. One that missed two is refused, and so is one that arrives before its own recalibration.
 - While none of a station's bearings is held, the server takes its calibration number from any bearing that's newer than the last change of that number. A recalibration may then skip numbers, but never lowers it.
 - If the server took a number from a bearing, the recalibration with that number turns nothing. So it's refused if a bearing from before its time is held, and the station has to send it under the next number.
-- The file lists at most 64 stations, and a name has at most 16 characters, so that a fix fits in one small datagram.
-- `seq` starts from the server's clock. If that is set back and the server restarts, `seq` can fall.
+- The file lists at most 64 stations, and a name has at most 16 characters, so that a fix fits in one datagram. The largest is about 1,500 bytes, which a network may have to send in two fragments.
 - Anyone with a token may query and watch every frequency.
 - Clients that watch a frequency from the same address and port get one push between them, until the last of their watches ends.
