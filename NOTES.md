@@ -2,7 +2,7 @@
 
 ## Open questions about the spec
 - **Does a correction also apply to later bearings?** We assume not: the station has mended its antenna, so only what it measured before is turned. Datagrams can be reordered, so each bearing says which calibration it was measured under.
-- **May a station that restarts count from 0 again?** We assume so, while none of its bearings is held. But then a datagram from before the restart can't be told from a new one. A late repeat of recalibration 1 turns the station's new bearings, against rule 2. If numbers never fell, that couldn't happen, but a station that ignores `wrong-calibration` would be shut out until the server restarts.
+- **May a station that restarts count from 0 again?** We assume so, while none of its bearings is held. But then a datagram from before the restart can't be told from a new one. A late repeat of recalibration 1 turns the station's new bearings, against rule 2. If numbers never fell, that couldn't happen, but a station that ignores `wrong-calibration` would be shut out until the server restarts. Either way, a station that reports under a reused number, without waiting for its recalibration's `ok`, gets those bearings averaged with its older ones.
 - **Which point "best fits" lines that disagree?** We take the one with the least weighted sum of squared distances, where the weights come from the ranges to that same point (Stansfield's fit). Lines that disagree badly can have more than one such point, and then the server gives the first that it finds.
 - **Is a doubtful fix better than none?** We assume so. If a stray station spoils the fit, the fix is from two lines that cross, and one of those may be the stray one. Its `lines` show which were used. It's rare, but four stations that agree exactly can lose to a fifth in this way.
 - **Should a station that disagrees with the rest be left out?** We assume not, unless it faces away from the fit. With one station pointing at random, the ellipse holds the transmitter about 70 times in 100 with three stations, 80 with five and 90 with twelve. The fit can also land beside the stray station, kilometers off, with an ellipse that's only meters wide.
