@@ -16,27 +16,32 @@ const stations_file = """
   ]}
   """
 
-const senders: List<Text> = ["west", "south", "east", "map", "other-map"]
-
 fn token_of(sender: Str) -> Text { "{sender}-0123456789abcdef" }
 
-fn settings_with(options: [Str]) -> List<Text> {
+fn settings_with(senders: [Text], options: [Str]) -> List<Text> {
   tokens = senders.map(sender => "{sender}:{token_of(sender)}").join(",")
   common: List<Text> = ["TOKENS={tokens}", "--listen", "127.0.0.1:8090", "--stations", "s.json"]
   common + options.map(option => copy option)
 }
 
-fn with_server(options: [Str] = [], scenario: fn()) {
-  settings = settings_with(options)
+// `names` are those that the file lists.
+fn with_stations(file: Str, names: [Text], options: [Str] = [], scenario: fn()) {
+  clients: List<Text> = ["map", "other-map"]
+  senders = clients + names
+  settings = settings_with(senders, options)
   scenarios.run(
     main,
     settings: settings.map(setting => setting[..]),
-    files: [("s.json", stations_file)],
+    files: [("s.json", file)],
     () => {
       for sender in senders { udp_connect_to(sender, 8090) }
       scenario()
     },
   )
+}
+
+fn with_server(options: [Str] = [], scenario: fn()) {
+  with_stations(stations_file, ["west", "south", "east"], options, scenario)
 }
 
 // Sends a datagram, unless it's empty, and returns the next one that arrives.
@@ -484,6 +489,115 @@ test "the server stops when it's told to" {
     since = checkpoint()
     send_sigterm()
     expect since.exit_codes() == [0] and checkpoint().at - since.at < 1000
+  })
+}
+
+// Each bearing points at a transmitter at 51.90°N 4.89°E.
+table Town | latitude: F64 | longitude: F64 | bearing: Int {
+  ash      | 51.95         | 5.12           | 2507
+  bay      | 51.94         | 5.07           | 2503
+  cove     | 52.02         | 5.16           | 2344
+  dune     | 51.99         | 4.93           | 1954
+  elm      | 51.94         | 4.95           | 2229
+}
+
+// `twins` more stations stand where dune does, and are named twin-0 and so on.
+fn with_towns(twins: Size = 0, scenario: fn()) {
+  var towns = Map.of(Town.all, town => ("{town.name}", town))
+  for at in 0..twins { towns["twin-{at}"] = :dune }
+  listings = towns.map((name, town) => {
+    "\{\"name\": \"{name}\", \"latitude\": {town.latitude}, \"longitude\": {town.longitude}}"
+  })
+
+  with_stations("\{\"stations\": [{listings.join(",")}]}", towns.keys(), [], scenario)
+}
+
+// Each of these towns reports on 7000, and points at the transmitter unless it's in `wrong`.
+fn report_from(towns: [Town], wrong: [(Town, Int)]) {
+  angles = Map.of_pairs(wrong)
+  for town in towns { report(town.name, 7000, angles.get(town) else town.bearing) }
+}
+
+test "a station that's off by no more than its accuracy explains stays in the fix" {
+  with_towns(() => {
+    report_from(Town.all, wrong: [(:cove, 2394)])
+    expect query(7000)
+      == "fix 7000 lat=51.902088 lon=4.891529 major=1847 minor=560 axis=435"
+        + " lines=ash:2507,bay:2503,cove:2394,dune:1954,elm:2229\n"
+  })
+}
+
+test "four stations that agree don't lose to a fifth that spoils the fit" {
+  with_towns(() => {
+    report_from(Town.all, wrong: [(:ash, 3400)])
+    expect query(7000)
+      == "fix 7000 lat=51.899991 lon=4.889921 major=1505 minor=424 axis=412"
+        + " lines=bay:2503,cove:2344,dune:1954,elm:2229\n"
+  })
+}
+
+test "a stray station is left out even though all five give a fix together" {
+  with_towns(() => {
+    report_from(Town.all, wrong: [(:bay, 2950)])
+    expect query(7000)
+      == "fix 7000 lat=51.899973 lon=4.889901 major=1644 minor=433 axis=398"
+        + " lines=ash:2507,cove:2344,dune:1954,elm:2229\n"
+  })
+}
+
+test "a stray station's bearings are held and turned, and its line is back once it agrees" {
+  with_towns(() => {
+    report_from(Town.all, wrong: [(:cove, 2644)])
+    expect without_sequence(send("other-map", "watch", "7000"))
+      == "fix 7000 lat=51.899964 lon=4.889897 major=1361 minor=419 axis=429"
+        + " lines=ash:2507,bay:2503,dune:1954,elm:2229\n"
+
+    since = checkpoint()
+    recalibrate("cove", 1, -300)
+    mended = "fix 7000 lat=51.899972 lon=4.889901 major=1349 minor=410 axis=434"
+      + " lines=ash:2507,bay:2503,cove:2344,dune:1954,elm:2229\n"
+
+    expect query(7000) == mended and without_sequence(next_push("other-map")) == mended
+    expect since.log_lines() == [
+      `info: recalibrated station="cove" calibration=1 correction=-300 fixes_changed=1`,
+      `info: fix changed station="cove" from="51.899964,4.889897" to="51.899972,4.889901"`
+        + " frequency=7000",
+    ]
+  })
+}
+
+test "if several stations could be the stray one, it's the one whose rest agree best" {
+  with_towns(() => {
+    report_from([:ash, :cove, :dune, :elm], wrong: [(:dune, 1754)])
+    expect query(7000)
+      == "fix 7000 lat=51.899932 lon=4.889826 major=3164 minor=481 axis=462"
+        + " lines=ash:2507,cove:2344,elm:2229\n"
+  })
+}
+
+test "a stray station stays in a fix of three" {
+  with_towns(() => {
+    report_from([:ash, :cove, :dune], wrong: [(:cove, 2644)])
+    expect query(7000).starts_with("fix 7000 lat=51.945362 lon=4.912187 ")
+    expect lines_in(query(7000)) == "ash:2507,cove:2644,dune:1954"
+  })
+}
+
+test "two stray stations both stay in the fix" {
+  with_towns(() => {
+    report_from(Town.all, wrong: [(:ash, 2107), (:cove, 2644)])
+    expect query(7000).starts_with("fix 7000 lat=51.927429 lon=4.932366 ")
+    expect lines_in(query(7000)) == "ash:2107,bay:2503,cove:2644,dune:1954,elm:2229"
+  })
+}
+
+test "a stray station is left out of 16 lines, but not of 17" {
+  (twins, expected) = each((11, 15), (12, 17))
+  with_towns(twins, () => {
+    report_from(Town.all, wrong: [(:cove, 2644)])
+    for at in 0..twins { report("twin-{at}", 7000, Town.dune.bearing) }
+    lines = lines_in(query(7000))
+    expect lines.split(',').count() == expected and lines.contains("cove:") == (expected == 17)
   })
 }
 
