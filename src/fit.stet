@@ -23,6 +23,9 @@ const min_range = 100.0 / meters_per_radian
 // 95% of a normal distribution in two dimensions is within this many standard deviations.
 const deviations_for_95_percent = 2.4477
 
+// A line agrees with a point that it misses by at most this many standard deviations.
+const max_miss = 3.0
+
 // `error` is the standard deviation of the ray's direction, in radians.
 pub data Observation { ray: Ray, error: F64 }
 
@@ -70,6 +73,23 @@ fn Equations.at(
 fn Observation.weight_at(self, point: Vector) -> F64 {
   range_squared = max(@ray.origin.cross(point).length_squared(), min_range * min_range)
   1.0 / (@error * @error * range_squared)
+}
+
+// The line's distance from the point, in standard deviations.
+pub fn Observation.miss_at(self, point: Vector) -> F64 {
+  @ray.normal.dot(point).abs() * @weight_at(point).sqrt()
+}
+
+// The sum of the lines' squared misses, or none if any of them misses by too much. It's in whole
+// millionths, so that sums which differ only by rounding errors are equal.
+pub fn misfit(observations: [Observation], point: Vector) -> Int? {
+  claim (result is not none) == every observation in observations {
+    observation.miss_at(point) <= 3.0
+  }
+
+  if not observations.all(observation => observation.miss_at(point) <= max_miss) { return none }
+  sum = observations.sum(observation => observation.miss_at(point).powi(2))
+  (sum * 1e6).round().to_int() else panic("a few small misses have a small sum")
 }
 
 fn Equations.determinant(self) -> F64 { @east_east * @north_north - @east_north * @east_north }

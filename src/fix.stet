@@ -6,7 +6,8 @@ import ./sphere { Position, Ray, Vector }
 // All that one station says about one frequency. `error` is a standard deviation, in tenths.
 pub data Line { station: Text, site: Position, angle: Angle, error: Int }
 
-pub data Fix { position: Position, ellipse: Ellipse, lines: List<Line> }
+// `misfit` is the sum of the lines' squared misses, in millionths, or none if they don't agree.
+pub data Fix { position: Position, ellipse: Ellipse, lines: List<Line>, misfit: Int? }
 
 fn Line.ray(self) -> Ray { Ray(@site, @angle) }
 
@@ -15,12 +16,13 @@ fn Line.observation(self) -> Observation {
 }
 
 // Whether the position is where the fit of the listed lines has settled, ahead of all their
-// stations, and the ellipse is theirs at that point.
+// stations, and the ellipse and the misfit are theirs at that point.
 pub spec fn Fix.fits_its_lines(self) -> Bool {
   observations = @lines.map(line => line.observation())
   any point: Vector {
     Estimate { point, ellipse: @ellipse }.fits(observations)
       and @position == Position.from_point(point)
+      and @misfit == fit.misfit(observations, point)
       and every observation in observations { observation.ray.faces(point) }
   }
 }
@@ -86,7 +88,20 @@ pub fn fix_from(lines: [Line], min_crossing: Angle) -> Fix? {
   observations = lines.map(line => line.observation())
   Estimate { point, ellipse } = try fit.best_fit(observations, start)
   if not observations.all(observation => observation.ray.faces(point)) { return none }
-  Fix { position: Position.from_point(point), ellipse, lines: copy lines }
+  misfit = fit.misfit(observations, point)
+  Fix { position: Position.from_point(point), ellipse, lines: copy lines, misfit }
+}
+
+// Whether the lines give a fix all together, and none misses it by over 3 standard deviations.
+pub spec fn agree(lines: [Line], min_crossing: Angle) -> Bool {
+  fix_from(lines, min_crossing) is some(fix) and fix.misfit is not none
+}
+
+// Whether there are 4 to 16 lines, and they don't agree, though all but one do.
+pub spec fn has_lone_stray(lines: [Line], min_crossing: Angle) -> Bool {
+  4 <= lines.size <= 16
+    and not agree(lines, min_crossing)
+    and any at in 0..lines.size { agree(lines.without(at), min_crossing) }
 }
 
 // Leaves out the station that faces furthest away and fits the rest again, until all face the fit.
@@ -152,8 +167,15 @@ pub fn fuse(lines: [Line], min_crossing: Angle) -> Fix? {
     fix.fits_its_lines() and fix_from(fix.lines, min_crossing) == fix
   }
 
-  // No line is left out if they all give a fix together.
-  claim if fix_from(lines, min_crossing) is some(fix) { result == fix }
+  // No line is left out if they all give a fix together, unless there's a lone stray.
+  claim if fix_from(lines, min_crossing) is some(fix) and not has_lone_stray(lines, min_crossing) {
+    result == fix
+  }
+
+  // One station can't spoil what all the others agree on, or get two of them left out.
+  claim if agree(lines, min_crossing) or has_lone_stray(lines, min_crossing) {
+    result is some(fix) and agree(fix.lines, min_crossing) and fix.lines.size >= lines.size - 1
+  }
 
   // No line can take away a fix that two others would give.
   claim every a in lines {

@@ -156,3 +156,53 @@ test "two lines that cross give a fix where they cross, at any range and with an
 
   expect count > 4000
 }
+
+// A plain model of a line's miss, by Vincenty's formula.
+fn Line.miss_of(self, position: Position) -> F64 {
+  path = geodesy.shortest_path(@site, position)
+  meters = path.meters * (F64(@angle) / 10.0 - path.azimuth).to_radians().sin().abs()
+  meters / (max(path.meters, 100.0) * (F64(@error) / 10.0).to_radians())
+}
+
+// The sum of the squared misses, if the lines agree.
+fn modeled_misfit(lines: [Line]) -> F64? {
+  position = (try fix_from(lines, 150)).position
+  misses = lines.map(line => line.miss_of(position))
+  if misses.all(miss => miss <= 3.0) { misses.sum(miss => miss * miss) } else { none }
+}
+
+// The lines that should be left, if one of them is a lone stray.
+fn modeled_rest(lines: [Line]) -> List<Line>? {
+  if lines.size is not 4..=16 or modeled_misfit(lines) is not none { return none }
+  lines
+    .map(stray => lines.filter(line => line != stray))
+    .filter(rest => modeled_misfit(rest) is not none)
+    .min_by(rest => modeled_misfit(rest) else panic("they agree"))
+}
+
+test "a lone stray is left out just when a plain model of the misses says so" {
+  truth = Position.from_degrees(52.0, 5.0)
+  var rng = random.new(7), left_out = 0, kept = 0
+  for _ in 0..600 {
+    strays = rng.below(3)
+    var lines = List<Line>()
+    for at in 0..3 + rng.below(15) {
+      site = Position.from_degrees(51.8 + 0.4 * rng.float(), 4.7 + 0.6 * rng.float())
+      error = 10 + rng.below(30)
+      spread = if at < strays { 360.0 * rng.float() } else { F64(error) * 0.4 }
+      angle = geodesy.bearing(site, truth, spread * (rng.float() - 0.5))
+      lines.push(Line { station: "s{at}", site, angle, error })
+    }
+
+    rng.shuffle(edit lines)
+    if modeled_rest(lines) is some(rest) {
+      expect fuse(lines, 150) == fix_from(rest, 150)
+      left_out += 1
+    } else if fix_from(lines, 150) is some(fix) {
+      expect fuse(lines, 150) == fix
+      kept += 1
+    }
+  }
+
+  expect left_out > 150 and kept > 150
+}

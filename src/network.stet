@@ -2,7 +2,7 @@
 import ./angle { Angle, Correction }
 import ./calibration { Bearing, Calibration, Number, Recalibration }
 import ./channel { Channel }
-import ./fix { Fix, Line, fix_from, give_a_fix, has_crossing }
+import ./fix { Fix, Line, agree, fix_from, give_a_fix, has_crossing, has_lone_stray }
 import ./stations { Station }
 import ./track { keeps_newest, max_bearings, mean_line }
 import ./window { Window }
@@ -301,12 +301,21 @@ pub fn Network.fix_at(edit self, frequency: Frequency, now: Moment) -> Fix? {
     }
   }
 
-  // It uses every station's line, if they give a fix together.
+  // It uses every station's line, if they give a fix together and there's no lone stray.
   claim if @channels.get(frequency) is some(channel)
+      and not has_lone_stray(channel.lines(), @rules.min_crossing)
       and fix_from(channel.lines(), @rules.min_crossing) is some(fix) {
     result == fix and every name: Text {
       if @line_of(name, frequency) is some(line) { fix.lines.has(line) }
     }
+  }
+
+  // If there is one, it comes from lines that agree, and lacks only one station's.
+  claim if @channels.get(frequency) is some(channel)
+      and has_lone_stray(channel.lines(), @rules.min_crossing) {
+    result is some(fix)
+      and agree(fix.lines, @rules.min_crossing)
+      and fix.lines.size >= channel.lines().size - 1
   }
 
   // No held bearing is too old, or in any calibration but the station's current one.

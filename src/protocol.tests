@@ -66,6 +66,7 @@ test "each part of a fix is written in its own place"
       Line { station: "hill", site, angle: 3599, error: 20 },
       Line { station: "pier", site, angle: 7, error: 30 },
     ],
+    misfit: 0,
   }
 
   expect describe(Notice { peer: some_peer(), sequence: 42, frequency: 7000, fix })
