@@ -4,8 +4,6 @@
 - **Does a correction also apply to later bearings?** We assume not: the station has mended its antenna, so only what it measured before is turned. Datagrams can be reordered, so each bearing says which calibration it was measured under.
 - **May a station that restarts count from 0 again?** We assume so, while none of its bearings is held. But then a datagram from before the restart can't be told from a new one. A late repeat of recalibration 1 turns the station's new bearings, against rule 2. If numbers never fell, that couldn't happen, but a station that ignores `wrong-calibration` would be shut out until the server restarts. Either way, a station that reports under a reused number, without waiting for its recalibration's `ok`, gets those bearings averaged with its older ones.
 - **Which point "best fits" lines that disagree?** We take the one with the least weighted sum of squared distances, where the weights come from the ranges to that same point (Stansfield's fit). Lines that disagree badly can have more than one such point, and then the server gives the first that it finds.
-- **Is a doubtful fix better than none?** We assume so. If a stray station spoils the fit, the fix is from two lines that cross, and one of those may be the stray one. Its `lines` show which were used. It's rare, but four stations that agree exactly can lose to a fifth in this way.
-- **Should a station that disagrees with the rest be left out?** We assume not, unless it faces away from the fit. With one station pointing at random, the ellipse holds the transmitter about 70 times in 100 with three stations, 80 with five and 90 with twelve. The fit can also land beside the stray station, kilometers off, with an ellipse that's only meters wide.
 - **Does the ellipse have to hold 95 in 100 far outside the network?** We assume not. For transmitters up to 300 km from stations that are within 50 km of each other, it holds about 85. Those give a fix mostly when errors widen the crossing, and that puts the fix too near.
 - **Do pushes have to be paced?** We assume not, so a round is sent all at once. If a recalibration changes 256 fixes of 64 stations each, a client with Linux's default receive buffer gets about 100, and shows the old fix for the rest until it renews its watches.
 - **Who may report or recalibrate?** The spec doesn't say, and a UDP sender is easy to forge. So every station and mapping client has a token.
@@ -25,13 +23,16 @@
 10. A valid bearing is accepted, and its station's others are kept.
 11. A reply or a push has the current fix of the frequency that it names, and a higher `seq` than those before it.
 12. Nobody can end or shorten another client's watch.
+13. With 4 to 16 lines, if all of them agree, or all but one, the fix comes from lines that agree. None is left out if they all agree.
 
 ## Other rules that a user would notice
 - A station's bearings on a frequency are averaged into one line. If they're scattered by more than about 67 degrees, it has no line.
 - The fit weights each line by its station's accuracy, its scatter and its range, so near and steady stations count for more. A range under 100 m counts as 100 m. The ellipse grows if three or more lines disagree by more than that explains.
 - The crossing angle is the smaller one where two lines meet, rounded to a tenth. So stations that face each other give no fix.
-- Lines have to cross ahead of both stations, within 10,000 km. While any station has the fit behind it, the one that faces furthest away is left out, and the rest are fitted again.
-- If the lines that remain don't cross, or their fit doesn't settle, the fix is from just two that do cross: the first such pair, with the stations in order of name.
+- Lines have to cross ahead of both stations, within 10,000 km.
+- Sums of squared misses are rounded to six decimal places, so that a tie isn't broken by rounding errors. Names are ordered by their bytes, so capitals come first.
+- If there's no lone stray to leave out, then while any station has the fit behind it, the one that faces furthest away is left out, and the rest are fitted again.
+- If the lines that remain don't cross, or their fit doesn't settle, the fix is from just two that do cross: the first such pair, with the stations in order of name. One of them may be a stray, since a doubtful fix is better than none.
 - Frequencies match only if they're equal to the hertz.
 - A bearing that's exactly as old as the window still counts. If the server's clock is set back, bearings that are then over 2 s ahead are dropped.
 - A bearing replaces one with the same station, frequency and time. Only a station's newest 600 on a frequency are kept.

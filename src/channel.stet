@@ -1,7 +1,7 @@
 // Every station's track on one frequency, and the fix that they give.
 import ./angle { Angle }
 import ./calibration { Bearing, Recalibration }
-import ./fix { Fix, Line, fuse, give_a_fix }
+import ./fix { Fix, Line, agree, fix_from, fuse, give_a_fix, has_lone_stray }
 import ./stations { Station }
 import ./track { Track, keeps_newest, max_bearings }
 import ./window { Window }
@@ -22,6 +22,14 @@ pub type Channel {
         @fix is not none
       }
     }
+  }
+  // It's from every line if they give one together, unless there's a lone stray.
+  claim if has_lone_stray(lines_of(@tracks), @min_crossing) {
+    @fix is some(fix)
+      and agree(fix.lines, @min_crossing)
+      and fix.lines.size >= lines_of(@tracks).size - 1
+  } else if fix_from(lines_of(@tracks), @min_crossing) is some(fix) {
+    @fix == fix
   }
 
 pub spec fn Channel.held(self, name: Text) -> [Bearing] {

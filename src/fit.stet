@@ -83,9 +83,8 @@ pub fn Observation.miss_at(self, point: Vector) -> F64 {
 // The sum of the lines' squared misses, or none if any of them misses by too much. It's in whole
 // millionths, so that sums which differ only by rounding errors are equal.
 pub fn misfit(observations: [Observation], point: Vector) -> Int? {
-  claim (result is not none) == every observation in observations {
-    observation.miss_at(point) <= 3.0
-  }
+  claim (result is not none)
+    == every observation in observations { observation.miss_at(point) <= 3.0 }
 
   if not observations.all(observation => observation.miss_at(point) <= max_miss) { return none }
   sum = observations.sum(observation => observation.miss_at(point).powi(2))

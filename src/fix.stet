@@ -3,6 +3,11 @@ import ./angle { Angle }
 import ./fit { Ellipse, Estimate, Observation }
 import ./sphere { Position, Ray, Vector }
 
+// A lone stray is looked for among this many lines. Of three, any two that cross would agree. And
+// the search fits the rest again for each line, which is slow if there are many.
+const min_lines_for_stray = 4
+const max_lines_for_stray = 16
+
 // All that one station says about one frequency. `error` is a standard deviation, in tenths.
 pub data Line { station: Text, site: Position, angle: Angle, error: Int }
 
@@ -99,9 +104,61 @@ pub spec fn agree(lines: [Line], min_crossing: Angle) -> Bool {
 
 // Whether there are 4 to 16 lines, and they don't agree, though all but one do.
 pub spec fn has_lone_stray(lines: [Line], min_crossing: Angle) -> Bool {
+  opaque
+
   4 <= lines.size <= 16
     and not agree(lines, min_crossing)
     and any at in 0..lines.size { agree(lines.without(at), min_crossing) }
+}
+
+fn fix_without(lines: [Line], at: Int, min_crossing: Angle) -> Fix? {
+  require 0 <= at < lines.size
+
+  claim result == fix_from(lines.without(at), min_crossing)
+
+  var rest = copy lines
+  _ = rest.remove(at)
+  fix_from(rest, min_crossing)
+}
+
+// Whether the rest agree without this line, and better than without any other, or else as well as
+// without one that comes later by name.
+spec fn is_likeliest_stray(lines: [Line], at: Int, min_crossing: Angle) -> Bool {
+  0 <= at < lines.size
+    and fix_from(lines.without(at), min_crossing)?.misfit is some(least)
+    and every other in 0..lines.size {
+      if fix_from(lines.without(other), min_crossing)?.misfit is some(misfit) {
+        least < misfit or (least == misfit and lines[at].station <= lines[other].station)
+      }
+    }
+}
+
+// A line that the rest agree without, and their misfit.
+data Suspect { at: Int, station: Text, misfit: Int }
+
+fn likeliest_stray(lines: [Line], min_crossing: Angle) -> Int? {
+  claim (result is not none) == any at in 0..lines.size { agree(lines.without(at), min_crossing) }
+  claim if result is some(at) { is_likeliest_stray(lines, at, min_crossing) }
+
+  var suspects = List<Suspect>()
+  for at, line in lines {
+    invariant every suspect in suspects {
+      0 <= suspect.at < at
+        and suspect.station == lines[suspect.at].station
+        and fix_from(lines.without(suspect.at), min_crossing)?.misfit == suspect.misfit
+    }
+
+    invariant every earlier in 0..at {
+      if agree(lines.without(earlier), min_crossing) {
+        any suspect in suspects { suspect.at == earlier }
+      }
+    }
+
+    misfit = fix_without(lines, at, min_crossing)?.misfit else continue
+    suspects.push(Suspect { at, station: line.station, misfit })
+  }
+
+  suspects.min_by(suspect => (suspect.misfit, suspect.station[..]))?.at
 }
 
 // Leaves out the station that faces furthest away and fits the rest again, until all face the fit.
@@ -177,6 +234,14 @@ pub fn fuse(lines: [Line], min_crossing: Angle) -> Fix? {
     result is some(fix) and agree(fix.lines, min_crossing) and fix.lines.size >= lines.size - 1
   }
 
+  // The one that's left out is the one whose rest agree best.
+  claim if has_lone_stray(lines, min_crossing) {
+    any at in 0..lines.size {
+      is_likeliest_stray(lines, at, min_crossing)
+        and result == fix_from(lines.without(at), min_crossing)
+    }
+  }
+
   // No line can take away a fix that two others would give.
   claim every a in lines {
     every b in lines {
@@ -185,7 +250,14 @@ pub fn fuse(lines: [Line], min_crossing: Angle) -> Fix? {
   }
 
   start = try first_crossing(lines, min_crossing)
-  fix_from(lines, min_crossing)
+  from_all = fix_from(lines, min_crossing)
+  if from_all?.misfit is none
+      and min_lines_for_stray <= lines.size <= max_lines_for_stray
+      and likeliest_stray(lines, min_crossing) is some(at) {
+    return fix_without(lines, at, min_crossing)
+  }
+
+  from_all
     else fix_from(lines_that_face(lines, start), min_crossing)
     else first_pair_fix(lines, min_crossing)
 }

@@ -157,6 +157,32 @@ test "two lines that cross give a fix where they cross, at any range and with an
   expect count > 4000
 }
 
+test "if two lines' rests agree exactly, the first by name is left out" {
+  // Two stations on one mast agree with either of the others, wherever it crosses their line.
+  mast = [line("mast-1", 52.0, 4.7, 900), line("mast-2", 52.0, 4.7, 900)]
+  (first, second) = each(("a", "b"), ("b", "a"))
+  for angle in 0..100 {
+    others = [line(first, 51.9, 4.8, angle), line(second, 51.9, 5.3, angle)]
+    expect fuse([others[0], others[1], mast[0], mast[1]], 150)?.lines.map(line => line.station)
+      == ["b", "mast-1", "mast-2"]
+  }
+}
+
+test "if two lines' rests are mirror images, the first by name is left out" {
+  (first, second) = each(("a", "b"), ("b", "a"))
+  for angle in 0..100 {
+    lines = [
+      line(first, -0.1, -0.1, angle),
+      line(second, -0.1, 0.1, (-angle).floor_mod(3600)),
+      line("east", 0.0, 0.3, 2710),
+      line("west", 0.0, -0.3, 890),
+    ]
+
+    fix = fuse(lines, 150) else panic("there's no fix")
+    expect fix.lines.map(line => line.station) == ["b", "east", "west"] and fix.misfit != 0
+  }
+}
+
 // A plain model of a line's miss, by Vincenty's formula.
 fn Line.miss_of(self, position: Position) -> F64 {
   path = geodesy.shortest_path(@site, position)

@@ -11,6 +11,7 @@ import time
 STATIONS = [f"station-{i:08}" for i in range(64)]
 MAX_BEARINGS = 600
 MAX_FREQUENCIES = 256
+MAX_LINES_FOR_STRAY = 16
 BUSY = 146_565_000
 TOKEN = "-0123456789abcdef"
 BATCH = 32  # few enough that no socket's buffer overflows
@@ -110,7 +111,29 @@ def check(bearings):
         assert len(lines(reply)) >= 2, reply
 
 
-def main():
+def check_strays(bearings):
+    """The search for a lone stray fits the rest again for each of up to 16 lines."""
+    client = connect()
+    now = int(time.time() * 1000)
+    frequencies = range(BUSY, BUSY + MAX_FREQUENCIES)
+    names = STATIONS[::len(STATIONS) // MAX_LINES_FOR_STRAY]
+    queries = [("query", "map", frequency) for frequency in frequencies]
+
+    expect_ok("16 stations that agree", client, [
+        ("bearing", name, f"{frequency} {now} {bearings[name]} 0")
+        for frequency in frequencies for name in names])
+    expect_ok("one of them turned astray", client, [("recalibrate", names[0], f"1 {now} 300")])
+    for reply in exchange(client, queries):
+        assert lines(reply) == {name: bearings[name] for name in names[1:]}, reply
+
+    chance = random.Random(7)
+    expect_ok("the other 15 at random", client, [
+        ("bearing", name, f"{frequency} {now} {chance.randrange(3600)} 0")
+        for frequency in frequencies for name in names[1:]])
+    expect_ok("a recalibration of those fixes", client, [("recalibrate", names[0], f"2 {now} 100")])
+
+
+def run_on_new_server(scenario):
     bearings = write_stations()
     tokens = ",".join(f"{name}:{name}{TOKEN}" for name in STATIONS + ["map"])
     command = [os.environ["PROGRAM"], "--listen", f"127.0.0.1:{os.environ['PORT']}",
@@ -120,11 +143,12 @@ def main():
             command, env={**os.environ, "TOKENS": tokens}, stdout=subprocess.PIPE, stderr=log)
     try:
         assert server.stdout.readline().startswith(b"listening on ")
-        check(bearings)
+        scenario(bearings)
         server.terminate()
         assert server.wait(10) == 0
     finally:
         server.kill()
 
 
-main()
+run_on_new_server(check)
+run_on_new_server(check_strays)
