@@ -601,6 +601,42 @@ test "a stray station is left out of 16 lines, but not of 17" {
   })
 }
 
+const example_file: [u8] = embed "../example/stations.json"
+
+fn with_example(scenario: fn()) {
+  with_stations(example_file.utf8_lossy(), ["hill", "pier"], [], scenario)
+}
+
+fn expect_example_fix() {
+  expect query(7000).starts_with("fix 7000 lat=52.099831 lon=5.100000 ")
+  expect lines_in(query(7000)) == "hill:900,pier:0"
+}
+
+test "a late repeat of a recalibration doesn't turn a restarted station's new bearings" {
+  with_example(() => {
+    now = Clock.now().ms()
+    expect send("pier", "recalibrate", "1 {now - 9000} 50") == "ok recalibrate 1\n"
+
+    // The station restarts, and counts from 0 again.
+    expect send("pier", "bearing", "7000 {now - 3000} 0 0") == "ok bearing 7000 {now - 3000}\n"
+    report("hill", 7000, 900)
+    expect_example_fix()
+
+    since = checkpoint()
+    expect send("pier", "recalibrate", "1 {now - 9000} 50") == "refused recalibrate 1 too-old\n"
+    expect_example_fix()
+    expect since.log_lines().is_empty()
+    report("pier", 7000, 0)
+
+    for (number, correction, angle) in [(1, 50, 50), (2, -50, 0)] {
+      expect send("pier", "recalibrate", "{number} {now} {correction}")
+        == "ok recalibrate {number}\n"
+
+      expect lines_in(query(7000)) == "hill:900,pier:{angle}"
+    }
+  })
+}
+
 // Every bearing stays within 20 degrees of `toward_origin`, so two lines always give a fix.
 table Reporter | site: Position                                | toward_origin: Int {
   west         | Position { latitude: 0, longitude: -100_000 } | 900

@@ -149,6 +149,22 @@ test "a late datagram can't take a quiet station's number back" {
   expect network.hear("west", 7000, 900) fails :wrong_calibration(2)
 }
 
+test "a late repeat isn't taken for the recalibration that a restarted station's bearing overtook" {
+  second_time = each(start + 1s, start + 2s)
+  var network = new_network()
+  network.turn_west(1, 10, start + 1s)
+  network.turn_west(2, 20, second_time)
+
+  // The station restarts and recalibrates, and its next bearing gets here first.
+  network.hear("west", 7000, 900, start + 4s, calibration: 1)
+  expect network.turn_west(1, 10, start + 1s) == :repeated
+
+  // Otherwise this bearing from before the restart would be turned, and the real one refused.
+  expect network.hear("west", 7000, 800, start) fails :wrong_calibration(1)
+  expect network.turn_west(1, 30, start + 3s) == :applied([])
+  expect network.angles("west", 7000) == [900]
+}
+
 test "a recalibration from the future is refused" {
   var network = new_network()
   recalibration = Recalibration { number: 1, time: start + 3s, correction: 10 }
