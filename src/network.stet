@@ -25,7 +25,11 @@ pub data Change { frequency: Frequency, before: Fix?, after: Fix? }
 
 pub type Outcome = applied(List<Change>) | repeated
 
-type Member { station: Station, calibration: Calibration = Calibration {} }
+type Member {
+  station: Station,
+  calibration: Calibration = Calibration {},
+  accepted: ProofOnly<List<Recalibration>> = proof_only([]),
+}
 
 pub type Network {
   rules: Rules,
@@ -61,6 +65,11 @@ spec fn Network.number_of(self, name: Text) -> Number? { @members.get(name)?.cal
 // The correction that led to a station's current calibration, if it's known.
 spec fn Network.correction_of(self, name: Text) -> Correction? {
   (try @members.get(name)).calibration.correction
+}
+
+// Every recalibration that has been accepted from a station since the server started.
+spec fn Network.accepted_from(self, name: Text) -> [Recalibration] {
+  if @members.get(name) is some(member) { member.accepted } else { [] }
 }
 
 // How a bearing reads in its station's current calibration: as it came, or turned by the one
@@ -162,6 +171,7 @@ pub fn Network.report(edit self, name: Str, frequency: Frequency, bearing: Beari
   claim @has_other_members_of(old self, name)
   claim if fails or reading is not none { identical(@members, old @members) }
   claim @correction_of(name) is none or @correction_of(name) == (old self).correction_of(name)
+  claim @accepted_from(name) == (old self).accepted_from(name)
 
   // A bearing that's accepted is held, unless its track was full.
   claim if succeeds and (old self).held(name, frequency).size < max_bearings {
@@ -178,7 +188,7 @@ pub fn Network.report(edit self, name: Str, frequency: Frequency, bearing: Beari
         and held.angle == angle.turn(bearing.angle, correction))
   }
 
-  Member { station, calibration } = @members.get(name) else fail :not_a_station
+  Member { station, calibration, .. } = @members.get(name) else fail :not_a_station
   window = @window(now)
   if bearing.time < window.earliest { fail :too_old }
   if bearing.time > window.latest { fail :in_the_future }
@@ -231,24 +241,38 @@ pub fn Network.recalibrate(
     }
   }
 
+  // However late a repeat comes, it turns no held bearing, and doesn't change how any that arrives
+  // afterward is turned.
+  claim if succeeds {
+    @accepted_from(name) == (old self).accepted_from(name) + [recalibration]
+  }
+
+  claim if (old self).accepted_from(name).has(recalibration) {
+    identical(@channels, old @channels)
+      and @members.get(name)?.calibration == (old @members).get(name)?.calibration
+  }
+
   claim @has_other_members_of(old self, name)
   claim if fails { identical(self, old self) }
 
   current = (@members.get(name) else fail :not_a_station).calibration
   if recalibration.time > @window(now).latest { fail :in_the_future }
-  if current == recalibration.outcome() { return :repeated }
 
-  changes = if current.is_followed_by(recalibration) {
-    recalibrate_all(edit @channels, name, recalibration)
+  outcome: Outcome = if current == recalibration.outcome() {
+    :repeated
+  } else if current.is_followed_by(recalibration) {
+    :applied(recalibrate_all(edit @channels, name, recalibration))
   } else if @was_overtaken(name, current, recalibration)
       or @may_skip_to(name, current, recalibration) {
-    []
+    :applied([])
   } else {
     fail :wrong_calibration(current.number)
   }
 
-  @members[name].calibration = recalibration.outcome()
-  :applied(changes)
+  edit member = @members[name]
+  if outcome is :applied(_) { member.calibration = recalibration.outcome() }
+  member.accepted = proof_only(member.accepted + [recalibration])
+  outcome
 }
 
 fn recalibrate_all(
