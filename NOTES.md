@@ -2,7 +2,6 @@
 
 ## Open questions about the spec
 - **Does a correction also apply to later bearings?** We assume not: the station has mended its antenna, so only what it measured before is turned. Datagrams can be reordered, so each bearing says which calibration it was measured under.
-- **May a station that restarts count from 0 again?** We assume so, while none of its bearings is held. But then a datagram from before the restart can't be told from a new one. A late repeat of recalibration 1 turns the station's new bearings, against rule 2. If numbers never fell, that couldn't happen, but a station that ignores `wrong-calibration` would be shut out until the server restarts. Either way, a station that reports under a reused number, without waiting for its recalibration's `ok`, gets those bearings averaged with its older ones.
 - **Which point "best fits" lines that disagree?** We take the one with the least weighted sum of squared distances, where the weights come from the ranges to that same point (Stansfield's fit). Lines that disagree badly can have more than one such point, and then the server gives the first that it finds.
 - **Does the ellipse have to hold 95 in 100 far outside the network?** We assume not. For transmitters up to 300 km from stations that are within 50 km of each other, it holds about 85. Those give a fix mostly when errors widen the crossing, and that puts the fix too near.
 - **Do pushes have to be paced?** We assume not, so a round is sent all at once. If a recalibration changes 256 fixes of 64 stations each, a client with Linux's default receive buffer gets about 100, and shows the old fix for the rest until it renews its watches.
@@ -24,6 +23,7 @@
 11. A reply or a push has the current fix of the frequency that it names, and a higher `seq` than those before it.
 12. Nobody can end or shorten another client's watch.
 13. With 4 to 16 lines, if all of them agree, or all but one, the fix comes from lines that agree. None is left out if they all agree.
+14. While the server runs, a repeat of a recalibration that it has accepted never turns a bearing, however late it comes.
 
 ## Other rules that a user would notice
 - A station's bearings on a frequency are averaged into one line. If they're scattered by more than about 67 degrees, it has no line.
@@ -38,7 +38,8 @@
 - A bearing replaces one with the same station, frequency and time. Only a station's newest 600 on a frequency are kept.
 - A bearing that arrives after the recalibration that followed it is turned then. One that missed two is refused, and so is one that arrives before its own recalibration.
 - While none of a station's bearings is held, the server takes its calibration number from any bearing that's newer than the last change of that number. A recalibration may then skip numbers, but never lowers it.
-- If the server took a number from a bearing, the recalibration with that number turns nothing. So it's refused if a bearing from before its time is held, and the station has to send it under the next number.
+- If the server took a number from a bearing, the recalibration with that number turns nothing. So it's refused if a bearing from before its time is held, and the station has to send it under the next number. If it's no later than one that has taken effect, by time and then by number, it may be a repeat: it gets `ok`, but isn't logged, and its correction isn't used for bearings that arrive late.
+- A recalibration that's both too old and ahead of the server's clock is refused as `in-the-future`.
 - The file lists at most 64 stations, and a name has at most 16 characters, so that a fix fits in one datagram. The largest is about 1,500 bytes, which a network may have to send in two fragments.
 - Anyone with a token may query and watch every frequency.
 - Clients that watch a frequency from the same address and port get one push between them, until the last of their watches ends.

@@ -25,10 +25,50 @@ pub data Change { frequency: Frequency, before: Fix?, after: Fix? }
 
 pub type Outcome = applied(List<Change>) | repeated
 
+// A station's number can fall, so it takes times to tell a late repeat from a new recalibration.
+// `last_applied` is the last one that took effect, and `last_changed` is the latest time of any
+// recalibration or bearing that the server has taken the number from.
 type Member {
   station: Station,
   calibration: Calibration = Calibration {},
+  last_applied: Recalibration? = none,
+  last_changed: Moment? = none,
   accepted: ProofOnly<List<Recalibration>> = proof_only([]),
+}
+  claim every earlier in @accepted { @may_be_repeat(earlier) }
+  claim @calibration.correction is none or @last_applied?.outcome() == @calibration
+  claim if @last_applied is some(applied) {
+    applied.time <= @calibration.since
+      and @last_changed is some(changed)
+      and (applied.time < changed
+        or (applied.time == changed and @calibration == applied.outcome()))
+  }
+
+// Recalibrations take effect in order of time, and then of number.
+fn Member.may_be_repeat(self, recalibration: Recalibration) -> Bool {
+  @last_applied is some(applied)
+    and (recalibration.time, recalibration.number) <= (applied.time, applied.number)
+}
+
+fn Member.has_changed_since(self, time: Moment) -> Bool {
+  @last_changed is some(changed) and time < changed
+}
+
+fn Member.take_number_from(edit self, bearing: Bearing) {
+  proved require bearing.time > @calibration.since
+
+  if not @has_changed_since(bearing.time) { @last_changed = bearing.time }
+  @calibration = Calibration { number: bearing.calibration, since: bearing.time }
+}
+
+fn Member.accept(edit self, recalibration: Recalibration) {
+  if not @may_be_repeat(recalibration) {
+    if not @has_changed_since(recalibration.time) { @last_changed = recalibration.time }
+    @calibration = recalibration.outcome()
+    @last_applied = recalibration
+  }
+
+  @accepted = proof_only(@accepted + [recalibration])
 }
 
 pub type Network {
@@ -72,6 +112,11 @@ spec fn Network.accepted_from(self, name: Text) -> [Recalibration] {
   if @members.get(name) is some(member) { member.accepted } else { [] }
 }
 
+// Whether a station's next recalibration would be too old, if it had this time.
+spec fn Network.is_too_old(self, name: Text, time: Moment) -> Bool {
+  @members.get(name) is some(member) and member.has_changed_since(time)
+}
+
 // How a bearing reads in its station's current calibration: as it came, or turned by the one
 // recalibration that overtook it.
 spec fn Network.reading_of(self, name: Text, bearing: Bearing) -> Bearing? {
@@ -104,6 +149,8 @@ spec fn Network.has_other_members_of(self, before: Network, name: Text) -> Bool 
 }
 
 pub fn Network.new(stations: [Station], rules: Rules) -> Network {
+  claim every name: Text, time: Moment { not result.is_too_old(name, time) }
+
   Network { rules, members: Map.of(stations, station => (station.name, Member { station })) }
 }
 
@@ -173,6 +220,13 @@ pub fn Network.report(edit self, name: Str, frequency: Frequency, bearing: Beari
   claim @correction_of(name) is none or @correction_of(name) == (old self).correction_of(name)
   claim @accepted_from(name) == (old self).accepted_from(name)
 
+  // If the number is taken from it, any earlier time becomes too old for a recalibration.
+  claim every time: Moment {
+    @is_too_old(name, time)
+      == ((old self).is_too_old(name, time)
+        or (succeeds and reading is none and time < bearing.time))
+  }
+
   // A bearing that's accepted is held, unless its track was full.
   claim if succeeds and (old self).held(name, frequency).size < max_bearings {
     any held in @held(name, frequency) { held.time == bearing.time }
@@ -188,7 +242,7 @@ pub fn Network.report(edit self, name: Str, frequency: Frequency, bearing: Beari
         and held.angle == angle.turn(bearing.angle, correction))
   }
 
-  Member { station, calibration, .. } = @members.get(name) else fail :not_a_station
+  calibration = (@members.get(name) else fail :not_a_station).calibration
   window = @window(now)
   if bearing.time < window.earliest { fail :too_old }
   if bearing.time > window.latest { fail :in_the_future }
@@ -199,10 +253,11 @@ pub fn Network.report(edit self, name: Str, frequency: Frequency, bearing: Beari
       fail :wrong_calibration(calibration.number)
     }
 
-    @members[name].calibration = Calibration { number: bearing.calibration, since: bearing.time }
+    @members[name].take_number_from(bearing)
     bearing
   }
 
+  station = @members[name].station
   @channels.get_or_insert_by(frequency, () => Channel(@rules.min_crossing)).add(station, converted)
 }
 
@@ -216,10 +271,25 @@ pub fn Network.recalibrate(
   spec is_next = (old self).number_of(name) == recalibration.number - 1
   spec is_repeat = (old @members).get(name)?.calibration == recalibration.outcome()
 
-  // The next recalibration is accepted, and it isn't the next one again afterward.
-  claim if (is_next or is_repeat) and recalibration.time <= now { succeeds }
+  // The next recalibration is accepted unless it's too old, and isn't the next one again afterward.
+  claim if is_next and recalibration.time <= now {
+    if (old self).is_too_old(name, recalibration.time) { fails :too_old } else { succeeds }
+  }
+
+  claim if is_repeat and recalibration.time <= now { succeeds }
   claim if succeeds { @number_of(name) == recalibration.number }
-  claim if succeeds { @correction_of(name) == recalibration.correction }
+
+  // Its correction is kept, unless it came out of turn and can't be told from a repeat.
+  claim if succeeds {
+    @correction_of(name) == recalibration.correction
+      or (not is_next and (old @members)[name].may_be_repeat(recalibration))
+  }
+
+  // Once it's accepted, any earlier time is too old.
+  claim every time: Moment {
+    @is_too_old(name, time)
+      == ((old self).is_too_old(name, time) or (succeeds and time < recalibration.time))
+  }
 
   // It turns each of the station's bearings. No other call turns any, and nobody else's change.
   claim every other: Text, frequency: Frequency {
@@ -261,17 +331,21 @@ pub fn Network.recalibrate(
   outcome: Outcome = if current == recalibration.outcome() {
     :repeated
   } else if current.is_followed_by(recalibration) {
+    if @members[name].has_changed_since(recalibration.time) { fail :too_old }
     :applied(recalibrate_all(edit @channels, name, recalibration))
-  } else if @was_overtaken(name, current, recalibration)
-      or @may_skip_to(name, current, recalibration) {
+  } else if @was_overtaken(name, current, recalibration) {
+    if @members[name].may_be_repeat(recalibration) { :repeated } else { :applied([]) }
+  } else if @may_skip_to(name, current, recalibration) {
     :applied([])
   } else {
     fail :wrong_calibration(current.number)
   }
 
-  edit member = @members[name]
-  if outcome is :applied(_) { member.calibration = recalibration.outcome() }
-  member.accepted = proof_only(member.accepted + [recalibration])
+  prove every _, channel in @channels {
+    every other, track in channel.tracks { @members.get(other)?.station == track.station }
+  }
+
+  @members[name].accept(recalibration)
   outcome
 }
 

@@ -165,6 +165,43 @@ test "a late repeat isn't taken for the recalibration that a restarted station's
   expect network.angles("west", 7000) == [900]
 }
 
+test "the next recalibration may be as old as the one before it, and no older" {
+  var network = new_network()
+  network.hear("west", 7000, 900)
+  time = each(start - 1h, Moment.epoch() - 1h)
+  first = Recalibration { number: 1, time, correction: 10 }
+  _ = network.recalibrate("west", first, start)
+  expect network.recalibrate(
+    "west",
+    Recalibration { ..first, number: 2, time: time - 1ms },
+    start,
+  ) fails :too_old
+
+  _ = network.recalibrate("west", Recalibration { ..first, number: 2 }, start)
+  expect network.angles("west", 7000) == [920]
+}
+
+test "the next recalibration may be as old as the bearing that gave the number, and no older" {
+  var network = new_network()
+  network.hear("west", 7000, 900, start + 2s, calibration: 5)
+  network.hear("west", 7000, 900, start + 3s, calibration: 5)
+
+  // That holds even after the earlier recalibration that the bearing overtook.
+  if each(true, false) { network.turn_west(5, 10) }
+  expect network.turn_west(6, 10, start + 2s - 1ms) fails :too_old
+  network.turn_west(6, 10, start + 2s)
+  expect network.angles("west", 7000) == [910, 910]
+}
+
+test "an overtaken recalibration may have the same time as the one before it" {
+  var network = new_network()
+  network.turn_west(1, 10, start + 1s)
+  network.hear("west", 7000, 900, start + 2s, calibration: 2)
+  expect network.turn_west(2, 20, start + 1s) == :applied([])
+  network.hear("west", 7000, 880, start + 1s, calibration: 1)
+  expect network.angles("west", 7000) == [900, 900]
+}
+
 test "a recalibration from the future is refused" {
   var network = new_network()
   recalibration = Recalibration { number: 1, time: start + 3s, correction: 10 }

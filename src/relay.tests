@@ -101,17 +101,32 @@ fn request_for(hunter: Hunter, step: Int) -> Text {
   }
 }
 
+// The stations whose recalibration was too old, because the clock had been set back since the one
+// before. They can't get into the next calibration until it has caught up.
+type Latecomers { hunters: Set<Hunter> = Set() }
+
+shared port Stuck = Latecomers { add, has }
+
+fn Latecomers.add(edit self, hunter: Hunter) { @hunters.add(hunter) }
+
+fn Latecomers.has(self, hunter: Hunter) -> Bool { @hunters.has(hunter) }
+
 // A station doesn't wait for one datagram to be acknowledged before it sends the next.
 fn hunt(hunter: Hunter) {
   tasks.each_index(15, step => {
     _ = tasks.sleep(60ms * step)
+    var request = request_for(hunter, step)  // Its time is the step's, however slow the socket is.
     socket = connect()
     loop {
-      request = request_for(hunter, step)
-      last_reply = insist(socket, request, reply => not is_ahead_of_server(step / 5, reply))
+      last_reply = insist(socket, request, reply => {
+        not is_ahead_of_server(step / 5, reply) or Stuck.has(hunter)
+      })
+
+      if last_reply == "refused recalibrate {step / 5} too-old\n" { Stuck.add(hunter) }
 
       // If the clock was set back meanwhile, a recalibration needs a new time. A bearing is lost.
       if last_reply != "refused recalibrate {step / 5} in-the-future\n" { break }
+      request = request_for(hunter, step)
     }
   })
 }
@@ -151,7 +166,8 @@ with fake_net.Network = fake_net.new_fake_network(bad_weather),
   Udp = fake_net.FakeUdp {},
   Fusion = new_network(),
   Watchers = Audience(Moment.epoch()),
-  Served = Inbox {}
+  Served = Inbox {},
+  Stuck = Latecomers {}
 
 fn with_server(scenario: fn()) {
   socket = net.listen_udp(host, server_port)
@@ -173,7 +189,7 @@ fn hunt_and_follow() {
 test "no served fix mixes calibrations, and each correction is applied once" {
   with_server(() => {
     simulate(except: [:clock_jump], hunt_and_follow)
-    expect not Served.all().is_empty()
+    expect not Served.all().is_empty() and not Hunter.all.any(hunter => Stuck.has(hunter))
     for frequency in frequencies {
       expect ask("query", frequency, connect()).ends_with(" lines=south:0,west:900\n")
     }
