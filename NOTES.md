@@ -24,6 +24,7 @@
 12. Nobody can end or shorten another client's watch.
 13. With 4 to 16 lines, if all of them agree, or all but one, the fix comes from lines that agree. None is left out if they all agree.
 14. While the server runs, a repeat of a recalibration that it has accepted never turns a bearing, however late it comes.
+15. A recalibration over 2 s ahead of the server's clock is refused, and no time that a request gives can push bearings out of the window.
 
 ## Other rules that a user would notice
 - A station's bearings on a frequency are averaged into one line. If they're scattered by more than about 67 degrees, it has no line.

@@ -16,6 +16,10 @@ import ./stations
 claim never uses Fusion.report except [relay.answer]
 claim never uses Fusion.recalibrate except [relay.answer]
 
+// These two are proved to pass the clock's time, and any other could drop bearings too soon.
+claim never uses Fusion.expire except [relay.answer, relay.due_notices]
+claim never uses Fusion.fix_at except [relay.answer, relay.due_notices]
+
 type WindowLength = Duration where it > 0s, "must be longer than 0s"
 type Degrees = Int where 0 <= it < 90
 

@@ -637,6 +637,27 @@ test "a late repeat of a recalibration doesn't turn a restarted station's new be
   })
 }
 
+test "a recalibration from a clock that's ahead is refused, and drops nobody's bearings" {
+  lead = each(2.1s, 1h)
+  with_example(() => {
+    report("hill", 7000, 900)
+    report("pier", 7000, 0)
+    expect send("pier", "recalibrate", "1 {(Clock.now() + lead).ms()} 50")
+      == "refused recalibrate 1 in-the-future\n"
+
+    expect_example_fix()
+  })
+}
+
+test "a recalibration from before the window is accepted, and drops nobody's bearings" {
+  with_example(() => {
+    report("hill", 7000, 900)
+    report("pier", 7000, 3550)
+    expect send("pier", "recalibrate", "1 {(Clock.now() - 1h).ms()} 50") == "ok recalibrate 1\n"
+    expect_example_fix()
+  })
+}
+
 // Every bearing stays within 20 degrees of `toward_origin`, so two lines always give a fix.
 table Reporter | site: Position                                | toward_origin: Int {
   west         | Position { latitude: 0, longitude: -100_000 } | 900

@@ -270,13 +270,16 @@ pub fn Network.recalibrate(
 ) -> Outcome fails Refusal {
   spec is_next = (old self).number_of(name) == recalibration.number - 1
   spec is_repeat = (old @members).get(name)?.calibration == recalibration.outcome()
+  spec is_ahead = recalibration.time.micros() - now.micros() > 2_000_000
 
-  // The next recalibration is accepted unless it's too old, and isn't the next one again afterward.
-  claim if is_next and recalibration.time <= now {
+  claim if is_ahead and (old @members).has(name) { fails :in_the_future }
+
+  // Otherwise the next one is accepted unless it's too old, and isn't the next one again afterward.
+  claim if is_next and not is_ahead {
     if (old self).is_too_old(name, recalibration.time) { fails :too_old } else { succeeds }
   }
 
-  claim if is_repeat and recalibration.time <= now { succeeds }
+  claim if is_repeat and not is_ahead { succeeds }
   claim if succeeds { @number_of(name) == recalibration.number }
 
   // Its correction is kept, unless it came out of turn and can't be told from a repeat.

@@ -45,6 +45,8 @@ fn push_fixes(socket: Socket) {
   }
 }
 
+spec fn is_now(time: Moment) -> Bool { last Clock.now() returned now and time == now }
+
 // Whether this is the fix that was read for the frequency, at the clock's latest time.
 spec fn is_current(frequency: Frequency, fix: Fix?) -> Bool {
   last Clock.now() returned now
@@ -64,6 +66,11 @@ fn due_notices() -> List<Notice> uses Clock, Fusion, Watchers {
   }
 
   claim last Watchers.announce(_) returned notices and identical(notices, result)
+
+  // Watches and bearings are only dropped by the server's own clock.
+  claim before Watchers.expire(time) { last Clock.monotonic() returned now and time == now }
+  claim before Fusion.expire(time) { is_now(time) }
+  claim before Fusion.fix_at(_, time) { is_now(time) }
 
   Watchers.expire(Clock.monotonic())
   watched = Watchers.frequencies()
@@ -130,6 +137,13 @@ fn answer(datagram: [u8], peer: Peer, tokens: Tokens) -> Text? {
 
   claim before Watchers.watch(name, _, _, _) { is_signed_by(datagram, name, tokens) }
   claim before Watchers.unwatch(name, _, _) { is_signed_by(datagram, name, tokens) }
+
+  // Everything is judged by the server's own clock, and never by a time that a datagram gives.
+  claim before Fusion.report(_, _, _, time) { is_now(time) }
+  claim before Fusion.recalibrate(_, _, time) { is_now(time) }
+  claim before Fusion.expire(time) { is_now(time) }
+  claim before Fusion.fix_at(_, time) { is_now(time) }
+  claim before Watchers.watch(_, _, _, time) { last Clock.monotonic() returned now and time == now }
 
   // A query or a watch is answered with the current fix of the frequency that it names.
   claim before Watchers.tell(to, frequency, fix) {
