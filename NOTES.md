@@ -1,13 +1,7 @@
 # Notes
 
 ## Open questions about the spec
-- **Does a correction also apply to later bearings?** We assume not: the station has mended its antenna, so only what it measured before is turned. Datagrams can be reordered, so each bearing says which calibration it was measured under.
-- **Which point "best fits" lines that disagree?** We take the one with the least weighted sum of squared distances, where the weights come from the ranges to that same point (Stansfield's fit). Lines that disagree badly can have more than one such point, and then the server gives the first that it finds.
-- **Does the ellipse have to hold 95 in 100 far outside the network?** We assume not. For transmitters up to 300 km from stations that are within 50 km of each other, it holds about 85. Those give a fix mostly when errors widen the crossing, and that puts the fix too near.
-- **Do pushes have to be paced?** We assume not, so a round is sent all at once. If a recalibration changes 256 fixes of 64 stations each, a client with Linux's default receive buffer gets about 100, and shows the old fix for the rest until it renews its watches.
-- **Who may report or recalibrate?** The spec doesn't say, and a UDP sender is easy to forge. So every station and mapping client has a token.
-- **Where are the stations?** A bearing carries no position, so the operator lists them in a file. A station can't move while the server runs.
-- **Must anything survive a restart?** We assume not, since bearings only matter for one window. But `seq` starts from the server's clock. If that is set back and the server restarts, `seq` falls, and clients that go by it ignore every fix until it has caught up.
+None.
 
 ## Rules that must always hold
 1. A turned bearing is between 0 and 3599 tenths, and turning it back by the same correction restores it exactly.
@@ -29,6 +23,7 @@
 ## Other rules that a user would notice
 - A station's bearings on a frequency are averaged into one line. If they're scattered by more than about 67 degrees, it has no line.
 - The fit weights each line by its station's accuracy, its scatter and its range, so near and steady stations count for more. A range under 100 m counts as 100 m. The ellipse grows if three or more lines disagree by more than that explains.
+- The fix is the point with the least weighted sum of squared distances to the lines, where the ranges are to that same point (Stansfield's fit). Lines that disagree badly can have more than one such point, and then the server gives the first that it finds.
 - The crossing angle is the smaller one where two lines meet, rounded to a tenth. So stations that face each other give no fix.
 - Lines have to cross ahead of both stations, within 10,000 km.
 - Sums of squared misses are rounded to six decimal places, so that a tie isn't broken by rounding errors. Names are ordered by their bytes, so capitals come first.
@@ -41,6 +36,7 @@
 - While none of a station's bearings is held, the server takes its calibration number from any bearing that's newer than the last change of that number. A recalibration may then skip numbers, but never lowers it.
 - If the server took a number from a bearing, the recalibration with that number turns nothing. So it's refused if a bearing from before its time is held, and the station has to send it under the next number. If it's no later than one that has taken effect, by time and then by number, it may be a repeat: it gets `ok`, but isn't logged, and its correction isn't used for bearings that arrive late.
 - A recalibration that's both too old and ahead of the server's clock is refused as `in-the-future`.
+- A station can't move while the server runs.
 - The file lists at most 64 stations, and a name has at most 16 characters, so that a fix fits in one datagram. The largest is about 1,500 bytes, which a network may have to send in two fragments.
 - Anyone with a token may query and watch every frequency.
 - Clients that watch a frequency from the same address and port get one push between them, until the last of their watches ends.
