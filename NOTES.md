@@ -5,9 +5,9 @@ None.
 
 ## Rules that must always hold
 1. A turned bearing is between 0 and 3599 tenths, and turning it back by the same correction restores it exactly.
-2. A recalibration turns every bearing that its station has reported, exactly once, and nobody else's.
+2. A recalibration turns every bearing that its station has reported, used or not, exactly once, and nobody else's. It moves none.
 3. No fix that is served mixes one station's bearings from before and after a recalibration.
-4. A fix is published only from at least two stations whose bearings cross at more than the set angle.
+4. A fix is published only from at least two stations whose bearings cross at more than the set angle. One station alone never gives a fix, however it moves.
 5. Bearings older than the window never contribute to a fix.
 6. A fix that is served is never stale: it's the one that the bearings held at that moment give.
 7. Nobody can report or recalibrate in another station's name.
@@ -16,27 +16,32 @@ None.
 10. A valid bearing is accepted, and its station's others are kept.
 11. A reply or a push has the current fix of the frequency that it names, and a higher `seq` than those before it.
 12. Nobody can end or shorten another client's watch.
-13. With 4 to 16 lines, if all of them agree, or all but one, the fix comes from lines that agree. None is left out if they all agree.
+13. With at least 4 lines from at most 16 stations, if all of them agree, or all but one, the fix comes from lines that agree. So it does if 4 to 16 stations have lines, and all but one station's agree. None is left out if they all agree.
 14. While the server runs, a repeat of a recalibration that it has accepted never turns a bearing, however late it comes.
 15. A recalibration over 2 s ahead of the server's clock is refused, and no time that a request gives can push bearings out of the window.
+16. A mobile station's bearing counts in one line at most, which starts within 25 m of where it was taken, give or take 1%.
+17. The order in which a mobile station's bearings arrive doesn't change its stops. Of two with the same time, though, the one that arrives last is held.
+18. Every fix is under 4,096 bytes.
 
 ## Other rules that a user would notice
-- A station's bearings on a frequency are averaged into one line. If they're scattered by more than about 67 degrees, it has no line.
+- A fixed station's bearings on a frequency are averaged into one line, and so are those of each of a mobile station's stops. If they're scattered by more than about 67 degrees, there's no line, but such a stop is still one of the four.
+- Stops are found in one pass, from the newest bearing to the oldest. So a bearing never joins a stop that an older one starts, however near it is.
 - The fit weights each line by its station's accuracy, its scatter and its range, so near and steady stations count for more. A range under 100 m counts as 100 m. The ellipse grows if three or more lines disagree by more than that explains.
 - The fix is the point with the least weighted sum of squared distances to the lines, where the ranges are to that same point (Stansfield's fit). Lines that disagree badly can have more than one such point, and then the server gives the first that it finds.
 - The crossing angle is the smaller one where two lines meet, rounded to a tenth. So stations that face each other give no fix.
 - Lines have to cross ahead of both stations, within 10,000 km.
 - Sums of squared misses are rounded to six decimal places, so that a tie isn't broken by rounding errors. Names are ordered by their bytes, so capitals come first.
-- If there's no lone stray to leave out, then while any station has the fit behind it, the one that faces furthest away is left out, and the rest are fitted again.
-- If the lines that remain don't cross, or their fit doesn't settle, the fix is from just two that do cross: the first such pair, with the stations in order of name. One of them may be a stray, since a doubtful fix is better than none.
+- If there's no stray line or station to leave out, then while any line has the fit behind it, the one that faces furthest away is left out, and the rest are fitted again.
+- If the lines that remain don't cross, or their fit doesn't settle, the fix is from just two that do cross, from different stations: the first such pair in the order of `lines`, going by the later of the two and then by the earlier. One of them may be a stray, since a doubtful fix is better than none.
 - Frequencies match only if they're equal to the hertz.
 - A bearing that's exactly as old as the window still counts. If the server's clock is set back, bearings that are then over 2 s ahead are dropped.
-- A bearing replaces one with the same station, frequency and time. Only a station's newest 600 on a frequency are kept.
+- A bearing replaces one with the same station, frequency and time, position and all. Only a station's newest 600 on a frequency are kept, whether or not they're in a stop.
 - A bearing that arrives after the recalibration that followed it is turned then. One that missed two is refused, and so is one that arrives before its own recalibration.
 - While none of a station's bearings is held, the server takes its calibration number from any bearing that's newer than the last change of that number. A recalibration may then skip numbers, but never lowers it.
 - If the server took a number from a bearing, the recalibration with that number turns nothing. So it's refused if a bearing from before its time is held, and the station has to send it under the next number. If it's no later than one that has taken effect, by time and then by number, it may be a repeat: it gets `ok`, but isn't logged, and its correction isn't used for bearings that arrive late.
 - A recalibration that's both too old and ahead of the server's clock is refused as `in-the-future`.
-- A station can't move while the server runs.
-- The file lists at most 64 stations, and a name has at most 16 characters, so that a fix fits in one datagram. The largest is about 1,500 bytes, which a network may have to send in two fragments.
+- A fixed station can't move while the server runs.
+- A mobile entry whose latitude or longitude is `null` is refused, like one that gives a number.
+- The file lists at most 64 stations, of which at most 12 are mobile, and a name has at most 16 characters, so that a fix fits in one datagram. The largest is about 3,500 bytes, which a network may have to send in three fragments.
 - Anyone with a token may query and watch every frequency.
 - Clients that watch a frequency from the same address and port get one push between them, until the last of their watches ends.
