@@ -1,7 +1,7 @@
 // Every station's track on one frequency, and the fix that they give.
 import ./angle { Angle }
 import ./calibration { Bearing, Recalibration }
-import ./fix { Fix, Line, agree, fix_from, fuse, give_a_fix, has_lone_stray }
+import ./fix { Fix, Line, agree, any_give_a_fix, fix_from, fuse, has_lone_stray }
 import ./stations { Station }
 import ./track { Track, keeps_newest, max_bearings }
 import ./window { Window }
@@ -15,12 +15,10 @@ pub type Channel {
   claim @fix == fuse(lines_of(@tracks), @min_crossing)
   claim every name, track in @tracks { track.station.name == name }
   claim every _, track in @tracks { not track.bearings.is_empty() }
-  // There is a fix if any two stations' lines would give one.
+  // There is a fix if any two lines would give one.
   claim every _, one in @tracks {
     every _, other in @tracks {
-      if one.line is some(a) and other.line is some(b) and give_a_fix(a, b, @min_crossing) {
-        @fix is not none
-      }
+      if any_give_a_fix(one.lines, other.lines, @min_crossing) { @fix is not none }
     }
   }
   // It's from every line if they give one together, unless there's a lone stray.
@@ -48,16 +46,19 @@ pub fn Channel.lines(self) -> List<Line> { lines_of(@tracks) }
 // They're sorted so that a fix doesn't depend on which station was heard first.
 fn lines_of(tracks: Map<Text, Track>) -> List<Line> {
   claim every line in result {
-    tracks.get(line.station) is some(track) and track.line == line
+    tracks.get(line.station) is some(track) and track.lines.has(line)
   }
 
   claim every _, track in tracks {
-    if track.line is some(line) { result.has(line) }
+    every line in track.lines { result.has(line) }
   }
 
   require every name, track in tracks { track.station.name == name }
 
-  tracks.filter_map((_, track) => track.line).sorted_by(line => line.station[..])
+  var lines = List<Line>()
+  for _, track in tracks { lines.extend(track.lines) }
+  lines.sort_by(line => line.station[..])
+  lines
 }
 
 pub fn Channel.new(min_crossing: Angle) -> Channel {

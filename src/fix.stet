@@ -189,8 +189,14 @@ spec fn has_pair_with_fix(lines: [Line], min_crossing: Angle) -> Bool {
 }
 
 // The same for two lines, whichever comes first.
-pub spec fn give_a_fix(a: Line, b: Line, min_crossing: Angle) -> Bool {
+spec fn give_a_fix(a: Line, b: Line, min_crossing: Angle) -> Bool {
   pair_fix(a, b, min_crossing) is not none and pair_fix(b, a, min_crossing) is not none
+}
+
+pub spec fn any_give_a_fix(these: [Line], those: [Line], min_crossing: Angle) -> Bool {
+  any a in these {
+    any b in those { give_a_fix(a, b, min_crossing) }
+  }
 }
 
 fn pair_fix(a: Line, b: Line, min_crossing: Angle) -> Fix? { fix_from([a, b], min_crossing) }

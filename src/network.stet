@@ -2,9 +2,9 @@
 import ./angle { Angle, Correction }
 import ./calibration { Bearing, Calibration, Number, Recalibration }
 import ./channel { Channel }
-import ./fix { Fix, Line, agree, fix_from, give_a_fix, has_crossing, has_lone_stray }
+import ./fix { Fix, Line, agree, any_give_a_fix, fix_from, has_crossing, has_lone_stray }
 import ./stations { Station }
-import ./track { keeps_newest, max_bearings, mean_line }
+import ./track { keeps_newest, lines_from, max_bearings }
 import ./window { Window }
 
 // Each station has its own quota, so that one which goes wrong can't crowd out the others.
@@ -95,9 +95,10 @@ spec fn Network.held(self, name: Text, frequency: Frequency) -> [Bearing] {
   if @channels.get(frequency) is some(channel) { channel.held(name) } else { [] }
 }
 
-// The line that a listed station's held bearings add up to.
-spec fn Network.line_of(self, name: Text, frequency: Frequency) -> Line? {
-  mean_line((try @members.get(name)).station, @held(name, frequency))
+// The lines that a listed station's held bearings add up to.
+spec fn Network.lines_of(self, name: Text, frequency: Frequency) -> [Line] {
+  member = @members.get(name) else return []
+  lines_from(member.station, @held(name, frequency))
 }
 
 spec fn Network.number_of(self, name: Text) -> Number? { @members.get(name)?.calibration.number }
@@ -392,13 +393,13 @@ pub fn Network.fix_at(edit self, frequency: Frequency, now: Moment) -> Fix? {
 
   // Each line is drawn from just the bearings that are now held for its station.
   claim if result is some(fix) {
-    every line in fix.lines { @line_of(line.station, frequency) == line }
+    every line in fix.lines { @lines_of(line.station, frequency).has(line) }
   }
 
-  // There is a fix if any two stations' lines would give one.
+  // There is a fix if any two lines would give one.
   claim every one: Text, other: Text {
-    if @line_of(one, frequency) is some(a) and @line_of(other, frequency) is some(b) {
-      if give_a_fix(a, b, @rules.min_crossing) { result is not none }
+    if any_give_a_fix(@lines_of(one, frequency), @lines_of(other, frequency), @rules.min_crossing) {
+      result is not none
     }
   }
 
@@ -407,7 +408,7 @@ pub fn Network.fix_at(edit self, frequency: Frequency, now: Moment) -> Fix? {
       and not has_lone_stray(channel.lines(), @rules.min_crossing)
       and fix_from(channel.lines(), @rules.min_crossing) is some(fix) {
     result == fix and every name: Text {
-      if @line_of(name, frequency) is some(line) { fix.lines.has(line) }
+      every line in @lines_of(name, frequency) { fix.lines.has(line) }
     }
   }
 
@@ -436,7 +437,10 @@ pub fn Network.fix_at(edit self, frequency: Frequency, now: Moment) -> Fix? {
   window = @window(now)
   edit channel = @channels.get(frequency) else return none
   channel.expire(window)
-  prove every name: Text { @line_of(name, frequency) == channel.tracks.get(name)?.line }
+  prove every name: Text {
+    @lines_of(name, frequency) == (channel.tracks.get(name)?.lines else [])
+  }
+
   channel.fix
 }
 

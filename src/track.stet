@@ -1,4 +1,4 @@
-// One station's recent bearings on one frequency, and the line that they add up to.
+// One station's recent bearings on one frequency, and the lines that they add up to.
 import ./angle { full_turn }
 import ./calibration { Bearing, Recalibration }
 import ./fix { Line }
@@ -14,9 +14,9 @@ const min_agreement = 0.5
 pub type Track {
   pub readonly station: Station,
   pub readonly bearings: List<Bearing> = [],
-  pub readonly line: Line? = none,
+  pub readonly lines: List<Line> = [],
 }
-  claim @line == mean_line(@station, @bearings)
+  claim @lines == lines_from(@station, @bearings)
   claim @bearings.size <= max_bearings
   claim is_oldest_first(@bearings)
 
@@ -26,9 +26,15 @@ spec fn is_oldest_first(bearings: [Bearing]) -> Bool {
   }
 }
 
+pub fn lines_from(station: Station, bearings: [Bearing]) -> List<Line> {
+  claim every line in result { line.station == station.name and not bearings.is_empty() }
+
+  if mean_line(station, bearings) is some(line) { [line] } else { [] }
+}
+
 // Each station gets one line, so that it can't outvote the others by reporting more often, and so
 // that its scatter can't pass for a wide crossing.
-pub fn mean_line(station: Station, bearings: [Bearing]) -> Line? {
+fn mean_line(station: Station, bearings: [Bearing]) -> Line? {
   claim if result is some(line) { line.station == station.name and not bearings.is_empty() }
 
   // Measuring from one of the bearings makes the mean turn exactly as they do, rounding and all.
@@ -83,7 +89,7 @@ pub fn Track.add(edit self, bearing: Bearing) {
   }
 
   if @bearings.size > max_bearings { _ = @bearings.remove(0) }
-  @line = mean_line(@station, @bearings)
+  @lines = lines_from(@station, @bearings)
 }
 
 pub fn Track.is_within(self, window: Window) -> Bool {
@@ -99,7 +105,7 @@ pub fn Track.expire(edit self, window: Window) {
 
   if @is_within(window) { return }
   @bearings.retain(bearing => window.has(bearing.time))
-  @line = mean_line(@station, @bearings)
+  @lines = lines_from(@station, @bearings)
 }
 
 pub fn Track.recalibrate(edit self, recalibration: Recalibration) {
@@ -107,5 +113,5 @@ pub fn Track.recalibrate(edit self, recalibration: Recalibration) {
   claim @bearings == (old @bearings).map(bearing => recalibration.apply_to(bearing))
 
   @bearings = @bearings.map(bearing => recalibration.apply_to(bearing))
-  @line = mean_line(@station, @bearings)
+  @lines = lines_from(@station, @bearings)
 }

@@ -13,27 +13,31 @@ fn track_of(angles: [Angle]) -> Track {
   track
 }
 
+fn Track.angles(self) -> List<Angle> { @lines.map(line => line.angle) }
+
+fn Track.errors(self) -> List<Int> { @lines.map(line => line.error) }
+
 test "bearings are averaged around the circle" {
-  expect track_of([900, 1000]).line?.angle == 950
-  expect track_of([3590, 30]).line?.angle == 10
-  expect track_of([10, 3570]).line?.angle == 3590
+  expect track_of([900, 1000]).angles() == [950]
+  expect track_of([3590, 30]).angles() == [10]
+  expect track_of([10, 3570]).angles() == [3590]
 }
 
 test "scatter adds to a line's error, and repetition takes nothing from it" {
-  expect track_of([900]).line?.error == 20
-  expect track_of([900; 100]).line?.error == 20
-  expect track_of([852, 948]).line?.error == 52  // 48, 20 and 52 make a right triangle.
+  expect track_of([900]).errors() == [20]
+  expect track_of([900; 100]).errors() == [20]
+  expect track_of([852, 948]).errors() == [52]  // 48, 20 and 52 make a right triangle.
 }
 
 test "bearings that point every way give no line" {
-  expect track_of([]).line is none
-  expect track_of([0, 1800]).line is none
-  expect track_of([0, 1200, 2400, 100]).line is none
+  expect track_of([]).lines.is_empty()
+  expect track_of([0, 1800]).lines.is_empty()
+  expect track_of([0, 1200, 2400, 100]).lines.is_empty()
 }
 
 test "a line allows for bearings that are up to 60 degrees to either side" {
-  expect track_of([301, 1499]).line?.angle == 900
-  expect track_of([299, 1501]).line is none
+  expect track_of([301, 1499]).angles() == [900]
+  expect track_of([299, 1501]).lines.is_empty()
 }
 
 test "bearings are kept in order of time, once each" {
@@ -51,11 +55,11 @@ test "a full track keeps its newest bearings" {
 test "a bearing counts until it's older than the window" {
   var track = track_of([100, 200, 300])
   track.expire(Window.ending_at(Moment.from_seconds(60), 60s))
-  expect track.line?.angle == 200
+  expect track.angles() == [200]
   track.expire(Window.ending_at(Moment.from_seconds(60) + 1us, 60s))
-  expect track.line?.angle == 250
+  expect track.angles() == [250]
   track.expire(Window.ending_at(Moment.from_seconds(63), 60s))
-  expect track.line is none
+  expect track.lines.is_empty()
 }
 
 test "bearings are dropped if the clock is set back to before them" {
@@ -66,7 +70,8 @@ test "bearings are dropped if the clock is set back to before them" {
 
 test "a line turns exactly as its bearings do" (angles: List<Angle>, correction: Correction) {
   var track = track_of(angles)
-  expected = track.line.map(line => Line { ..line, angle: (line.angle + correction + 3600) % 3600 })
+  expected =
+    track.lines.map(line => Line { ..line, angle: (line.angle + correction + 3600) % 3600 })
   track.recalibrate(Recalibration { number: 1, time: Moment.epoch(), correction })
-  expect track.line == expected
+  expect track.lines == expected
 }
