@@ -4,17 +4,20 @@
 // one before it. So the server can tell which side of a recalibration a bearing is on, however
 // their datagrams were lost, repeated or reordered.
 import ./angle { Angle, Correction }
+import ./sphere { Position }
 
 pub type Number = Int where 0 <= it < 1 << 32
 pub type NextNumber = Number where it > 0
 
-pub data Bearing { time: Moment, angle: Angle, calibration: Number }
+// `site` is where a mobile station took the bearing. A fixed station's bearings have none.
+pub data Bearing { time: Moment, angle: Angle, calibration: Number, site: Position? = none }
 
 pub data Recalibration { number: NextNumber, time: Moment, correction: Correction }
 
 pub fn Recalibration.apply_to(self, bearing: Bearing) -> Bearing {
   claim result.angle == angle.turn(bearing.angle, @correction)
   claim result.calibration == @number and result.time == bearing.time
+  claim result.site == bearing.site
 
   Bearing { ..bearing, angle: angle.turn(bearing.angle, @correction), calibration: @number }
 }

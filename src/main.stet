@@ -26,10 +26,10 @@ type Degrees = Int where 0 <= it < 90
 // Merges direction-finding bearings into a live fix for each frequency. TOKENS holds a NAME:TOKEN
 // pair for each station and mapping client, with commas between them.
 data Options is cli.Cli {
-  listen: net.Address,         // where datagrams arrive
-  stations: cli.File,          // a JSON file that says where each station stands
+  listen: net.Address,  // where datagrams arrive
+  stations: cli.File,  // a JSON file that says where each station stands, or that it's mobile
   window: WindowLength = 60s,  // how long a bearing counts
-  min_angle: Degrees = 15,     // a fix needs two lines that cross at more than this many degrees
+  min_angle: Degrees = 15,  // a fix needs two lines that cross at more than this many degrees
 }
 
 // The exit code is 2 for a bad option or setting, and 1 for any other failure.

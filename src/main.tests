@@ -658,6 +658,84 @@ test "a recalibration from before the window is accepted, and drops nobody's bea
   })
 }
 
+const hunt_file = """
+  \{"stations": [
+    \{"name": "hill", "latitude": 52.1, "longitude": 4.9, "accuracy": 1.5},
+    \{"name": "pier", "latitude": 52.0, "longitude": 5.1},
+    \{"name": "mill", "latitude": 52.17, "longitude": 5.2},
+    \{"name": "car", "mobile": true},
+    \{"name": "van", "mobile": true}
+  ]}
+  """
+
+// The scenario is given the time at which it starts, in milliseconds.
+fn with_hunters(options: [Str] = [], scenario: fn(Int)) {
+  names: List<Text> = ["hill", "pier", "mill", "car", "van"]
+  with_stations(hunt_file, names, options, () => scenario(Clock.now().ms()))
+}
+
+// Reports a bearing on 7000, in calibration 0. `position` is empty for a fixed station.
+fn report_at(station: Str, time: Int, angle: Int, position: Str = "") {
+  expect send(station, "bearing", "7000 {time} {angle} 0 {position}") == "ok bearing 7000 {time}\n"
+}
+
+test "a mobile station's bearing needs a position, and a fixed station's can't have one" {
+  with_hunters(now => {
+    for time in [now, now - 61_000, now + 60_000] {
+      for (sender, position, reason) in [
+        ("car", "", "needs-position"),
+        ("hill", "52.1 4.9", "not-mobile"),
+        ("map", "52.1 4.9", "not-a-station"),
+      ] {
+        expect send(sender, "bearing", "7000 {time} 321 0 {position}")
+          == "refused bearing 7000 {time} {reason}\n"
+      }
+    }
+
+    report_at("car", now, 321, "-0.5 -180")
+    expect send("car", "bearing", "7000 {now - 61_000} 321 0 52.09 5.09")
+      == "refused bearing 7000 {now - 61_000} too-old\n"
+  })
+}
+
+test "a bearing that's refused over its position doesn't give the server a new number" {
+  (station, wrong, right) = each(("car", "", "52.09 5.09"), ("hill", "52.1 4.9", ""))
+  with_hunters(now => {
+    expect send(station, "bearing", "7000 {now} 321 5 {wrong}").starts_with("refused ")
+    report_at(station, now - 1000, 321, right)
+  })
+}
+
+test "a bearing with a bad position is malformed" {
+  with_hunters(now => {
+    for position in ["90 5", "52 180.000001", "52.0900001 5", "5e1 5", "nan 5", "52. 5", "52.09"] {
+      expect send("car", "bearing", "7000 {now} 321 0 {position}") == "malformed\n"
+    }
+  })
+}
+
+test "the server won't start with a file that lists mobile stations wrongly" {
+  (listings, reason) = each(
+    (copy `{"name": "car", "mobile": true, "latitude": 52}`, "can't have a latitude"),
+    (copy `{"name": "car", "mobile": false}`, "needs a latitude and a longitude"),
+    (
+      List.filled_by(13, at => "\{\"name\": \"car{at}\", \"mobile\": true}").join(","),
+      "more than 12 mobile stations",
+    ),
+  )
+
+  scenarios.run(
+    main,
+    autostart: false,
+    settings: ["TOKENS=car:{token_of("car")}"],
+    files: [("s.json", "\{\"stations\": [{listings}]}")],
+    () => {
+      ended = scenarios.run_command("--listen 127.0.0.1:8090 --stations s.json")
+      expect ended.exit_code == 2 and ended.stderr.contains(reason)
+    },
+  )
+}
+
 // Every bearing stays within 20 degrees of `toward_origin`, so two lines always give a fix.
 table Reporter | site: Position                                | toward_origin: Int {
   west         | Position { latitude: 0, longitude: -100_000 } | 900

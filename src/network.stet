@@ -16,6 +16,8 @@ pub data Rules { window: Duration, min_crossing: Angle } where window > 0s
 
 pub type Refusal =
   | not_a_station
+  | needs_position
+  | not_mobile
   | too_old
   | in_the_future
   | too_many_frequencies
@@ -86,7 +88,7 @@ pub type Network {
   }
   claim every _, channel in @channels { channel.min_crossing == @rules.min_crossing }
   claim every name, member in @members { member.station.name == name }
-  // Each line starts where the operator put its station.
+  // Each track has its station's entry in the operator's list.
   claim every _, channel in @channels {
     every name, track in channel.tracks { @members.get(name)?.station == track.station }
   }
@@ -196,14 +198,24 @@ pub fn Network.report(edit self, name: Str, frequency: Frequency, bearing: Beari
     fails Refusal {
   spec reading = (old self).reading_of(name, bearing)
 
-  // A bearing is accepted just when it's a listed station's, in time, within that station's quota,
-  // and either in a calibration that the server can read, or the news of another one.
+  // A bearing is accepted just when it's a listed station's, has a position if and only if that
+  // station is mobile, and is in time, within the station's quota, and either in a calibration that
+  // the server can read, or the news of another one.
   claim succeeds
     == ((old @members).get(name) is some(member)
+      and (bearing.site is not none) == member.station.is_mobile()
       and (old self).is_timely(bearing.time, now)
       and (old self).is_within_quota(name, frequency)
       and (reading is not none
         or ((old self).is_silent(name) and bearing.time > member.calibration.since)))
+
+  // A listed station's missing or unwanted position is the first reason to refuse it.
+  claim if (old @members).get(name) is some(member) {
+    (fails :needs_position) == (member.station.is_mobile() and bearing.site is none)
+      and (fails :not_mobile) == (not member.station.is_mobile() and bearing.site is not none)
+  }
+
+  claim if fails { identical(self, old self) }
 
   // It's held with the station's others on that frequency, up to the newest 600.
   claim if succeeds {
@@ -239,11 +251,16 @@ pub fn Network.report(edit self, name: Str, frequency: Frequency, bearing: Beari
       or held == bearing
       or (bearing.calibration == held.calibration - 1
         and held.time == bearing.time
+        and held.site == bearing.site
         and (old self).correction_of(name) is some(correction)
         and held.angle == angle.turn(bearing.angle, correction))
   }
 
   calibration = (@members.get(name) else fail :not_a_station).calibration
+  is_mobile = @members[name].station.is_mobile()
+  if is_mobile and bearing.site is none { fail :needs_position }
+  if not is_mobile and bearing.site is not none { fail :not_mobile }
+
   window = @window(now)
   if bearing.time < window.earliest { fail :too_old }
   if bearing.time > window.latest { fail :in_the_future }

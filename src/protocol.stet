@@ -4,6 +4,8 @@ import ./audience { Notice }
 import ./calibration { Bearing, NextNumber, Number, Recalibration }
 import ./fix { Fix }
 import ./network { Frequency, Refusal }
+import ./sphere { Position }
+import ./stations { Latitude, Longitude }
 
 pub const max_request_size = 512
 
@@ -39,12 +41,13 @@ pub fn open(datagram: [u8]) -> Envelope? {
 // Returns none if an argument is missing, extra or out of range.
 pub fn Envelope.request(self) -> Request? {
   match (@verb, @arguments[..]) {
-    (:bearing, [frequency, time, angle, number]) => :bearing(
+    (:bearing, [frequency, time, angle, number, ..]) => :bearing(
       try parse_frequency(frequency),
       Bearing {
         time: try parse_time(time),
         angle: try Angle.of(try angle.to_int()),
         calibration: try Number.of(try number.to_int()),
+        site: if @arguments.size == 4 { none } else { try parse_position(@arguments[4..]) },
       },
     )
     (:recalibrate, [number, time, correction]) => :recalibrate(Recalibration {
@@ -62,6 +65,24 @@ pub fn Envelope.request(self) -> Request? {
 fn parse_frequency(hertz: Str) -> Frequency? { Frequency.of(try hertz.to_int()) }
 
 fn parse_time(milliseconds: Str) -> Moment? { Moment.checked_from_ms(try milliseconds.to_int()) }
+
+fn parse_position(words: [Str]) -> Position? {
+  [latitude, longitude] = words else return none
+  Position.from_degrees(
+    try Latitude.of(try parse_degrees(latitude)),
+    try Longitude.of(try parse_degrees(longitude)),
+  )
+}
+
+// `to_float` alone would also take a plus sign, an exponent or any number of decimals.
+fn parse_degrees(text: Str) -> F64? {
+  (whole, rest) = text.trim_prefix("-").cut('.')
+  if not is_digits(whole) { return none }
+  if rest is some(decimals) and not (is_digits(decimals) and decimals.size <= 6) { return none }
+  text.to_float()
+}
+
+fn is_digits(text: Str) -> Bool { not text.is_empty() and text.bytes.all(c => c.is_digit()) }
 
 // Replies can be lost or reordered, so each one says which request it answers.
 fn Request.label(self) -> Text {
@@ -81,6 +102,8 @@ pub fn Request.refused(self, reason: Str) -> Text { "refused {@label()} {reason}
 pub fn reason_for(refusal: Refusal) -> Text {
   match refusal {
     :not_a_station => "not-a-station"
+    :needs_position => "needs-position"
+    :not_mobile => "not-mobile"
     :too_old => "too-old"
     :in_the_future => "in-the-future"
     :too_many_frequencies => "too-many-frequencies"

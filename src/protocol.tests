@@ -2,7 +2,6 @@ import fake_net
 import net { Peer }
 import ./fit { Ellipse }
 import ./fix { Line }
-import ./sphere { Position }
 
 const token = "0123456789abcdef"
 
@@ -20,6 +19,32 @@ test "a bearing is read as it was sent" (
     == :bearing(frequency, Bearing { time: Moment.from_ms(ms), angle, calibration })
 }
 
+type Microlatitude = Int where -90_000_000 < it < 90_000_000
+
+test "a bearing's position is read exactly" (latitude: Microlatitude, longitude: Microdegrees) {
+  site = Position { latitude, longitude }
+  expect read_request("bearing car {token} 7000 0 321 2 {degrees(latitude)} {degrees(longitude)}")
+    == :bearing(7000, Bearing { time: Moment.epoch(), angle: 321, calibration: 2, site })
+}
+
+fn position_in(text: Str) -> (Int, Int)? {
+  parse_position(text.words().list()).map(site => (site.latitude, site.longitude))
+}
+
+test position_in {
+  "52 5.1"                              => (52_000_000, 5_100_000)
+  "-0.5 -180"                           => (-500_000, -180_000_000)
+  "-89.999999 180.000000"               => (-89_999_999, 180_000_000)
+  "-0 0000000000000000000000005.000001" => (0, 5_000_001)
+}
+
+test "a coordinate is only a minus, digits and up to six decimals" {
+  bad = each("+5", "--5", "-", ".5", "-.5", "5.", "5.-1", "5.1.1", "5.1000000", "5,1", "1_0", "inf")
+  expect position_in("{bad} 5") is none and position_in("5 {bad}") is none
+}
+
+expect position_in(each("-90 5", "5 -180.000001", "5 {"9".repeat(400)}", "5 5 5")) is none
+
 test "a recalibration is read as it was sent" (
   number: NextNumber,
   ms: Milliseconds,
@@ -33,6 +58,8 @@ expect open("query map {token} 1") is not none and open("query map {token[1..]} 
 
 test reason_for {
   :not_a_station        => "not-a-station"
+  :needs_position       => "needs-position"
+  :not_mobile           => "not-mobile"
   :too_old              => "too-old"
   :in_the_future        => "in-the-future"
   :too_many_frequencies => "too-many-frequencies"

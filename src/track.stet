@@ -53,7 +53,7 @@ fn mean_line(station: Station, bearings: [Bearing]) -> Line? {
   scatter = (-2.0 * min(agreement, 1.0).ln()).sqrt()
   Line {
     station: station.name,
-    site: station.site,
+    site: try station.site,
     angle: angle.turn(reference, angle.from_radians(rightward.atan2(ahead))),
     error: angle.from_radians(scatter.hypot(angle.to_radians(station.accuracy))),
   }
