@@ -42,6 +42,10 @@ pub fn Position.point(self) -> Vector {
 // For a vector that's known to be longer than zero.
 pub fn unit(vector: Vector) -> Vector { vector.scale(1.0 / vector.length()) }
 
+// The straight distance between two points. If they're near each other, it's within 0.3% of the
+// distance over the ground.
+pub fn meters_between(a: Vector, b: Vector) -> F64 { (a - b).length() * meters_per_radian }
+
 // The directions east and north at a point.
 pub data Compass { east: Vector, north: Vector }
 
