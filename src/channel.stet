@@ -43,7 +43,8 @@ pub fn Channel.has_before(self, name: Str, time: Moment) -> Bool {
 
 pub fn Channel.lines(self) -> List<Line> { lines_of(@tracks) }
 
-// They're sorted so that a fix doesn't depend on which station was heard first.
+// They're sorted so that a fix doesn't depend on which station was heard first. The sort is stable,
+// so a mobile station's newest stop stays first.
 fn lines_of(tracks: Map<Text, Track>) -> List<Line> {
   claim every line in result {
     tracks.get(line.station) is some(track) and track.lines.has(line)

@@ -8,8 +8,9 @@ import ./sphere { Position, Ray, Vector }
 const min_lines_for_stray = 4
 const max_lines_for_stray = 16
 
-// All that one station says about one frequency. `error` is a standard deviation, in tenths.
-pub data Line { station: Text, site: Position, angle: Angle, error: Int }
+// All that one station says about one frequency from one place. `error` is a standard deviation, in
+// tenths.
+pub data Line { station: Text, site: Position, angle: Angle, error: Int, is_mobile: Bool = false }
 
 // `misfit` is the sum of the lines' squared misses, in millionths, or none if they don't agree.
 pub data Fix { position: Position, ellipse: Ellipse, lines: List<Line>, misfit: Int? }

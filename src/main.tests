@@ -1,4 +1,5 @@
 // These tests run the real main on a simulated network and clock.
+import random
 import server/scenarios {
   checkpoint, send_sigterm, start, move_clock, udp_connect_to, wait, write_bytes,
 }
@@ -734,6 +735,186 @@ test "the server won't start with a file that lists mobile stations wrongly" {
       expect ended.exit_code == 2 and ended.stderr.contains(reason)
     },
   )
+}
+
+// Each bearing points at 52.09983°N 5.1°E.
+table Place | latitude: F64 | longitude: F64 | bearing: Int {
+  a         | 52.09         | 5.09           | 321
+  b         | 52.09         | 5.1            | 0
+  c         | 52.09         | 5.11           | 3279
+  d         | 52.1          | 5.115          | 2690
+  e         | 52.11         | 5.11           | 2112
+}
+
+fn Place.position(self) -> Text { "{@latitude} {@longitude}" }
+
+// How car's lines from these places are listed, if each has its place's own bearing.
+fn car_lines(places: [Place]) -> Text {
+  places
+    .map(place => "car:{place.bearing}@{place.latitude.to_fixed(6)}/{place.longitude.to_fixed(6)}")
+    .join(",")
+}
+
+// car reports from each place a second apart, and from the last a second before `now`.
+fn visit(now: Int, places: [Place], wrong: [(Place, Int)] = []) {
+  angles = Map.of_pairs(wrong)
+  for at, place in places {
+    time = now - 1000 * (places.size - at)
+    report_at("car", time, angles.get(place) else place.bearing, place.position())
+  }
+}
+
+// In this hunt, hill and pier have already reported.
+fn with_hunt(options: [Str] = [], scenario: fn(Int)) {
+  with_hunters(options, now => {
+    report_at("hill", now, 900)
+    report_at("pier", now, 0)
+    scenario(now)
+  })
+}
+
+// A fix's position, the size of its ellipse, and its lines.
+fn summary(reply: Str) -> Text {
+  reply.words()
+    .filter(word => word.cut('=').0 is "lat" | "lon" | "major" | "minor" | "lines")
+    .join(" ")
+}
+
+const fix_from_d = "lat=52.099838 lon=5.100000 major=950 minor=88"
+  + " lines=car:2690@52.100000/5.115000,hill:900,pier:0"
+
+test "a car's bearing narrows the fix, and one with the same time replaces it, position and all" {
+  with_hunt(now => {
+    expect query(7000).contains(" major=951 minor=880 ")
+    report_at("car", now, 321, "52.09 5.09")
+    expect summary(send("other-map", "watch", "7000"))
+      == "lat=52.099827 lon=5.100010 major=897 minor=110"
+        + " lines=car:321@52.090000/5.090000,hill:900,pier:0"
+
+    report_at("car", now, 2690, Place.d.position())
+    expect summary(query(7000)) == fix_from_d and summary(next_push("other-map")) == fix_from_d
+  })
+}
+
+test "a change in just a line's start is pushed" {
+  with_hunt(now => {
+    report_at("car", now, 0, "52.09 5.1")
+    before = without_sequence(send("map", "watch", "7000"))
+    report_at("car", now, 0, "52.090001 5.1")
+    expect without_sequence(next_push()) == before.replace("@52.090000/", "@52.090001/")
+  })
+}
+
+test "a start to the south and west is listed with its signs" {
+  with_hunters(now => {
+    report_at("car", now, 900, "-0.5 -180")
+    report_at("van", now, 0, "-0.6 -179.9")
+    expect lines_in(query(7000)) == "car:900@-0.500000/-180.000000,van:0@-0.600000/-179.900000"
+  })
+}
+
+const fix_from_four_stops = "lat=52.099834 lon=5.099996 major=76 minor=66"
+  + " lines=car:2112@52.110000/5.110000,car:2690@52.100000/5.115000"
+  + ",car:3279@52.090000/5.110000,car:0@52.090000/5.100000,hill:900,pier:0"
+
+test "a car's newest four stops count, in whatever order their bearings arrive" (seed: u64) {
+  var order = copy Place.all[..], rng = random.new(seed)
+  rng.shuffle(edit order)
+  with_hunt(now => {
+    for place in order {
+      report_at("car", now - 5000 + 1000 * Int(place), place.bearing, place.position())
+    }
+
+    expect summary(query(7000)) == fix_from_four_stops
+  })
+}
+
+test "an older bearing from 100 m beside a stop isn't used" {
+  with_hunt(now => {
+    visit(now, Place.all)
+    report_at("car", now - 9000, 1000, "52.0891 5.11")
+    expect summary(query(7000)) == fix_from_four_stops
+  })
+}
+
+test "an older bearing from 11 m beside a stop is averaged into its line" {
+  with_hunt(now => {
+    visit(now, Place.all)
+    report_at("car", now - 8000, 3299, "52.0901 5.11")
+    expect summary(query(7000))
+      == "lat=52.099878 lon=5.100085 major=77 minor=67"
+        + " lines={car_lines([:e, :d])},car:3289@52.090000/5.110000,{car_lines([:b])},hill:900,pier:0"
+  })
+}
+
+test "a newer bearing from 100 m beside a stop takes its place" {
+  with_hunt(now => {
+    visit(now, Place.all)
+    report_at("car", now, 2091, "52.1109 5.11")
+    expect summary(query(7000))
+      == "lat=52.099835 lon=5.099995 major=77 minor=67"
+        + " lines=car:2091@52.110900/5.110000,{car_lines([:d, :c, :b])},hill:900,pier:0"
+  })
+}
+
+// These two lines cross at 21 degrees, and pier's crosses each at under 11.
+fn report_narrow_pair(now: Int) -> Text {
+  report_at("car", now - 1000, 106, "52.09 5.097")
+  report_at("car", now, 3494, "52.09 5.103")
+  "car:3494@52.090000/5.103000,car:106@52.090000/5.097000"
+}
+
+test "a car's own lines don't count as a crossing" {
+  with_hunters(now => {
+    pair = report_narrow_pair(now)
+    expect query(7000) == "nofix 7000\n"
+    report_at("pier", now, 0)
+    expect query(7000) == "nofix 7000\n"
+    report_at("hill", now, 900)
+    expect summary(query(7000))
+      == "lat=52.099866 lon=5.100000 major=339 minor=69 lines={pair},hill:900,pier:0"
+  })
+}
+
+test "two mobile stations give a fix with no fixed one" {
+  with_hunters(now => {
+    pair = report_narrow_pair(now)
+    report_at("van", now, 2690, Place.d.position())
+    expect summary(query(7000))
+      == "lat=52.099840 lon=5.100000 major=86 minor=69 lines={pair},van:2690@52.100000/5.115000"
+  })
+}
+
+test "a car's recalibration turns every stop's line and a late bearing, and moves none" {
+  with_hunt(now => {
+    visit(now, [:a, :b, :c], wrong: [(:a, 351), (:b, 30), (:c, 3309)])
+    expect summary(query(7000)).starts_with("lat=52.099794 lon=5.100996 ")
+
+    since = checkpoint()
+    expect send("car", "recalibrate", "1 {now} -30") == "ok recalibrate 1\n"
+    expect summary(query(7000))
+      == "lat=52.099818 lon=5.100000 major=145 minor=66 lines={car_lines([:c, :b, :a])},hill:900,pier:0"
+
+    expect since.log_lines() == [
+      `info: recalibrated station="car" calibration=1 correction=-30 fixes_changed=1`,
+      `info: fix changed station="car" from="52.099794,5.100996" to="52.099818,5.100000"`
+        + " frequency=7000",
+    ]
+
+    report_at("car", now - 500, 2720, Place.d.position())
+    expect summary(query(7000))
+      == "lat=52.099832 lon=5.100000 major=76 minor=66 lines={car_lines([:d, :c, :b, :a])},hill:900,pier:0"
+  })
+}
+
+test "a stop goes when its bearings leave the window" {
+  with_hunt(["--window", "5s"], now => {
+    report_at("car", now - 3000, 321, Place.a.position())
+    report_at("car", now, 2690, Place.d.position())
+    expect lines_in(send("other-map", "watch", "7000")) == "{car_lines([:d, :a])},hill:900,pier:0"
+    wait(Moment.from_ms(now + 3000) - Clock.now())
+    expect summary(next_push("other-map")) == fix_from_d and summary(query(7000)) == fix_from_d
+  })
 }
 
 // Every bearing stays within 20 degrees of `toward_origin`, so two lines always give a fix.

@@ -2,7 +2,7 @@
 import ./angle { Angle, Correction }
 import ./audience { Notice }
 import ./calibration { Bearing, NextNumber, Number, Recalibration }
-import ./fix { Fix }
+import ./fix { Fix, Line }
 import ./network { Frequency, Refusal }
 import ./sphere { Position }
 import ./stations { Latitude, Longitude }
@@ -116,8 +116,14 @@ pub fn describe(notice: Notice) -> Text {
   Fix { position, ellipse, lines, misfit: _ } = notice.fix else return "nofix {subject}\n"
   place = "lat={degrees(position.latitude)} lon={degrees(position.longitude)}"
   error = "major={ellipse.major} minor={ellipse.minor} axis={ellipse.direction}"
-  sources = lines.map(line => "{line.station}:{line.angle}").join(",")
+  sources = lines.map(describe_line).join(",")
   "fix {subject} {place} {error} lines={sources}\n"
+}
+
+// A map knows where a fixed station's line starts, but has to be told a mobile one's.
+fn describe_line(line: Line) -> Text {
+  if not line.is_mobile { return "{line.station}:{line.angle}" }
+  "{line.station}:{line.angle}@{degrees(line.site.latitude)}/{degrees(line.site.longitude)}"
 }
 
 pub fn degrees(microdegrees: Int) -> Text { (F64(microdegrees) / 1e6).to_fixed(6) }

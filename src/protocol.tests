@@ -1,7 +1,6 @@
 import fake_net
 import net { Peer }
 import ./fit { Ellipse }
-import ./fix { Line }
 
 const token = "0123456789abcdef"
 
@@ -99,4 +98,18 @@ test "each part of a fix is written in its own place"
   expect describe(Notice { peer: some_peer(), sequence: 42, frequency: 7000, fix })
     == "fix 7000 seq=42 lat=-33.900001 lon=151.000020 major=951 minor=88 axis=1234 "
       + "lines=hill:3599,pier:7\n"
+}
+
+test "the longest fix is under 4,096 bytes"
+    with fake_net.Network = fake_net.new_fake_network(fake_net.Faults {}),
+      Udp = fake_net.FakeUdp {} {
+  site = Position { latitude: -89_999_999, longitude: -180_000_000 }
+  huge = Int.max_value()
+  lines = List.filled_by(12 * 4 + 52, at => {
+    Line { station: "n".repeat(16), site, angle: 3599, error: 20, is_mobile: at < 12 * 4 }
+  })
+
+  ellipse = Ellipse { major: huge, minor: huge, direction: 1799 }
+  fix = Fix { position: site, ellipse, lines, misfit: 0 }
+  expect describe(Notice { peer: some_peer(), sequence: huge, frequency: huge, fix }).size < 4096
 }

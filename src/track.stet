@@ -2,7 +2,9 @@
 import ./angle { full_turn }
 import ./calibration { Bearing, Recalibration }
 import ./fix { Line }
+import ./sphere { Position }
 import ./stations { Station }
+import ./stop { stops_of }
 import ./window { Window }
 
 pub const max_bearings = 600
@@ -26,15 +28,19 @@ spec fn is_oldest_first(bearings: [Bearing]) -> Bool {
   }
 }
 
+// A fixed station has at most one line, and a mobile one has one for each stop, newest first.
 pub fn lines_from(station: Station, bearings: [Bearing]) -> List<Line> {
   claim every line in result { line.station == station.name and not bearings.is_empty() }
 
-  if mean_line(station, bearings) is some(line) { [line] } else { [] }
+  site = station.site else return stops_of(bearings)
+    .filter_map(stop => mean_line(station, stop.site, stop.bearings.reversed()))
+
+  if mean_line(station, site, bearings) is some(line) { [line] } else { [] }
 }
 
-// Each station gets one line, so that it can't outvote the others by reporting more often, and so
-// that its scatter can't pass for a wide crossing.
-fn mean_line(station: Station, bearings: [Bearing]) -> Line? {
+// A station gets one line from each place, so that it can't outvote the others by reporting more
+// often, and so that its scatter can't pass for a wide crossing.
+fn mean_line(station: Station, site: Position, bearings: [Bearing]) -> Line? {
   claim if result is some(line) { line.station == station.name and not bearings.is_empty() }
 
   // Measuring from one of the bearings makes the mean turn exactly as they do, rounding and all.
@@ -53,9 +59,10 @@ fn mean_line(station: Station, bearings: [Bearing]) -> Line? {
   scatter = (-2.0 * min(agreement, 1.0).ln()).sqrt()
   Line {
     station: station.name,
-    site: try station.site,
+    site,
     angle: angle.turn(reference, angle.from_radians(rightward.atan2(ahead))),
     error: angle.from_radians(scatter.hypot(angle.to_radians(station.accuracy))),
+    is_mobile: station.is_mobile(),
   }
 }
 

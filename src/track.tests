@@ -1,5 +1,4 @@
 import ./angle { Angle, Correction }
-import ./sphere { Position }
 
 const hill = Station { name: "hill", site: Position { latitude: 0, longitude: 0 }, accuracy: 20 }
 
@@ -74,4 +73,53 @@ test "a line turns exactly as its bearings do" (angles: List<Angle>, correction:
     track.lines.map(line => Line { ..line, angle: (line.angle + correction + 3600) % 3600 })
   track.recalibrate(Recalibration { number: 1, time: Moment.epoch(), correction })
   expect track.lines == expected
+}
+
+const car = Station { name: "car", site: none, accuracy: 30 }
+
+// The places are 1.1 km apart.
+fn place(number: Int) -> Position { Position { latitude: 0, longitude: number * 10_000 } }
+
+// Each visit is a place's number and the angle that's heard there.
+fn drive(visits: [(Int, Angle)]) -> Track {
+  var track = Track(car)
+  for seconds, (number, angle) in visits {
+    track.add(Bearing { ..at(seconds, angle), site: place(number) })
+  }
+
+  track
+}
+
+test "a stop's line is the one that a fixed station there would have" (angles: List<Angle>) {
+  var fixed = Track(Station { ..car, site: place(1) })
+  for seconds, angle in angles { fixed.add(at(seconds, angle)) }
+  expect drive(angles.map(angle => (1, angle))).lines
+    == fixed.lines.map(line => Line { ..line, is_mobile: true })
+}
+
+test "a stop that's too scattered has no line, but is still one of the four" {
+  track = drive([(1, 10), (2, 20), (3, 0), (3, 1800), (4, 40), (5, 50)])
+  expect track.lines.map(line => (line.site, line.angle))
+    == [(place(5), 50), (place(4), 40), (place(2), 20)]
+}
+
+test "an unused bearing is turned too, and counts once the stops change" {
+  var track = drive([(1, 10), (2, 20), (3, 30), (4, 40), (5, 50)])
+  track.recalibrate(Recalibration { number: 1, time: Moment.epoch(), correction: 5 })
+  expect track.angles() == [55, 45, 35, 25]
+  track.add(Bearing { ..at(4, 45), calibration: 1, site: place(4) })
+  expect track.angles() == [45, 35, 25, 15] and track.lines[3].site == place(1)
+}
+
+test "unused bearings count toward a track's 600" {
+  var track = drive([(1, 10), (2, 20)])
+  hundred_meters_on = Position { ..place(2), latitude: 900 }
+  for seconds in 2..600 {
+    track.add(Bearing { ..at(seconds, 0), site: hundred_meters_on })
+  }
+
+  track.add(Bearing { ..at(599, 20), site: place(2) })
+  expect track.angles() == [20, 10]
+  track.add(Bearing { ..at(600, 20), site: place(2) })
+  expect track.angles() == [20]
 }
