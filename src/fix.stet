@@ -3,10 +3,10 @@ import ./angle { Angle }
 import ./fit { Ellipse, Estimate, Observation }
 import ./sphere { Position, Ray, Vector }
 
-// A lone stray is looked for among this many lines. Of three, any two that cross would agree. And
-// the search fits the rest again for each line, which is slow if there are many.
+// A stray is looked for among at least four lines, since of three, any two that cross would agree.
+// The search fits the rest again for each line, which is slow if there are many stations.
 const min_lines_for_stray = 4
-const max_lines_for_stray = 16
+const max_stations_for_stray = 16
 
 // All that one station says about one frequency from one place. `error` is a standard deviation, in
 // tenths.
@@ -103,11 +103,17 @@ pub spec fn agree(lines: [Line], min_crossing: Angle) -> Bool {
   fix_from(lines, min_crossing) is some(fix) and fix.misfit is not none
 }
 
-// Whether there are 4 to 16 lines, and they don't agree, though all but one do.
+fn stations_of(lines: [Line]) -> Set<Text> { Set.of(lines.map(line => line.station)) }
+
+spec fn station_count(lines: [Line]) -> Int { Set.of(lines.map(line => line.station)).size }
+
+// Whether there are at least 4 lines from at most 16 stations, and they don't agree, though all but
+// one do.
 pub spec fn has_lone_stray(lines: [Line], min_crossing: Angle) -> Bool {
   opaque
 
-  4 <= lines.size <= 16
+  lines.size >= 4
+    and station_count(lines) <= 16
     and not agree(lines, min_crossing)
     and any at in 0..lines.size { agree(lines.without(at), min_crossing) }
 }
@@ -123,13 +129,14 @@ fn fix_without(lines: [Line], at: Int, min_crossing: Angle) -> Fix? {
 }
 
 // Whether the rest agree without this line, and better than without any other, or else as well as
-// without one that comes later by name.
+// without one that comes later, by name and then in the list.
 spec fn is_likeliest_stray(lines: [Line], at: Int, min_crossing: Angle) -> Bool {
   0 <= at < lines.size
     and fix_from(lines.without(at), min_crossing)?.misfit is some(least)
     and every other in 0..lines.size {
       if fix_from(lines.without(other), min_crossing)?.misfit is some(misfit) {
-        least < misfit or (least == misfit and lines[at].station <= lines[other].station)
+        least < misfit
+          or (least == misfit and (lines[at].station, at) <= (lines[other].station, other))
       }
     }
 }
@@ -159,10 +166,10 @@ fn likeliest_stray(lines: [Line], min_crossing: Angle) -> Int? {
     suspects.push(Suspect { at, station: line.station, misfit })
   }
 
-  suspects.min_by(suspect => (suspect.misfit, suspect.station[..]))?.at
+  suspects.min_by(suspect => (suspect.misfit, suspect.station[..], suspect.at))?.at
 }
 
-// Leaves out the station that faces furthest away and fits the rest again, until all face the fit.
+// Leaves out the line that faces furthest away and fits the rest again, until all face the fit.
 fn lines_that_face(lines: [Line], start: Vector) -> List<Line> {
   claim every line in result { lines.has(line) }
 
@@ -236,7 +243,7 @@ pub fn fuse(lines: [Line], min_crossing: Angle) -> Fix? {
     result == fix
   }
 
-  // One station can't spoil what all the others agree on, or get two of them left out.
+  // One line can't spoil what all the others agree on, or get two of them left out.
   claim if agree(lines, min_crossing) or has_lone_stray(lines, min_crossing) {
     result is some(fix) and agree(fix.lines, min_crossing) and fix.lines.size >= lines.size - 1
   }
@@ -259,7 +266,8 @@ pub fn fuse(lines: [Line], min_crossing: Angle) -> Fix? {
   start = try first_crossing(lines, min_crossing)
   from_all = fix_from(lines, min_crossing)
   if from_all?.misfit is none
-      and min_lines_for_stray <= lines.size <= max_lines_for_stray
+      and lines.size >= min_lines_for_stray
+      and stations_of(lines).size <= max_stations_for_stray
       and likeliest_stray(lines, min_crossing) is some(at) {
     return fix_without(lines, at, min_crossing)
   }

@@ -183,6 +183,34 @@ test "if two lines' rests are mirror images, the first by name is left out" {
   }
 }
 
+test "if two of a station's lines tie, the one that's listed first is left out" {
+  side = each(1, -1)
+  for angle in 0..100 {
+    lines = [
+      line("car", -0.1, -0.1 * F64(side), (angle * side).floor_mod(3600)),
+      line("car", -0.1, 0.1 * F64(side), (-angle * side).floor_mod(3600)),
+      line("east", 0.0, 0.3, 2710),
+      line("west", 0.0, -0.3, 890),
+    ]
+
+    expect fuse(lines, 150)?.lines == copy lines[1..]
+  }
+}
+
+test "a car's lines don't give a fix by themselves, though they agree and the other is a stray" {
+  car = [west(900), south(0), east(2700)].map(line => Line { ..line, station: "car" })
+  expect fuse(car, 0) is none
+  for angle in 0..3600 by 50 {
+    fix = fuse(car + [line("hill", 0.1, 0.05, angle)], 150) else continue
+    expect names_in(fix.lines) == ["car", "hill"]
+  }
+}
+
+test "of a car's lines, only those that face away are left out" {
+  car = [east(850), west(900), line("", 0.2, 0.2, 400)].map(line => Line { ..line, station: "car" })
+  expect fuse(car + [south(0)], 150)?.lines == [car[1], south(0)]
+}
+
 // A plain model of a line's miss, by Vincenty's formula.
 fn Line.miss_of(self, position: Position) -> F64 {
   path = geodesy.shortest_path(@site, position)
@@ -197,9 +225,18 @@ fn modeled_misfit(lines: [Line]) -> F64? {
   if misses.all(miss => miss <= 3.0) { misses.sum(miss => miss * miss) } else { none }
 }
 
+fn names_in(lines: [Line]) -> List<Text> {
+  var names = List<Text>()
+  for line in lines { names.push_unique(line.station) }
+  names
+}
+
 // The lines that should be left, if one of them is a lone stray.
 fn modeled_rest(lines: [Line]) -> List<Line>? {
-  if lines.size is not 4..=16 or modeled_misfit(lines) is not none { return none }
+  if lines.size < 4 or names_in(lines).size > 16 or modeled_misfit(lines) is not none {
+    return none
+  }
+
   lines
     .map(stray => lines.filter(line => line != stray))
     .filter(rest => modeled_misfit(rest) is not none)

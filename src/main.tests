@@ -917,6 +917,14 @@ test "a stop goes when its bearings leave the window" {
   })
 }
 
+test "a stop that hears a reflection is left out, and the car's others stay" {
+  with_hunt(now => {
+    visit(now, [:a, :b, :c, :d], wrong: [(:b, 400)])
+    expect summary(query(7000))
+      == "lat=52.099832 lon=5.100000 major=92 minor=76 lines={car_lines([:d, :c, :a])},hill:900,pier:0"
+  })
+}
+
 // Every bearing stays within 20 degrees of `toward_origin`, so two lines always give a fix.
 table Reporter | site: Position                                | toward_origin: Int {
   west         | Position { latitude: 0, longitude: -100_000 } | 900

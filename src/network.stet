@@ -429,7 +429,7 @@ pub fn Network.fix_at(edit self, frequency: Frequency, now: Moment) -> Fix? {
     }
   }
 
-  // If there is one, it comes from lines that agree, and lacks only one station's.
+  // If there is one, it comes from lines that agree, and lacks only one of them.
   claim if @channels.get(frequency) is some(channel)
       and has_lone_stray(channel.lines(), @rules.min_crossing) {
     result is some(fix)
