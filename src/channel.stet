@@ -1,7 +1,10 @@
 // Every station's track on one frequency, and the fix that they give.
 import ./angle { Angle }
 import ./calibration { Bearing, Recalibration }
-import ./fix { Fix, Line, agree, any_give_a_fix, fix_from, fuse, has_lone_stray }
+import ./fix {
+  Fix, Line, agree, any_give_a_fix, fix_from, fuse, has_lone_stray, has_stray_station,
+  without_station,
+}
 import ./stations { Station }
 import ./track { Track, keeps_newest, max_bearings }
 import ./window { Window }
@@ -21,11 +24,15 @@ pub type Channel {
       if any_give_a_fix(one.lines, other.lines, @min_crossing) { @fix is not none }
     }
   }
-  // It's from every line if they give one together, unless there's a lone stray.
+  // It's from every line if they give one together, unless a line or a station is a stray.
   claim if has_lone_stray(lines_of(@tracks), @min_crossing) {
     @fix is some(fix)
       and agree(fix.lines, @min_crossing)
       and fix.lines.size >= lines_of(@tracks).size - 1
+  } else if has_stray_station(lines_of(@tracks), @min_crossing) {
+    @fix is some(fix) and agree(fix.lines, @min_crossing) and any line in lines_of(@tracks) {
+      fix.lines == without_station(lines_of(@tracks), line.station)
+    }
   } else if fix_from(lines_of(@tracks), @min_crossing) is some(fix) {
     @fix == fix
   }

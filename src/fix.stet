@@ -3,9 +3,10 @@ import ./angle { Angle }
 import ./fit { Ellipse, Estimate, Observation }
 import ./sphere { Position, Ray, Vector }
 
-// A stray is looked for among at least four lines, since of three, any two that cross would agree.
-// The search fits the rest again for each line, which is slow if there are many stations.
+// A stray is looked for among at least four lines or stations, since of three, any two that cross
+// would agree. The search fits the rest again for each one, which is slow if there are many.
 const min_lines_for_stray = 4
+const min_stations_for_stray = 4
 const max_stations_for_stray = 16
 
 // All that one station says about one frequency from one place. `error` is a standard deviation, in
@@ -169,6 +170,61 @@ fn likeliest_stray(lines: [Line], min_crossing: Angle) -> Int? {
   suspects.min_by(suspect => (suspect.misfit, suspect.station[..], suspect.at))?.at
 }
 
+pub fn without_station(lines: [Line], station: Str) -> List<Line> {
+  lines.filter(line => line.station != station)
+}
+
+// Whether 4 to 16 stations have lines, and those don't agree without any one line, or with them
+// all, though they do without one station's.
+pub spec fn has_stray_station(lines: [Line], min_crossing: Angle) -> Bool {
+  opaque
+
+  4 <= station_count(lines) <= 16
+    and not agree(lines, min_crossing)
+    and not has_lone_stray(lines, min_crossing)
+    and any line in lines { agree(without_station(lines, line.station), min_crossing) }
+}
+
+pub spec fn has_stray(lines: [Line], min_crossing: Angle) -> Bool {
+  has_lone_stray(lines, min_crossing) or has_stray_station(lines, min_crossing)
+}
+
+// Whether the rest agree without this station, and better than without any other, or else as well
+// as without one that comes later by name.
+spec fn is_likeliest_stray_station(lines: [Line], station: Text, min_crossing: Angle) -> Bool {
+  fix_from(without_station(lines, station), min_crossing)?.misfit is some(least)
+    and every other in lines {
+      if fix_from(without_station(lines, other.station), min_crossing)?.misfit is some(misfit) {
+        least < misfit or (least == misfit and station <= other.station)
+      }
+    }
+}
+
+// This is only asked once no single line will do, so it skips each station that has just one.
+fn likeliest_stray_station(lines: [Line], min_crossing: Angle) -> Text? {
+  var suspects = List<(Int, Text)>()
+  for station in stations_of(lines) {
+    if lines.count(line => line.station == station) == 1 { continue }
+    misfit = fix_from(without_station(lines, station), min_crossing)?.misfit else continue
+    suspects.push((misfit, station))
+  }
+
+  (try suspects.min()).1
+}
+
+// A reflection usually spoils one line, but a twisted antenna spoils all of a station's.
+fn fix_without_stray(lines: [Line], min_crossing: Angle) -> Fix? {
+  if lines.size < min_lines_for_stray { return none }
+  stations = stations_of(lines).size
+  if stations > max_stations_for_stray { return none }
+  if likeliest_stray(lines, min_crossing) is some(at) {
+    return fix_without(lines, at, min_crossing)
+  }
+
+  if stations < min_stations_for_stray { return none }
+  fix_from(without_station(lines, try likeliest_stray_station(lines, min_crossing)), min_crossing)
+}
+
 // Leaves out the line that faces furthest away and fits the rest again, until all face the fit.
 fn lines_that_face(lines: [Line], start: Vector) -> List<Line> {
   claim every line in result { lines.has(line) }
@@ -238,8 +294,8 @@ pub fn fuse(lines: [Line], min_crossing: Angle) -> Fix? {
     fix.fits_its_lines() and fix_from(fix.lines, min_crossing) == fix
   }
 
-  // No line is left out if they all give a fix together, unless there's a lone stray.
-  claim if fix_from(lines, min_crossing) is some(fix) and not has_lone_stray(lines, min_crossing) {
+  // No line is left out if they all give a fix together, unless there's a stray.
+  claim if fix_from(lines, min_crossing) is some(fix) and not has_stray(lines, min_crossing) {
     result == fix
   }
 
@@ -256,6 +312,14 @@ pub fn fuse(lines: [Line], min_crossing: Angle) -> Fix? {
     }
   }
 
+  // If no one line will do, it's the station whose rest agree best, with all its lines.
+  claim if has_stray_station(lines, min_crossing) {
+    result is some(fix) and agree(fix.lines, min_crossing) and any line in lines {
+      is_likeliest_stray_station(lines, line.station, min_crossing)
+        and fix.lines == without_station(lines, line.station)
+    }
+  }
+
   // No line can take away a fix that two others would give.
   claim every a in lines {
     every b in lines {
@@ -265,12 +329,7 @@ pub fn fuse(lines: [Line], min_crossing: Angle) -> Fix? {
 
   start = try first_crossing(lines, min_crossing)
   from_all = fix_from(lines, min_crossing)
-  if from_all?.misfit is none
-      and lines.size >= min_lines_for_stray
-      and stations_of(lines).size <= max_stations_for_stray
-      and likeliest_stray(lines, min_crossing) is some(at) {
-    return fix_without(lines, at, min_crossing)
-  }
+  if from_all?.misfit is none and fix_without_stray(lines, min_crossing) is some(fix) { return fix }
 
   from_all
     else fix_from(lines_that_face(lines, start), min_crossing)

@@ -231,16 +231,19 @@ fn names_in(lines: [Line]) -> List<Text> {
   names
 }
 
-// The lines that should be left, if one of them is a lone stray.
-fn modeled_rest(lines: [Line]) -> List<Line>? {
-  if lines.size < 4 or names_in(lines).size > 16 or modeled_misfit(lines) is not none {
-    return none
-  }
-
-  lines
-    .map(stray => lines.filter(line => line != stray))
+fn best_of(rests: [List<Line>]) -> List<Line>? {
+  rests
     .filter(rest => modeled_misfit(rest) is not none)
     .min_by(rest => modeled_misfit(rest) else panic("they agree"))
+}
+
+// The lines that should be left, if one of them is a lone stray, or else one of their stations.
+fn modeled_rest(lines: [Line]) -> List<Line>? {
+  names = names_in(lines)
+  if lines.size < 4 or names.size > 16 or modeled_misfit(lines) is not none { return none }
+  if best_of(lines.map(stray => lines.filter(line => line != stray))) is some(rest) { return rest }
+  if names.size < 4 { return none }
+  best_of(names.map(stray => lines.filter(line => line.station != stray)))
 }
 
 test "a lone stray is left out just when a plain model of the misses says so" {
@@ -268,4 +271,63 @@ test "a lone stray is left out just when a plain model of the misses says so" {
   }
 
   expect left_out > 150 and kept > 150
+}
+
+test "with mobile stations, a line or a station is left out just when that model says so" {
+  truth = Position.from_degrees(52.0, 5.0)
+  var rng = random.new(7), lines_left_out = 0, stations_left_out = 0, kept = 0
+  for _ in 0..400 {
+    station_count = 2 + rng.below(17)
+    twisted = rng.below(station_count * 2)  // Half of the time, that's none of them.
+    twist = 180.0 * (rng.float() - 0.5)
+    var lines = List<Line>()
+    for at in 0..station_count {
+      for _ in 0..if at < 12 { 1 + rng.below(4) } else { 1 } {
+        site = Position.from_degrees(51.8 + 0.4 * rng.float(), 4.7 + 0.6 * rng.float())
+        spread = if rng.below(40) == 0 { 360.0 } else { 4.0 }
+        wrong_by = spread * (rng.float() - 0.5) + if at == twisted { twist } else { 0.0 }
+        angle = geodesy.bearing(site, truth, wrong_by)
+        lines.push(Line { station: "s{at.zero_pad(2)}", site, angle, error: 20 })
+      }
+    }
+
+    if modeled_rest(lines) is some(rest) {
+      expect fuse(lines, 150) == fix_from(rest, 150)
+      if rest.size == lines.size - 1 { lines_left_out += 1 } else { stations_left_out += 1 }
+    } else if fix_from(lines, 150) is some(fix) {
+      expect fuse(lines, 150) == fix
+      kept += 1
+    }
+  }
+
+  expect lines_left_out > 40 and stations_left_out > 40 and kept > 40
+}
+
+test "a twisted station is left out of 4 to 16, but not of 3 or 17" {
+  (count, is_left_out) = each((3, false), (4, true), (16, true), (17, false))
+  twisted = [
+    line("car", 0.05, 0.0, 1950),
+    line("car", 0.0, 0.05, 2850),
+    line("car", 0.0, -0.05, 1050),
+  ]
+  good = List.filled_by(count - 1, at => {
+    Line { ..if at % 2 == 0 { west(900) } else { south(0) }, station: "s{at}" }
+  })
+
+  expect fuse(twisted + good, 150)?.lines == if is_left_out { good } else { twisted + good }
+}
+
+test "if two stations' rests are mirror images, the first by name is left out" {
+  side = each(1, -1)
+  for angle in 0..100 {
+    var lines = List<Line>()
+    for (name, sign) in [("a", side), ("b", -side)] {
+      for _ in 0..2 {
+        lines.push(line(name, -0.1, -0.1 * F64(sign), (angle * sign).floor_mod(3600)))
+      }
+    }
+
+    lines.extend([line("east", 0.0, 0.3, 2710), line("west", 0.0, -0.3, 890)])
+    expect fuse(lines, 150)?.lines == copy lines[2..]
+  }
 }

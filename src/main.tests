@@ -925,6 +925,20 @@ test "a stop that hears a reflection is left out, and the car's others stay" {
   })
 }
 
+test "a car with a twisted antenna is left out, and is back once it recalibrates" {
+  with_hunt(now => {
+    report_at("mill", now, 2213)
+    visit(now, [:a, :c, :d, :e], wrong: [(:a, 721), (:c, 79), (:d, 3090), (:e, 2512)])
+    expect summary(query(7000))
+      == "lat=52.099836 lon=5.099988 major=910 minor=638 lines=hill:900,mill:2213,pier:0"
+
+    expect send("car", "recalibrate", "1 {now} -400") == "ok recalibrate 1\n"
+    expect summary(query(7000))
+      == "lat=52.099832 lon=5.100000 major=83 minor=67"
+        + " lines={car_lines([:e, :d, :c, :a])},hill:900,mill:2213,pier:0"
+  })
+}
+
 // Every bearing stays within 20 degrees of `toward_origin`, so two lines always give a fix.
 table Reporter | site: Position                                | toward_origin: Int {
   west         | Position { latitude: 0, longitude: -100_000 } | 900

@@ -2,7 +2,10 @@
 import ./angle { Angle, Correction }
 import ./calibration { Bearing, Calibration, Number, Recalibration }
 import ./channel { Channel }
-import ./fix { Fix, Line, agree, any_give_a_fix, fix_from, has_crossing, has_lone_stray }
+import ./fix {
+  Fix, Line, agree, any_give_a_fix, fix_from, has_crossing, has_lone_stray, has_stray,
+  has_stray_station, without_station,
+}
 import ./stations { Station }
 import ./track { keeps_newest, lines_from, max_bearings }
 import ./window { Window }
@@ -420,21 +423,29 @@ pub fn Network.fix_at(edit self, frequency: Frequency, now: Moment) -> Fix? {
     }
   }
 
-  // It uses every station's line, if they give a fix together and there's no lone stray.
+  // It uses every station's line, if they give a fix together and there's no stray.
   claim if @channels.get(frequency) is some(channel)
-      and not has_lone_stray(channel.lines(), @rules.min_crossing)
+      and not has_stray(channel.lines(), @rules.min_crossing)
       and fix_from(channel.lines(), @rules.min_crossing) is some(fix) {
     result == fix and every name: Text {
       every line in @lines_of(name, frequency) { fix.lines.has(line) }
     }
   }
 
-  // If there is one, it comes from lines that agree, and lacks only one of them.
+  // If a line is one, it comes from lines that agree, and lacks only one of them.
   claim if @channels.get(frequency) is some(channel)
       and has_lone_stray(channel.lines(), @rules.min_crossing) {
     result is some(fix)
       and agree(fix.lines, @rules.min_crossing)
       and fix.lines.size >= channel.lines().size - 1
+  }
+
+  // If a station is one, it comes from lines that agree, and lacks only that station's.
+  claim if @channels.get(frequency) is some(channel)
+      and has_stray_station(channel.lines(), @rules.min_crossing) {
+    result is some(fix) and agree(fix.lines, @rules.min_crossing) and any line in channel.lines() {
+      fix.lines == without_station(channel.lines(), line.station)
+    }
   }
 
   // No held bearing is too old, or in any calibration but the station's current one.
