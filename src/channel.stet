@@ -64,7 +64,11 @@ fn lines_of(tracks: Map<Text, Track>) -> List<Line> {
   require every name, track in tracks { track.station.name == name }
 
   var lines = List<Line>()
-  for _, track in tracks { lines.extend(track.lines) }
+  lines.reserve(tracks.size)
+  for _, track in tracks {
+    for line in track.lines { lines.push(line) }
+  }
+
   lines.sort_by(line => line.station[..])
   lines
 }

@@ -104,7 +104,7 @@ pub spec fn agree(lines: [Line], min_crossing: Angle) -> Bool {
   fix_from(lines, min_crossing) is some(fix) and fix.misfit is not none
 }
 
-fn stations_of(lines: [Line]) -> Set<Text> { Set.of(lines.map(line => line.station)) }
+fn stations_of(lines: [Line]) -> Set<Str> { Set.of(lines.map(line => line.station[..])) }
 
 spec fn station_count(lines: [Line]) -> Int { Set.of(lines.map(line => line.station)).size }
 
