@@ -9,25 +9,33 @@ import subprocess
 import time
 
 STATIONS = [f"station-{i:08}" for i in range(64)]
+MAX_MOBILE = 12
+MAX_STOPS = 4
 MAX_BEARINGS = 600
 MAX_FREQUENCIES = 256
-MAX_LINES_FOR_STRAY = 16
+MAX_STATIONS_FOR_STRAY = 16
 BUSY = 146_565_000
 TOKEN = "-0123456789abcdef"
 BATCH = 32  # few enough that no socket's buffer overflows
 
 
-def write_stations():
-    """Puts the stations on a ring around 0N 0E, and returns each one's bearing to its center."""
+def place(tenths, reach):
+    """The place that's `reach` degrees from 0N 0E, and sees it at this bearing."""
+    radians = math.radians(tenths / 10)
+    # Here a degree north is the shorter.
+    return -reach * math.cos(radians) / 0.9933, -reach * math.sin(radians)
+
+
+def write_stations(mobile):
+    """Puts the fixed stations on a ring around 0N 0E, and returns their bearings to its center."""
     listings, bearings = [], {}
     for i, name in enumerate(STATIONS):
+        if name in mobile:
+            listings.append({"name": name, "mobile": True})
+            continue
         tenths = i * 56
-        radians = math.radians(tenths / 10)
-        listings.append({
-            "name": name,
-            "latitude": -0.1 * math.cos(radians) / 0.9933,  # Here a degree north is the shorter.
-            "longitude": -0.1 * math.sin(radians),
-        })
+        latitude, longitude = place(tenths, 0.1)
+        listings.append({"name": name, "latitude": latitude, "longitude": longitude})
         bearings[name] = tenths
     with open("stations.json", "w") as file:
         json.dump({"stations": listings}, file)
@@ -116,7 +124,7 @@ def check_strays(bearings):
     client = connect()
     now = int(time.time() * 1000)
     frequencies = range(BUSY, BUSY + MAX_FREQUENCIES)
-    names = STATIONS[::len(STATIONS) // MAX_LINES_FOR_STRAY]
+    names = STATIONS[::len(STATIONS) // MAX_STATIONS_FOR_STRAY]
     queries = [("query", "map", frequency) for frequency in frequencies]
 
     expect_ok("16 stations that agree", client, [
@@ -133,8 +141,73 @@ def check_strays(bearings):
     expect_ok("a recalibration of those fixes", client, [("recalibrate", names[0], f"2 {now} 100")])
 
 
-def run_on_new_server(scenario):
-    bearings = write_stations()
+CARS = STATIONS[:MAX_MOBILE]
+
+# Each car's stops are on a smaller ring, oldest first. Each is a bearing and where it's taken.
+STOPS = {name: [(tenths, "{:.6f}/{:.6f}".format(*place(tenths, 0.02)))
+                for tenths in range(35 + i * 70, 3600, 3600 // MAX_STOPS)]
+         for i, name in enumerate(CARS)}
+
+
+def visits(frequency, now, count, angle_for=lambda tenths: tenths):
+    """Each car goes round its stops until it has reported `count` bearings."""
+    return [("bearing", name,
+             f"{frequency} {now - count + i} {angle_for(tenths)} 0 {start.replace('/', ' ')}")
+            for i in range(count) for name in CARS
+            for tenths, start in [STOPS[name][i % MAX_STOPS]]]
+
+
+def listing(cars, bearings):
+    return ",".join(
+        [f"{name}:{tenths}@{start}" for name in cars for tenths, start in reversed(STOPS[name])]
+        + [f"{name}:{tenths}" for name, tenths in bearings.items()])
+
+
+def check_mobile(bearings):
+    """The longest fix has four lines from each of 12 cars, and one from each of 52 others."""
+    client = connect()
+    now = int(time.time() * 1000)
+    frequencies = range(BUSY, BUSY + MAX_FREQUENCIES)
+
+    expect_ok("full mobile tracks on one frequency", client, visits(BUSY, now, MAX_BEARINGS))
+    expect_ok("100 lines on every frequency", client, [
+        request for frequency in frequencies for request in visits(frequency, now, MAX_STOPS)
+        + [("bearing", name, f"{frequency} {now} {bearings[name]} 0") for name in bearings]])
+    for number, correction in [(1, 100), (2, -100)]:
+        expect_ok("a car's recalibration of those fixes", client, [
+            ("recalibrate", CARS[5], f"{number} {now} {correction}")])
+    for reply in exchange(client, [("query", "map", frequency) for frequency in frequencies]):
+        assert reply.endswith(f" lines={listing(CARS, bearings)}\n"), reply
+
+
+def check_mobile_strays(bearings):
+    """At worst, the rest are fitted again for each of 52 lines, and then for each of 12 cars."""
+    client = connect()
+    now = int(time.time() * 1000)
+    frequencies = range(BUSY, BUSY + MAX_FREQUENCIES)
+    queries = [("query", "map", frequency) for frequency in frequencies]
+    fixed = dict(list(bearings.items())[:MAX_STATIONS_FOR_STRAY - MAX_MOBILE])
+
+    expect_ok("52 lines that agree", client, [
+        request for frequency in frequencies for request in visits(frequency, now, MAX_STOPS)
+        + [("bearing", name, f"{frequency} {now} {fixed[name]} 0") for name in fixed]])
+    twisted = CARS[0]
+    expect_ok("one car twisted", client, [("recalibrate", twisted, f"1 {now} 300")])
+    for reply in exchange(client, queries):
+        assert fields(reply)["lines"] == listing(CARS[1:], fixed), reply
+
+    chance = random.Random(7)
+    scattered = frequencies[:32]
+    expect_ok("every car at random", client, [
+        request for frequency in scattered
+        for request in visits(frequency, now, MAX_STOPS, lambda _: chance.randrange(3600))])
+    expect_ok("a recalibration of those fixes", client, [("recalibrate", twisted, f"2 {now} 100")])
+    for reply in exchange(client, queries[:len(scattered)]):
+        assert len({line.split(":")[0] for line in fields(reply)["lines"].split(",")}) >= 2, reply
+
+
+def run_on_new_server(scenario, mobile=()):
+    bearings = write_stations(mobile)
     tokens = ",".join(f"{name}:{name}{TOKEN}" for name in STATIONS + ["map"])
     command = [os.environ["PROGRAM"], "--listen", f"127.0.0.1:{os.environ['PORT']}",
                "--stations", "stations.json", "--window", "1h"]
@@ -152,3 +225,5 @@ def run_on_new_server(scenario):
 
 run_on_new_server(check)
 run_on_new_server(check_strays)
+run_on_new_server(check_mobile, mobile=CARS)
+run_on_new_server(check_mobile_strays, mobile=CARS)
