@@ -1,3 +1,4 @@
+import random
 import ./angle { Angle, Correction }
 
 const hill = Station { name: "hill", site: Position { latitude: 0, longitude: 0 }, accuracy: 20 }
@@ -122,4 +123,64 @@ test "unused bearings count toward a track's 600" {
   expect track.angles() == [20, 10]
   track.add(Bearing { ..at(600, 20), site: place(2) })
   expect track.angles() == [20]
+}
+
+// A bearing from `meters` along the equator.
+data Heard { seconds: Int, meters: Int, angle: Angle }
+
+fn Heard.site(self) -> Position { Position.from_degrees(0.0, F64(@meters) / 111_319.5) }
+
+// The rule for stops, as README.md words it. Each stop is a list of bearings, newest first.
+fn modeled_stops(held: [Heard]) -> List<List<Heard>> {
+  var stops = List<List<Heard>>()
+  for heard in held.sorted_by(heard => -heard.seconds) {
+    distances = stops.map(stop => (stop[0].meters - heard.meters).abs())
+    for at, distance in distances {
+      if distance <= 25 { stops[at].push(heard) }
+    }
+
+    if stops.size < 4 and distances.all(distance => distance > 200) { stops.push([heard]) }
+  }
+
+  stops
+}
+
+fn expect_lines_of(held: [Heard], lines: [Line]) {
+  stops = modeled_stops(held)
+  expect lines.map(line => line.site) == stops.map(stop => stop[0].site())
+  for at, stop in stops {
+    radians = stop.map(heard => angle.to_radians(heard.angle))
+    mean = radians.sum(each => each.sin()).atan2(radians.sum(each => each.cos())).to_degrees()
+    expect (F64(lines[at].angle) / 10.0).is_near(mean, 0.0501)  // It's rounded to a tenth.
+  }
+}
+
+test "a car's lines agree with a plain list of its bearings, whatever order they came in" (
+  seed: u64,
+) {
+  var rng = random.new(seed), track = Track(car), held = List<Heard>()
+  for _ in 0..60 {
+    match rng.below(12) {
+      0 => {
+        correction = rng.below(11) - 5
+        track.recalibrate(Recalibration { number: 1, time: Moment.epoch(), correction })
+        for edit heard in held { heard.angle += correction }
+      }
+      1 => {
+        oldest = rng.below(20)
+        track.expire(Window.ending_at(Moment.from_seconds(oldest + 60), 60s))
+        held.retain(heard => heard.seconds >= oldest)
+      }
+      else => {
+        // No multiple of 15 m is within 1% of either limit.
+        meters = 105 * rng.below(12) + 15 * rng.below(3)
+        heard = Heard { seconds: rng.below(30), meters, angle: 600 + rng.below(600) }
+        track.add(Bearing { ..at(heard.seconds, heard.angle), site: heard.site() })
+        held.retain(other => other.seconds != heard.seconds)
+        held.push(heard)
+      }
+    }
+
+    expect_lines_of(held, track.lines)
+  }
 }
