@@ -22,13 +22,14 @@ const bad_weather = fake_net.Faults {
 }
 
 // The transmitter stays put, so a station reads the same angle until it next recalibrates. The mean
-// of a mixture of these would be none of them.
-table Hunter | site: Position                                | readings: [Int; 3] {
+// of a mixture of these would be none of them. The car's two stops are in line with south.
+table Hunter | site: Position? | readings: [Int; 3] {
   west       | Position { latitude: 0, longitude: -100_000 } | [1103, 722, 900]
   south      | Position { latitude: -100_000, longitude: 0 } | [3389, 247, 0]
+  car        | none            | [3421, 215, 0]
 }
 
-// One station's line in a fix that reached a client.
+// One line in a fix that reached a client.
 data ServedLine { sequence: Int, frequency: Int, hunter: Hunter, angle: Int }
 
 fn ServedLine.calibration(self) -> Int? { @hunter.readings.find(@angle) }
@@ -42,7 +43,7 @@ fn Inbox.all(self) -> List<ServedLine> { @lines }
 fn Inbox.record(edit self, reply: Str) {
   ["fix", frequency, sequence, .., lines] = reply.words().list()[..] else return
   for line in lines.trim_prefix("lines=").split(',') {
-    (name, angle) = line.cut(':')
+    (name, angle) = line.cut('@').0.cut(':')
     @lines.push(ServedLine {
       sequence: sequence.trim_prefix("seq=").to_int() else panic("no sequence"),
       frequency: frequency.to_int() else panic("no frequency"),
@@ -97,7 +98,9 @@ fn request_for(hunter: Hunter, step: Int) -> Text {
   if step % 5 == 0 and number > 0 {
     "recalibrate {sender} {number} {now} {hunter.readings[number] - hunter.readings[number - 1]}"
   } else {
-    "bearing {sender} {frequencies[step % 2]} {now} {hunter.readings[number]} {number}"
+    // The car visits both stops in its last calibration, since a bearing that misses two is lost.
+    position = if hunter.site is none { " -0.1{step / 2 % 2} 0" } else { "" }
+    "bearing {sender} {frequencies[step % 2]} {now} {hunter.readings[number]} {number}{position}"
   }
 }
 
@@ -157,7 +160,7 @@ fn new_network() -> Network {
 
 fn tokens() -> Tokens {
   var env = FakeEnv {}
-  env.vars["TOKENS"] = "west:west{token},south:south{token},map:map{token}"
+  env.vars["TOKENS"] = "west:west{token},south:south{token},car:car{token},map:map{token}"
   with Env = env { config.tokens_from_env("TOKENS") }
 }
 
@@ -178,9 +181,11 @@ fn with_server(scenario: fn()) {
   )
 }
 
-fn hunt_and_follow() {
+fn hunt_and_follow() { hunt_and_follow_with(:south) }
+
+fn hunt_and_follow_with(partner: Hunter) {
   _ = tasks.all(
-    () => tasks.each_index(2, at => hunt(Hunter.all[at])),
+    () => tasks.each_index(2, at => hunt([Hunter.west, partner][at])),
     () => tasks.each_index(2, at => follow(["watch", "query"][at])),
   )
 }
@@ -192,6 +197,20 @@ test "no served fix mixes calibrations, and each correction is applied once" {
     expect not Served.all().is_empty() and not Hunter.all.any(hunter => Stuck.has(hunter))
     for frequency in frequencies {
       expect ask("query", frequency, connect()).ends_with(" lines=south:0,west:900\n")
+    }
+  })
+}
+
+test "a car's lines all change calibration together, and each correction is applied once" {
+  with_server(() => {
+    simulate(except: [:clock_jump], () => hunt_and_follow_with(:car))
+    expect not Stuck.has(:car) and not Stuck.has(:west)
+    for frequency in frequencies {
+      (_, lines) = ask("query", frequency, connect()).trim().cut_text(" lines=")
+      expect lines?.split(',').list().sorted() == [
+        "car:0@-0.100000/0.000000", "car:0@-0.110000/0.000000",
+        "west:900",
+      ]
     }
   })
 }
