@@ -92,6 +92,13 @@ pub fn Channel.add(edit self, station: Station, bearing: Bearing) {
   }
 
   claim keeps_newest((old self).held(station.name), bearing, @held(station.name))
+  claim every name, track in @tracks {
+    if (old @tracks).get(name) is some(before) {
+      track.station == before.station
+    } else {
+      track.station == station
+    }
+  }
 
   @tracks.get_or_insert_by(station.name, () => Track(station)).add(bearing)
   @fix = fuse(lines_of(@tracks), @min_crossing)

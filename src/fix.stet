@@ -104,9 +104,32 @@ pub spec fn agree(lines: [Line], min_crossing: Angle) -> Bool {
   fix_from(lines, min_crossing) is some(fix) and fix.misfit is not none
 }
 
-fn stations_of(lines: [Line]) -> Set<Str> { Set.of(lines.map(line => line.station[..])) }
+spec fn has_line_from(lines: [Line], station: Str) -> Bool {
+  any line in lines { line.station == station }
+}
 
-spec fn station_count(lines: [Line]) -> Int { Set.of(lines.map(line => line.station)).size }
+spec fn station_count(lines: [Line]) -> Int {
+  claim 0 <= result <= lines.size
+
+  last = lines.last() else return 0
+  earlier = lines[..lines.size - 1]
+  station_count(earlier) + if has_line_from(earlier, last.station) { 0 } else { 1 }
+}
+
+fn stations_of(lines: [Line]) -> Set<Str> {
+  claim result.size == station_count(lines)
+  claim every station: Str { result.has(station) == has_line_from(lines, station) }
+
+  var stations = Set<Str>()
+  for at, line in lines {
+    invariant stations.size == station_count(lines[..at])
+    invariant every station: Str { stations.has(station) == has_line_from(lines[..at], station) }
+
+    stations.add(line.station)
+  }
+
+  stations
+}
 
 // Whether there are at least 4 lines from at most 16 stations, and they don't agree, though all but
 // one do.
@@ -142,7 +165,7 @@ spec fn is_likeliest_stray(lines: [Line], at: Int, min_crossing: Angle) -> Bool 
     }
 }
 
-// A line that the rest agree without, and their misfit.
+// A line or a station that the rest agree without, and their misfit.
 data Suspect { at: Int, station: Text, misfit: Int }
 
 fn likeliest_stray(lines: [Line], min_crossing: Angle) -> Int? {
@@ -170,8 +193,31 @@ fn likeliest_stray(lines: [Line], min_crossing: Angle) -> Int? {
   suspects.min_by(suspect => (suspect.misfit, suspect.station[..], suspect.at))?.at
 }
 
-pub fn without_station(lines: [Line], station: Str) -> List<Line> {
+pub spec fn without_station(lines: [Line], station: Str) -> [Line] {
   lines.filter(line => line.station != station)
+}
+
+fn fix_without_station(lines: [Line], station: Str, min_crossing: Angle) -> Fix? {
+  claim result == fix_from(without_station(lines, station), min_crossing)
+
+  fix_from(lines.filter(line => line.station != station), min_crossing)
+}
+
+proof fn leaving_out_an_only_line(lines: [Line], station: Str) {
+  require lines.count(line => line.station == station) == 1
+
+  claim any at in 0..lines.size { without_station(lines, station) == lines.without(at) }
+
+  at = lines.find_where(line => line.station == station) else return
+  before = lines[..at]
+  after = lines[at + 1..]
+  prove lines == before + [lines[at]] + after
+  prove after.count(line => line.station == station) == 0
+  filter_all(before, line => line.station != station)
+  filter_all(after, line => line.station != station)
+  filter_join(before, [lines[at]], line => line.station != station)
+  filter_join(before + [lines[at]], after, line => line.station != station)
+  prove without_station(lines, station) == lines.without(at)
 }
 
 // Whether 4 to 16 stations have lines, and those don't agree without any one line, or with them
@@ -189,31 +235,101 @@ pub spec fn has_stray(lines: [Line], min_crossing: Angle) -> Bool {
   has_lone_stray(lines, min_crossing) or has_stray_station(lines, min_crossing)
 }
 
+// This is none unless the rest agree without the station.
+spec fn misfit_without_station(lines: [Line], station: Str, min_crossing: Angle) -> Int? {
+  opaque
+
+  fix_from(without_station(lines, station), min_crossing)?.misfit
+}
+
 // Whether the rest agree without this station, and better than without any other, or else as well
 // as without one that comes later by name.
 spec fn is_likeliest_stray_station(lines: [Line], station: Text, min_crossing: Angle) -> Bool {
-  fix_from(without_station(lines, station), min_crossing)?.misfit is some(least)
-    and every other in lines {
-      if fix_from(without_station(lines, other.station), min_crossing)?.misfit is some(misfit) {
-        least < misfit or (least == misfit and station <= other.station)
-      }
+  misfit_without_station(lines, station, min_crossing) is some(least) and every other in lines {
+    if misfit_without_station(lines, other.station, min_crossing) is some(misfit) {
+      least < misfit or (least == misfit and station <= other.station)
     }
+  }
 }
 
-// This is only asked once no single line will do, so it skips each station that has just one.
-fn likeliest_stray_station(lines: [Line], min_crossing: Angle) -> Text? {
-  var suspects = List<(Int, Text)>()
-  for station in stations_of(lines) {
-    if lines.count(line => line.station == station) == 1 { continue }
-    misfit = fix_from(without_station(lines, station), min_crossing)?.misfit else continue
-    suspects.push((misfit, station))
+// This is only asked once no single line will do, so it needn't try a station that has just one.
+fn station_misfit(lines: [Line], station: Str, min_crossing: Angle) -> Int? {
+  proved require every at in 0..lines.size { not agree(lines.without(at), min_crossing) }
+
+  claim result == misfit_without_station(lines, station, min_crossing)
+
+  if lines.count(line => line.station == station) == 1 {
+    proof leaving_out_an_only_line(lines, station)
+    return none
   }
 
-  (try suspects.min()).1
+  fix_without_station(lines, station, min_crossing)?.misfit
+}
+
+fn likeliest_stray_station(lines: [Line], min_crossing: Angle) -> Text? {
+  proved require every at in 0..lines.size { not agree(lines.without(at), min_crossing) }
+
+  claim if result is some(station) {
+    has_line_from(lines, station) and is_likeliest_stray_station(lines, station, min_crossing)
+  } else {
+    every line in lines {
+      misfit_without_station(lines, line.station, min_crossing) is none
+    }
+  }
+
+  var suspects = List<Suspect>()
+  stations = stations_of(lines).keys()
+  prove every line in lines { stations.has(line.station) }
+  for at, station in stations {
+    invariant every suspect in suspects {
+      has_line_from(lines, suspect.station)
+        and misfit_without_station(lines, suspect.station, min_crossing) == suspect.misfit
+    }
+
+    invariant every earlier in stations[..at] {
+      if misfit_without_station(lines, earlier, min_crossing) is not none {
+        any suspect in suspects { suspect.station == earlier }
+      }
+    }
+
+    misfit = station_misfit(lines, station, min_crossing) else continue
+    suspects.push(Suspect { at, station, misfit })
+  }
+
+  prove every line in lines {
+    if misfit_without_station(lines, line.station, min_crossing) is some(misfit) {
+      any suspect in suspects { suspect.station == line.station and suspect.misfit == misfit }
+    }
+  }
+
+  suspects.min_by(suspect => (suspect.misfit, suspect.station[..]))?.station
 }
 
 // A reflection usually spoils one line, but a twisted antenna spoils all of a station's.
 fn fix_without_stray(lines: [Line], min_crossing: Angle) -> Fix? {
+  proved require not agree(lines, min_crossing)
+
+  claim (result is not none) == has_stray(lines, min_crossing)
+  claim if result is some(fix) {
+    fix_from(fix.lines, min_crossing) == fix
+      and fix.misfit is not none
+      and every line in fix.lines { lines.has(line) }
+  }
+
+  claim if has_lone_stray(lines, min_crossing) {
+    any at in 0..lines.size {
+      is_likeliest_stray(lines, at, min_crossing)
+        and result == fix_from(lines.without(at), min_crossing)
+    }
+  }
+
+  claim if has_stray_station(lines, min_crossing) {
+    any line in lines {
+      is_likeliest_stray_station(lines, line.station, min_crossing)
+        and result?.lines == without_station(lines, line.station)
+    }
+  }
+
   if lines.size < min_lines_for_stray { return none }
   stations = stations_of(lines).size
   if stations > max_stations_for_stray { return none }
@@ -222,7 +338,7 @@ fn fix_without_stray(lines: [Line], min_crossing: Angle) -> Fix? {
   }
 
   if stations < min_stations_for_stray { return none }
-  fix_from(without_station(lines, try likeliest_stray_station(lines, min_crossing)), min_crossing)
+  fix_without_station(lines, try likeliest_stray_station(lines, min_crossing), min_crossing)
 }
 
 // Leaves out the line that faces furthest away and fits the rest again, until all face the fit.
@@ -319,6 +435,9 @@ pub fn fuse(lines: [Line], min_crossing: Angle) -> Fix? {
         and fix.lines == without_station(lines, line.station)
     }
   }
+
+  // One station alone never gives a fix, however it moves.
+  claim if lines.all(line => line.station == lines[0].station) { result is none }
 
   // No line can take away a fix that two others would give.
   claim every a in lines {

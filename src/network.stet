@@ -259,16 +259,16 @@ pub fn Network.report(edit self, name: Str, frequency: Frequency, bearing: Beari
         and held.angle == angle.turn(bearing.angle, correction))
   }
 
-  calibration = (@members.get(name) else fail :not_a_station).calibration
-  is_mobile = @members[name].station.is_mobile()
-  if is_mobile and bearing.site is none { fail :needs_position }
-  if not is_mobile and bearing.site is not none { fail :not_mobile }
+  station = (@members.get(name) else fail :not_a_station).station
+  if station.is_mobile() and bearing.site is none { fail :needs_position }
+  if not station.is_mobile() and bearing.site is not none { fail :not_mobile }
 
   window = @window(now)
   if bearing.time < window.earliest { fail :too_old }
   if bearing.time > window.latest { fail :in_the_future }
   if not @has_room(name, frequency) { fail :too_many_frequencies }
 
+  calibration = @members[name].calibration
   converted = calibration.convert(bearing) else {
     if not @may_renumber(name, calibration, bearing.time) {
       fail :wrong_calibration(calibration.number)
@@ -278,7 +278,6 @@ pub fn Network.report(edit self, name: Str, frequency: Frequency, bearing: Beari
     bearing
   }
 
-  station = @members[name].station
   @channels.get_or_insert_by(frequency, () => Channel(@rules.min_crossing)).add(station, converted)
 }
 
