@@ -12,6 +12,12 @@ pub type NextNumber = Number where it > 0
 // `site` is where a mobile station took the bearing. A fixed station's bearings have none.
 pub data Bearing { time: Moment, angle: Angle, calibration: Number, site: Position? = none }
 
+pub spec fn is_oldest_first(bearings: [Bearing]) -> Bool {
+  every later in 0..bearings.size {
+    every earlier in 0..later { bearings[earlier].time < bearings[later].time }
+  }
+}
+
 pub data Recalibration { number: NextNumber, time: Moment, correction: Correction }
 
 pub fn Recalibration.apply_to(self, bearing: Bearing) -> Bearing {

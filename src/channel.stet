@@ -81,6 +81,9 @@ pub fn Channel.new(min_crossing: Angle) -> Channel {
 }
 
 pub fn Channel.add(edit self, station: Station, bearing: Bearing) {
+  proved require (bearing.site is not none) == station.is_mobile()
+  proved require if @tracks.get(station.name) is some(track) { track.station == station }
+
   claim @min_crossing == old @min_crossing
   claim every other: Text {
     other == station.name or @held(other) == (old self).held(other)

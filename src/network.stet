@@ -464,8 +464,13 @@ pub fn Network.fix_at(edit self, frequency: Frequency, now: Moment) -> Fix? {
   window = @window(now)
   edit channel = @channels.get(frequency) else return none
   channel.expire(window)
+  prove every name, track in channel.tracks {
+    @members.get(name)?.station == track.station and @held(name, frequency) == track.bearings
+  }
+
+  prove every name, track in channel.tracks { @lines_of(name, frequency) == track.lines }
   prove every name: Text {
-    @lines_of(name, frequency) == (channel.tracks.get(name)?.lines else [])
+    channel.tracks.has(name) or @lines_of(name, frequency).is_empty()
   }
 
   channel.fix

@@ -1,10 +1,10 @@
 // One station's recent bearings on one frequency, and the lines that they add up to.
 import ./angle { full_turn }
-import ./calibration { Bearing, Recalibration }
+import ./calibration { Bearing, Recalibration, is_oldest_first }
 import ./fix { Line }
 import ./sphere { Position }
 import ./stations { Station }
-import ./stop { stops_of }
+import ./stop { Stop, stops_of }
 import ./window { Window }
 
 pub const max_bearings = 600
@@ -18,30 +18,45 @@ pub type Track {
   pub readonly bearings: List<Bearing> = [],
   pub readonly lines: List<Line> = [],
 }
+  claim every bearing in @bearings { (bearing.site is not none) == @station.is_mobile() }
   claim @lines == lines_from(@station, @bearings)
   claim @bearings.size <= max_bearings
   claim is_oldest_first(@bearings)
 
-spec fn is_oldest_first(bearings: [Bearing]) -> Bool {
-  every later in 0..bearings.size {
-    every earlier in 0..later { bearings[earlier].time < bearings[later].time }
-  }
-}
-
 // A fixed station has at most one line, and a mobile one has one for each stop, newest first.
 pub fn lines_from(station: Station, bearings: [Bearing]) -> List<Line> {
+  proved require if station.is_mobile() {
+    every bearing in bearings { bearing.site is not none }
+  }
+
   claim every line in result { line.station == station.name and not bearings.is_empty() }
 
-  site = station.site else return stops_of(bearings)
-    .filter_map(stop => mean_line(station, stop.site, stop.bearings.reversed()))
-
+  site = station.site else return stop_lines(station, stops_of(bearings))
   if mean_line(station, site, bearings) is some(line) { [line] } else { [] }
+}
+
+fn stop_lines(station: Station, stops: [Stop]) -> List<Line> {
+  claim result.size <= stops.size
+  claim every line in result {
+    any stop in stops { line.site == stop.site and stop_line(station, stop) == line }
+  }
+
+  stops.filter_map(stop => stop_line(station, stop))
+}
+
+// The bearings go in oldest first, as a fixed station's do, so that their mean is rounded alike.
+fn stop_line(station: Station, stop: Stop) -> Line? {
+  claim if result is some(line) { line.station == station.name and line.site == stop.site }
+
+  mean_line(station, stop.site, stop.bearings.reversed())
 }
 
 // A station gets one line from each place, so that it can't outvote the others by reporting more
 // often, and so that its scatter can't pass for a wide crossing.
 fn mean_line(station: Station, site: Position, bearings: [Bearing]) -> Line? {
-  claim if result is some(line) { line.station == station.name and not bearings.is_empty() }
+  claim if result is some(line) {
+    line.station == station.name and line.site == site and not bearings.is_empty()
+  }
 
   // Measuring from one of the bearings makes the mean turn exactly as they do, rounding and all.
   reference = (try bearings.last()).angle
@@ -66,6 +81,16 @@ fn mean_line(station: Station, site: Position, bearings: [Bearing]) -> Line? {
   }
 }
 
+// A station's lines depend on which bearings are held, and not on the order in which they came.
+pub proof fn arrival_order_is_ignored(one: Track, other: Track) {
+  require one.station == other.station
+  require every bearing: Bearing { one.bearings.has(bearing) == other.bearings.has(bearing) }
+
+  claim one.bearings == other.bearings and one.lines == other.lines
+
+  same_members_sorted(one.bearings, other.bearings, (a, b) => a.time < b.time)
+}
+
 pub fn Track.new(take station: Station) -> Track { Track { station } }
 
 // Whether `after` has the new bearing, and each one from before that it didn't replace. The only
@@ -83,6 +108,8 @@ spec fn is_full_after(bearings: [Bearing], time: Moment) -> Bool {
 // A bearing replaces one with the same time, so a repeated datagram counts once. A full track drops
 // its oldest.
 pub fn Track.add(edit self, bearing: Bearing) {
+  proved require (bearing.site is not none) == @station.is_mobile()
+
   claim @station == old @station
   claim every held in @bearings { held == bearing or (old @bearings).has(held) }
   claim if (old @bearings).size < max_bearings { @bearings.has(bearing) }
