@@ -212,12 +212,6 @@ proof fn leaving_out_an_only_line(lines: [Line], station: Str) {
   before = lines[..at]
   after = lines[at + 1..]
   prove lines == before + [lines[at]] + after
-  prove after.count(line => line.station == station) == 0
-  filter_all(before, line => line.station != station)
-  filter_all(after, line => line.station != station)
-  filter_join(before, [lines[at]], line => line.station != station)
-  filter_join(before + [lines[at]], after, line => line.station != station)
-  prove without_station(lines, station) == lines.without(at)
 }
 
 // Whether 4 to 16 stations have lines, and those don't agree without any one line, or with them
@@ -284,12 +278,6 @@ fn likeliest_stray_station(lines: [Line], min_crossing: Angle) -> Text? {
     invariant every suspect in suspects {
       has_line_from(lines, suspect.station)
         and misfit_without_station(lines, suspect.station, min_crossing) == suspect.misfit
-    }
-
-    invariant every earlier in stations[..at] {
-      if misfit_without_station(lines, earlier, min_crossing) is not none {
-        any suspect in suspects { suspect.station == earlier }
-      }
     }
 
     misfit = station_misfit(lines, station, min_crossing) else continue

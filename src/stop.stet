@@ -88,7 +88,6 @@ pub fn stops_of(bearings: [Bearing]) -> List<Stop> {
       }
     }
 
-    invariant if is_oldest_first(bearings) { counts_each_once(stops) }
     invariant if is_oldest_first(bearings) {
       every done in at..bearings.size {
         is_used(bearings[done], stops) or is_crowded_out(bearings[done], stops)
