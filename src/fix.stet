@@ -121,6 +121,7 @@ fn stations_of(lines: [Line]) -> Set<Str> {
   claim every station: Str { result.has(station) == has_line_from(lines, station) }
 
   var stations = Set<Str>()
+  stations.reserve(lines.size)
   for at, line in lines {
     invariant stations.size == station_count(lines[..at])
     invariant every station: Str { stations.has(station) == has_line_from(lines[..at], station) }

@@ -17,7 +17,7 @@ spec fn Stop.meters_to(self, bearing: Bearing) -> F64 {
   meters_between(@site.point(), site.point())
 }
 
-// Whether the stop is where its newest bearing was taken, and its others are from within 25 m.
+// Whether the stop is where its first bearing was taken, and its others are from within 25 m.
 spec fn Stop.is_gathered_from(self, bearings: [Bearing]) -> Bool {
   @bearings.first()?.site == @site and every at, bearing in @bearings {
     bearings.has(bearing) and (at == 0 or @meters_to(bearing) <= 25.0)
