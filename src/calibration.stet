@@ -20,6 +20,17 @@ pub spec fn is_oldest_first(bearings: [Bearing]) -> Bool {
 
 pub data Recalibration { number: NextNumber, time: Moment, correction: Correction }
 
+// A recalibration that leaves its number to the server.
+pub data Unnumbered { time: Moment, correction: Correction }
+
+pub fn Unnumbered.with_number(self, number: NextNumber) -> Recalibration {
+  Recalibration { number, time: @time, correction: @correction }
+}
+
+pub fn Recalibration.without_number(self) -> Unnumbered {
+  Unnumbered { time: @time, correction: @correction }
+}
+
 pub fn Recalibration.apply_to(self, bearing: Bearing) -> Bearing {
   claim result.angle == angle.turn(bearing.angle, @correction)
   claim result.calibration == @number and result.time == bearing.time

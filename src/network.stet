@@ -1,6 +1,6 @@
 // The stations, and the bearings and the fix on each frequency.
 import ./angle { Angle, Correction }
-import ./calibration { Bearing, Calibration, Number, Recalibration }
+import ./calibration { Bearing, Calibration, NextNumber, Number, Recalibration, Unnumbered }
 import ./channel { Channel }
 import ./fix {
   Fix, Line, agree, any_give_a_fix, fix_from, has_crossing, has_lone_stray, has_stray,
@@ -33,11 +33,15 @@ pub type Outcome = applied(List<Change>) | repeated
 // A station's number can fall, so it takes times to tell a late repeat from a new recalibration.
 // `last_applied` is the last one that took effect, and `last_changed` is the latest time of any
 // recalibration or bearing that the server has taken the number from.
+//
+// `latest_numbers` has the number that each correction first led to at the time of `last_applied`.
+// Several may share that time, and a repeat of any earlier one is too old to need remembering.
 type Member {
   station: Station,
   calibration: Calibration = Calibration {},
   last_applied: Recalibration? = none,
   last_changed: Moment? = none,
+  latest_numbers: Map<Unnumbered, NextNumber> = Map(),
   accepted: ProofOnly<List<Recalibration>> = proof_only([]),
 }
   claim every earlier in @accepted { @may_be_repeat(earlier) }
@@ -69,6 +73,8 @@ fn Member.take_number_from(edit self, bearing: Bearing) {
 fn Member.accept(edit self, recalibration: Recalibration) {
   if not @may_be_repeat(recalibration) {
     if not @has_changed_since(recalibration.time) { @last_changed = recalibration.time }
+    if @last_applied?.time != recalibration.time { @latest_numbers.clear() }
+    _ = @latest_numbers.get_or_insert(recalibration.without_number(), recalibration.number)
     @calibration = recalibration.outcome()
     @last_applied = recalibration
   }
@@ -370,6 +376,24 @@ pub fn Network.recalibrate(
 
   @members[name].accept(recalibration)
   outcome
+}
+
+// Recalibrates under the station's next number, and returns that number. A repeat gets the number
+// that it had before, since under a new one it would turn the bearings again.
+pub fn Network.recalibrate_next(
+  edit self,
+  name: Str,
+  unnumbered: Unnumbered,
+  now: Moment,
+) -> (NextNumber, Outcome) fails Refusal {
+  member = @members.get(name) else fail :not_a_station
+  if unnumbered.time > @window(now).latest { fail :in_the_future }
+  if member.has_changed_since(unnumbered.time) { fail :too_old }
+  if member.latest_numbers.get(unnumbered) is some(number) { return (number, :repeated) }
+
+  current = member.calibration.number
+  next = NextNumber.of(current + 1) else fail :wrong_calibration(current)
+  (next, @recalibrate(name, unnumbered.with_number(next), now))
 }
 
 fn recalibrate_all(

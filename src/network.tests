@@ -1,5 +1,4 @@
 import ./angle { Correction }
-import ./calibration { NextNumber }
 import ./sphere { Position }
 
 const start = Moment.from_seconds(1_800_000_000)
@@ -31,6 +30,13 @@ fn Network.turn_west(
   time: Moment = start,
 ) -> ignorable Outcome {
   @recalibrate("west", Recalibration { number, time, correction }, time)
+}
+
+fn Network.turn_west_next(edit self, correction: Correction, time: Moment = start) -> ignorable (
+  NextNumber,
+  Outcome,
+) {
+  @recalibrate_next("west", Unnumbered { time, correction }, time)
 }
 
 fn Network.angles(self, name: Str, frequency: Frequency) -> List<Angle> {
@@ -206,4 +212,78 @@ test "a recalibration from the future is refused" {
   var network = new_network()
   recalibration = Recalibration { number: 1, time: start + 3s, correction: 10 }
   expect network.recalibrate("west", recalibration, start) fails :in_the_future
+}
+
+test "next takes the number after the server's, which is 1 for a station that it hasn't heard" {
+  var network = new_network()
+  expect network.turn_west_next(10) == (1, :applied([]))
+  network.hear("west", 7000, 900, calibration: 1)
+  network.turn_west(2, 20)
+  expect network.turn_west_next(10, start + 1ms) == (3, :applied([]))
+  expect network.angles("west", 7000) == [930]
+}
+
+test "a repeat of next turns nothing and keeps its number, until it's too old" {
+  var network = new_network()
+  network.hear("west", 7000, 900)
+  network.turn_west_next(10)
+  expect network.turn_west_next(10) == (1, :repeated)
+  expect network.turn_west(1, 10) == :repeated
+
+  network.turn_west_next(20, start + 1ms)
+  expect network.turn_west_next(10) fails :too_old
+  expect network.angles("west", 7000) == [930]
+  expect network.members["west"].latest_numbers.size == 1
+}
+
+test "recalibrations with the same time each keep their own number" {
+  var network = new_network()
+  network.hear("west", 7000, 900)
+  expect network.turn_west_next(10) == (1, :applied([]))
+  expect network.turn_west_next(20) == (2, :applied([]))
+  network.turn_west(3, 10)
+  network.turn_west(4, 40)
+  for (correction, number) in [(10, 1), (20, 2), (40, 4)] {
+    expect network.turn_west_next(correction) == (number, :repeated)
+  }
+
+  expect network.angles("west", 7000) == [980]
+}
+
+test "one station's next isn't a repeat of another's" {
+  var network = new_network()
+  network.hear("south", 7000, 0, calibration: 4)
+  network.turn_west_next(10)
+  expect network.recalibrate_next("south", Unnumbered { time: start, correction: 10 }, start)
+    == (5, :applied([]))
+
+  expect network.angles("south", 7000) == [10]
+}
+
+test "a late repeat of next doesn't turn a restarted station's new bearings" {
+  var network = new_network()
+  network.turn_west_next(10)
+  network.hear("west", 7000, 900, start + 1ms, calibration: each(0, 5))
+  expect network.turn_west_next(10) fails :too_old
+  expect network.angles("west", 7000) == [900]
+}
+
+test "the last number can be reached and repeated, and having no next one is the last reason" {
+  last = 4_294_967_295
+  var network = new_network()
+  network.hear("west", 7000, 900, calibration: last - 1)
+  expect network.turn_west_next(10) == (last, :applied([]))
+  expect network.turn_west_next(10) == (last, :repeated)
+
+  expect network.turn_west_next(20) fails :wrong_calibration(4_294_967_295)
+  expect network.turn_west_next(20, start - 1ms) fails :too_old
+  for time in [start - 1ms, start, start + 1ms] {
+    expect network.recalibrate_next(
+      "west",
+      Unnumbered { time, correction: 10 },
+      start - 3s,
+    ) fails :in_the_future
+  }
+
+  expect network.angles("west", 7000) == [910]
 }
