@@ -15,6 +15,7 @@ import ./stations
 // `relay.answer` checks the sender's token, and nothing else may act in anybody's name.
 claim never uses Fusion.report except [relay.answer]
 claim never uses Fusion.recalibrate except [relay.answer]
+claim never uses Fusion.recalibrate_next except [relay.answer]
 
 // These two are proved to pass the clock's time, and any other could drop bearings too soon.
 claim never uses Fusion.expire except [relay.answer, relay.due_notices]

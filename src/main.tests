@@ -66,6 +66,11 @@ fn recalibrate(station: Str, number: Int, correction: Int) {
     == "ok recalibrate {number}\n"
 }
 
+fn recalibrate_next(station: Str, time: Int, correction: Int, gets: Int) {
+  expect send(station, "recalibrate", "next {time} {correction}")
+    == "ok recalibrate next {time} {gets}\n"
+}
+
 fn query(frequency: Int) -> Text { without_sequence(send("map", "query", "{frequency}")) }
 
 fn without_sequence(reply: Str) -> Text {
@@ -206,13 +211,19 @@ test "a recalibration is logged once, with each fix that it changed" {
 test "a recalibration isn't logged as changing a fix that had left the window" {
   // The regular sweep may drop the bearings first, but not for all of these delays.
   delay = each(0ms, 30ms, 60ms)
+  is_numbered = each(true, false)
   with_server(["--window", "10ms"], () => {
     since = checkpoint()
     wait(delay)
     report("west", 7000, 900)
     report("south", 7000, 0)
     wait(15ms)
-    recalibrate("south", 1, 50)
+    if is_numbered {
+      recalibrate("south", 1, 50)
+    } else {
+      recalibrate_next("south", Clock.now().ms(), 50, gets: 1)
+    }
+
     expect since.log_lines()
       == [`info: recalibrated station="south" calibration=1 correction=50 fixes_changed=0`]
   })
@@ -432,6 +443,7 @@ test "without its own token a sender learns nothing, not even which names there 
           ("bearing", "7000 {now} 900 0"),
           ("bearing", "malformed"),
           ("recalibrate", "1 {now} 50"),
+          ("recalibrate", "next {now} 50"),
           ("query", "7000"),
           ("watch", "7000"),
           ("unwatch", "7000"),
@@ -936,6 +948,127 @@ test "a car with a twisted antenna is left out, and is back once it recalibrates
     expect summary(query(7000))
       == "lat=52.099832 lon=5.100000 major=83 minor=67"
         + " lines={car_lines([:e, :d, :c, :a])},hill:900,mill:2213,pier:0"
+  })
+}
+
+const example_hunt_file: [u8] = embed "../example/hunt.json"
+
+// Reports a fixed station's bearing on 7000.
+fn report_in(calibration: Int, station: Str, time: Int, angle: Int) {
+  expect send(station, "bearing", "7000 {time} {angle} {calibration}") == "ok bearing 7000 {time}\n"
+}
+
+// hill has already reported. The scenario is given the time at which it starts, in milliseconds.
+fn with_example_hunt(scenario: fn(Int)) {
+  with_stations(example_hunt_file.utf8_lossy(), ["hill", "pier", "car"], [], () => {
+    now = Clock.now().ms()
+    report_at("hill", now - 5000, 900)
+    scenario(now)
+  })
+}
+
+test "a recalibration that says next is given its number, and is pushed and logged once" {
+  copies = each(1, 3)
+  with_example_hunt(now => {
+    report_at("pier", now - 5000, 3550)
+    expect send("other-map", "watch", "7000").contains(" lat=52.099854 lon=5.085815 ")
+
+    since = checkpoint()
+    for _ in 0..copies { recalibrate_next("pier", now - 4000, 50, gets: 1) }
+    mended =
+      "fix 7000 lat=52.099831 lon=5.100000 major=951 minor=880 axis=911 lines=hill:900,pier:0\n"
+
+    expect query(7000) == mended and without_sequence(next_push("other-map")) == mended
+    expect next_push("other-map") == ""
+    expect since.log_lines() == [
+      `info: recalibrated station="pier" calibration=1 correction=50 fixes_changed=1`,
+      `info: fix changed station="pier" from="52.099854,5.085815" to="52.099831,5.100000"`
+        + " frequency=7000",
+    ]
+  })
+}
+
+test "a station may mix next with numbers" {
+  with_example_hunt(now => {
+    report_at("pier", now - 5000, 3550)
+    expect send("pier", "recalibrate", "1 {now - 4000} 20") == "ok recalibrate 1\n"
+    recalibrate_next("pier", now - 3000, 20, gets: 2)
+    expect lines_in(query(7000)) == "hill:900,pier:3590"
+    expect send("pier", "recalibrate", "3 {now - 2000} 10") == "ok recalibrate 3\n"
+    before = query(7000)
+    expect lines_in(before) == "hill:900,pier:0"
+
+    recalibrate_next("hill", now - 1000, 0, gets: 1)
+    expect query(7000) == before
+  })
+}
+
+test "next follows a number that came from a bearing, and turns a bearing that it overtook" {
+  with_example_hunt(now => {
+    report_in(7, "pier", now - 5000, 3550)
+    recalibrate_next("pier", now - 4000, 50, gets: 8)
+    report_in(7, "pier", now - 4500, 3570)
+    expect lines_in(query(7000)) == "hill:900,pier:10"
+
+    report_in(8, "pier", now, 10)
+    expect send("pier", "bearing", "7000 {now - 1000} 10 7")
+      == "refused bearing 7000 {now - 1000} wrong-calibration 8\n"
+  })
+}
+
+test "a car may say next" {
+  with_example_hunt(now => {
+    report_at("pier", now - 5000, 0)
+    report_at("car", now - 5000, 351, "52.09 5.09")
+    recalibrate_next("car", now - 4000, -30, gets: 1)
+    expect lines_in(query(7000)) == "car:321@52.090000/5.090000,hill:900,pier:0"
+  })
+}
+
+test "a next that's refused changes nothing, and uses no number up" {
+  with_example_hunt(now => {
+    report_in(7, "pier", now - 5000, 3550)
+    for (time, reason) in [(now + 9000, "in-the-future"), (now - 6000, "too-old")] {
+      expect send("pier", "recalibrate", "next {time} 50")
+        == "refused recalibrate next {time} {reason}\n"
+    }
+
+    expect lines_in(query(7000)) == "hill:900,pier:3550"
+    recalibrate_next("pier", now, 50, gets: 8)
+    for time in [now, now + 9000] {
+      expect send("map", "recalibrate", "next {time} 50")
+        == "refused recalibrate next {time} not-a-station\n"
+    }
+  })
+}
+
+test "a station in the last calibration has no next one" {
+  with_example_hunt(now => {
+    report_in(4_294_967_295, "pier", now - 5000, 3550)
+    expect send("pier", "recalibrate", "next {now} 50")
+      == "refused recalibrate next {now} wrong-calibration 4294967295\n"
+
+    expect lines_in(query(7000)) == "hill:900,pier:3550"
+  })
+}
+
+test "next is in lower case, is only for a recalibration's number, and needs the token" {
+  with_example_hunt(now => {
+    for (verb, arguments) in [
+      ("recalibrate", "Next {now} 50"),
+      ("recalibrate", "next {now}"),
+      ("recalibrate", "next {now} 3600"),
+      ("recalibrate", "next {now} 50 1"),
+      ("recalibrate", "1 next 50"),
+      ("recalibrate", "next next 50"),
+      ("recalibrate", "next {now} next"),
+      ("bearing", "7000 {now} 0 next"),
+      ("query", "next"),
+    ] {
+      expect send("pier", verb, arguments) == "malformed\n"
+    }
+
+    expect exchange("pier", "recalibrate pier {token_of("hill")} next {now} 50") == "denied\n"
   })
 }
 

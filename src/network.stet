@@ -393,7 +393,10 @@ pub fn Network.recalibrate_next(
 
   current = member.calibration.number
   next = NextNumber.of(current + 1) else fail :wrong_calibration(current)
-  (next, @recalibrate(name, unnumbered.with_number(next), now))
+  recalibration = unnumbered.with_number(next)
+  changes = recalibrate_all(edit @channels, name, recalibration)
+  @members[name].accept(recalibration)
+  (next, :applied(changes))
 }
 
 fn recalibrate_all(

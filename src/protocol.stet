@@ -1,7 +1,7 @@
 // The text of the datagrams, which README.md describes.
 import ./angle { Angle, Correction }
 import ./audience { Notice }
-import ./calibration { Bearing, NextNumber, Number, Recalibration }
+import ./calibration { Bearing, NextNumber, Number, Recalibration, Unnumbered }
 import ./fix { Fix, Line }
 import ./network { Frequency, Refusal }
 import ./sphere { Position }
@@ -26,6 +26,7 @@ pub type Envelope { verb: Verb, pub sender: Str, pub token: Str, arguments: List
 pub type Request =
   | bearing(Frequency, Bearing)
   | recalibrate(Recalibration)
+  | recalibrate_next(Unnumbered)
   | query(Frequency)
   | watch(Frequency)
   | unwatch(Frequency)
@@ -50,6 +51,10 @@ pub fn Envelope.request(self) -> Request? {
         site: if @arguments.size == 4 { none } else { try parse_position(@arguments[4..]) },
       },
     )
+    (:recalibrate, ["next", time, correction]) => :recalibrate_next(Unnumbered {
+      time: try parse_time(time),
+      correction: try Correction.of(try correction.to_int()),
+    })
     (:recalibrate, [number, time, correction]) => :recalibrate(Recalibration {
       number: try NextNumber.of(try number.to_int()),
       time: try parse_time(time),
@@ -89,6 +94,7 @@ fn Request.label(self) -> Text {
   match self {
     :bearing(frequency, bearing) => "bearing {frequency} {bearing.time.ms()}"
     :recalibrate(recalibration) => "recalibrate {recalibration.number}"
+    :recalibrate_next(unnumbered) => "recalibrate next {unnumbered.time.ms()}"
     :query(frequency) => "query {frequency}"
     :watch(frequency) => "watch {frequency}"
     :unwatch(frequency) => "unwatch {frequency}"
@@ -96,6 +102,8 @@ fn Request.label(self) -> Text {
 }
 
 pub fn Request.accepted(self) -> Text { "ok {@label()}\n" }
+
+pub fn Request.accepted_as(self, number: NextNumber) -> Text { "ok {@label()} {number}\n" }
 
 pub fn Request.refused(self, reason: Str) -> Text { "refused {@label()} {reason}\n" }
 

@@ -53,6 +53,14 @@ test "a recalibration is read as it was sent" (
     == :recalibrate(Recalibration { number, time: Moment.from_ms(ms), correction })
 }
 
+test "a recalibration may say next in place of its number" (
+  ms: Milliseconds,
+  correction: Correction,
+) {
+  expect read_request("recalibrate hill {token} next {ms} {correction}\n")
+    == :recalibrate_next(Unnumbered { time: Moment.from_ms(ms), correction })
+}
+
 expect open("query map {token} 1") is not none and open("query map {token[1..]} 1") is none
 
 test reason_for {

@@ -5,9 +5,9 @@ import tasks
 import server/auth
 import server/config { Tokens }
 import ./audience { Audience, Notice, TooManyWatches }
-import ./calibration { Recalibration }
+import ./calibration { NextNumber, Recalibration, Unnumbered }
 import ./fix { Fix }
-import ./network { Frequency, Network, Refusal }
+import ./network { Frequency, Network, Outcome, Refusal }
 import ./protocol { Request }
 
 // However fast the bearings come, a watcher gets at most one push this often for each frequency.
@@ -19,7 +19,7 @@ const send_timeout = 50ms
 // A receive is begun again this often, so that one which hangs can't leave the server deaf.
 const receive_timeout = 1s
 
-pub shared port Fusion = Network { report, recalibrate, fix_at, expire }
+pub shared port Fusion = Network { report, recalibrate, recalibrate_next, fix_at, expire }
 pub shared port Watchers = Audience { watch, unwatch, expire, frequencies, tell, announce }
 
 // Returns when it's canceled, or when the socket fails.
@@ -121,6 +121,7 @@ spec fn request_in(datagram: [u8]) -> Request? { (try protocol.open(datagram)).r
 spec fn is_passed_on(request: Request?) -> Bool {
   (request is not some(:bearing(_, _)) or Fusion.report called)
     and (request is not some(:recalibrate(_)) or Fusion.recalibrate called)
+    and (request is not some(:recalibrate_next(_)) or Fusion.recalibrate_next called)
     and (request is not some(:query(_)) or Watchers.tell called)
     and (request is not some(:watch(_)) or Watchers.tell called or Watchers.watch failed _)
 }
@@ -135,12 +136,17 @@ fn answer(datagram: [u8], peer: Peer, tokens: Tokens) -> Text? {
     is_signed_by(datagram, name, tokens) and request_in(datagram) == :recalibrate(recalibration)
   }
 
+  claim before Fusion.recalibrate_next(name, unnumbered, _) {
+    is_signed_by(datagram, name, tokens) and request_in(datagram) == :recalibrate_next(unnumbered)
+  }
+
   claim before Watchers.watch(name, _, _, _) { is_signed_by(datagram, name, tokens) }
   claim before Watchers.unwatch(name, _, _) { is_signed_by(datagram, name, tokens) }
 
   // Everything is judged by the server's own clock, and never by a time that a datagram gives.
   claim before Fusion.report(_, _, _, time) { is_now(time) }
   claim before Fusion.recalibrate(_, _, time) { is_now(time) }
+  claim before Fusion.recalibrate_next(_, _, time) { is_now(time) }
   claim before Fusion.expire(time) { is_now(time) }
   claim before Fusion.fix_at(_, time) { is_now(time) }
   claim before Watchers.watch(_, _, _, time) { last Clock.monotonic() returned now and time == now }
@@ -183,6 +189,9 @@ fn carry_out(request: Request, sender: Str, peer: Peer) -> Text {
   match request {
     :bearing(frequency, bearing) => Fusion.report(sender, frequency, bearing, now)
     :recalibrate(recalibration) => recalibrate(sender, recalibration, now)
+    :recalibrate_next(unnumbered) => {
+      return request.accepted_as(recalibrate_next(sender, unnumbered, now))
+    }
     :query(frequency) => return current_fix(peer, frequency, now)
     :watch(frequency) => {
       Watchers.watch(sender, peer, frequency, Clock.monotonic())
@@ -206,6 +215,20 @@ fn recalibrate(station: Str, recalibration: Recalibration, now: Moment) {
     Fusion.recalibrate(station, recalibration, now)
   }
 
+  log_outcome(station, recalibration, outcome)
+}
+
+fn recalibrate_next(station: Str, unnumbered: Unnumbered, now: Moment) -> NextNumber {
+  (number, outcome) = atomic Fusion {
+    Fusion.expire(now)
+    Fusion.recalibrate_next(station, unnumbered, now)
+  }
+
+  log_outcome(station, unnumbered.with_number(number), outcome)
+  number
+}
+
+fn log_outcome(station: Str, recalibration: Recalibration, outcome: Outcome) {
   :applied(changes) = outcome else return
   logging.log(:info, "recalibrated", fields: [("station", "{station}")], numbers: [
     ("calibration", recalibration.number),
