@@ -1086,14 +1086,18 @@ type Action =
   | hear_both(Frequency, Offset, Offset)
   | turn(Reporter)
   | turn_before_hearing(Reporter, Frequency, Offset)  // The recalibration overtakes the bearing.
+  | turn_by_next(Reporter)
+  | repeat_by_next(Reporter, u8)  // The number chooses one of the station's recalibrations.
   | pause
 
 type Actions = List<Action> where it.size <= 20
 
 data Heard { reporter: Reporter, frequency: Int, time: Int, offset: Int }
 
+data Turn { reporter: Reporter, number: Int, time: Int }
+
 // A plain list of all that the stations have said.
-type Model { heard: List<Heard> = [], calibrations: [Int; 2] = [0, 0] }
+type Model { heard: List<Heard> = [], calibrations: [Int; 2] = [0, 0], turns: List<Turn> = [] }
 
 // Actions come on whole seconds, so no bearing leaves this window while the fixes are compared.
 const model_window_ms = 4900
@@ -1115,13 +1119,33 @@ fn correction_numbered(number: Int) -> Int {
   if number % 2 == 1 { 73 } else { -73 }
 }
 
-fn Model.turn(edit self, reporter: Reporter) {
+fn Model.turn(edit self, reporter: Reporter, says_next: Bool = false) {
   @calibrations[Int(reporter)] += 1
   number = @calibrations[Int(reporter)]
-  recalibrate(reporter.name, number, correction_numbered(number))
+  time = Clock.now().ms()
+  if says_next {
+    recalibrate_next(reporter.name, time, correction_numbered(number), gets: number)
+  } else {
+    recalibrate(reporter.name, number, correction_numbered(number))
+  }
+
+  @turns.push(Turn { reporter, number, time })
   for edit heard in @heard {
     if heard.reporter == reporter { heard.offset += correction_numbered(number) }
   }
+}
+
+// It turns nothing, so the model stays as it is.
+fn Model.repeat_by_next(self, reporter: Reporter, choice: Int) {
+  turns = @turns.filter(turn => turn.reporter == reporter)
+  if turns.is_empty() { return }
+  Turn { number, time, reporter: _ } = turns[choice % turns.size]
+  expect send(reporter.name, "recalibrate", "next {time} {correction_numbered(number)}")
+    == if number == turns.size {
+      "ok recalibrate next {time} {number}\n"
+    } else {
+      "refused recalibrate next {time} too-old\n"
+    }
 }
 
 fn Model.take(edit self, action: Action) {
@@ -1138,6 +1162,8 @@ fn Model.take(edit self, action: Action) {
       @hear(Heard { reporter, frequency, time, offset }, before)
       @heard[@heard.size - 1].offset += correction_numbered(before + 1)
     }
+    :turn_by_next(reporter) => @turn(reporter, says_next: true)
+    :repeat_by_next(reporter, choice) => @repeat_by_next(reporter, choice)
     :pause => {}
   }
 }

@@ -140,6 +140,25 @@ fn is_ahead_of_server(number: Int, reply: Str) -> Bool {
   current?.to_int() is some(server_number) and server_number < number
 }
 
+// A station that says `next` waits for each number, but not for its earlier bearings to arrive.
+fn hunt_without_counting(hunter: Hunter) {
+  for number in 0..3 {
+    bearings = [request_for(hunter, number * 5 + 1), request_for(hunter, number * 5 + 2)]
+    _ = tasks.all(
+      () => tasks.each_index(2, at => { _ = insist(connect(), bearings[at], _ => true) }),
+      () => if number < 2 { recalibrate_to(number + 1, hunter) },
+    )
+  }
+}
+
+fn recalibrate_to(number: Int, hunter: Hunter) {
+  _ = tasks.sleep(60ms)
+  time = Clock.now().ms()
+  correction = hunter.readings[number] - hunter.readings[number - 1]
+  request = "recalibrate {hunter.name} {hunter.name}{token} next {time} {correction}"
+  expect insist(connect(), request, _ => true) == "ok recalibrate next {time} {number}\n"
+}
+
 fn ask(verb: Str, frequency: Int, socket: Socket) -> Text {
   insist(socket, "{verb} map map{token} {frequency}", reply => reply.contains("fix {frequency} "))
 }
@@ -211,6 +230,21 @@ test "a car's lines all change calibration together, and each correction is appl
         "car:0@-0.100000/0.000000", "car:0@-0.110000/0.000000",
         "west:900",
       ]
+    }
+  })
+}
+
+test "each correction that says next is applied once, and is told the number that it led to" {
+  with_server(() => {
+    simulate(except: [:clock_jump], () => {
+      _ = tasks.all(
+        () => tasks.each_index(2, at => hunt_without_counting([Hunter.west, :south][at])),
+        () => tasks.each_index(2, at => follow(["watch", "query"][at])),
+      )
+    })
+
+    for frequency in frequencies {
+      expect ask("query", frequency, connect()).ends_with(" lines=south:0,west:900\n")
     }
   })
 }
