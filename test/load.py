@@ -118,6 +118,31 @@ def check(bearings):
     for reply in exchange(client, [("query", "map", frequency) for frequency in scattered]):
         assert len(lines(reply)) >= 2, reply
 
+    began = time.monotonic()
+    replies = exchange(client, [("recalibrate", turned, f"next {now} -100")] * 2)
+    assert replies == [f"ok recalibrate next {now} 4\n"] * 2, replies
+    print(f"a next for those fixes, and its repeat: {time.monotonic() - began:.3f} s")
+
+
+def check_next(bearings):
+    """The server remembers the most when every correction has the same time."""
+    client = connect()
+    now = int(time.time() * 1000)
+    corrections = range(-3599, 3600)
+
+    expect_ok("a bearing from every station", client, [
+        ("bearing", name, f"{BUSY} {now} {bearings[name]} 0") for name in STATIONS])
+    for what in ["every correction at one time", "their repeats"]:
+        began = time.monotonic()
+        replies = exchange(client, [
+            ("recalibrate", STATIONS[5], f"next {now} {correction}") for correction in corrections])
+        for number, reply in enumerate(replies, start=1):
+            assert reply == f"ok recalibrate next {now} {number}\n", reply
+        print(f"{what}: {len(replies)} in {time.monotonic() - began:.3f} s")
+
+        # Together they add up to nothing.
+        assert lines(exchange(client, [("query", "map", BUSY)])[0]) == bearings
+
 
 def check_strays(bearings):
     """The search for a lone stray fits the rest again for each of up to 16 lines."""
@@ -224,6 +249,7 @@ def run_on_new_server(scenario, mobile=()):
 
 
 run_on_new_server(check)
+run_on_new_server(check_next)
 run_on_new_server(check_strays)
 run_on_new_server(check_mobile, mobile=CARS)
 run_on_new_server(check_mobile_strays, mobile=CARS)
