@@ -24,6 +24,8 @@ pub data Recalibration { number: NextNumber, time: Moment, correction: Correctio
 pub data Unnumbered { time: Moment, correction: Correction }
 
 pub fn Unnumbered.with_number(self, number: NextNumber) -> Recalibration {
+  claim result.number == number and result.time == @time and result.correction == @correction
+
   Recalibration { number, time: @time, correction: @correction }
 }
 

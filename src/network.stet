@@ -52,6 +52,20 @@ type Member {
       and (applied.time < changed
         or (applied.time == changed and @calibration == applied.outcome()))
   }
+  claim if @last_applied is some(applied) { @latest_numbers.has(applied.without_number()) }
+  claim every unnumbered, _ in @latest_numbers { @last_applied?.time == unnumbered.time }
+  // Nothing is forgotten until it's too old.
+  claim every unnumbered: Unnumbered {
+    @has_changed_since(unnumbered.time)
+      or @latest_numbers.get(unnumbered) == first_number_in(@accepted, unnumbered)
+  }
+
+// The number of the first recalibration that has this time and correction.
+spec fn first_number_in(recalibrations: [Recalibration], unnumbered: Unnumbered) -> NextNumber? {
+  recalibrations.first_where(each => {
+    each.time == unnumbered.time and each.correction == unnumbered.correction
+  })?.number
+}
 
 // Recalibrations take effect in order of time, and then of number.
 fn Member.may_be_repeat(self, recalibration: Recalibration) -> Bool {
@@ -71,6 +85,10 @@ fn Member.take_number_from(edit self, bearing: Bearing) {
 }
 
 fn Member.accept(edit self, recalibration: Recalibration) {
+  proved require if @may_be_repeat(recalibration) {
+    @has_changed_since(recalibration.time) or @calibration == recalibration.outcome()
+  }
+
   if not @may_be_repeat(recalibration) {
     if not @has_changed_since(recalibration.time) { @last_changed = recalibration.time }
     if @last_applied?.time != recalibration.time { @latest_numbers.clear() }
@@ -386,6 +404,65 @@ pub fn Network.recalibrate_next(
   unnumbered: Unnumbered,
   now: Moment,
 ) -> (NextNumber, Outcome) fails Refusal {
+  spec earlier = first_number_in((old self).accepted_from(name), unnumbered)
+
+  // It's refused for just these reasons, in this order.
+  claim if not (old @members).has(name) {
+    fails :not_a_station
+  } else if unnumbered.time.micros() - now.micros() > 2_000_000 {
+    fails :in_the_future
+  } else if (old self).is_too_old(name, unnumbered.time) {
+    fails :too_old
+  } else if earlier is none and (old self).number_of(name) == 4_294_967_295 {
+    fails :wrong_calibration(4_294_967_295)
+  } else {
+    succeeds
+  }
+
+  claim if fails { identical(self, old self) }
+
+  // A new one leads to the number after the station's, and that's the number that it's told.
+  claim if succeeds and earlier is none {
+    (old self).number_of(name) == result.0 - 1
+      and @members.get(name)?.calibration == Calibration {
+        number: result.0,
+        since: unnumbered.time,
+        correction: unnumbered.correction,
+      }
+      and @accepted_from(name)
+        == (old self).accepted_from(name) + [unnumbered.with_number(result.0)]
+      and result.1 is :applied(_)
+  }
+
+  // A repeat is told the number that it was first accepted under.
+  claim if succeeds and earlier is some(number) { result.0 == number and result.1 is :repeated }
+
+  // However late it comes, and whether or not it first came with a number, it changes nothing.
+  claim every accepted in (old self).accepted_from(name) {
+    if accepted.time == unnumbered.time and accepted.correction == unnumbered.correction {
+      identical(self, old self)
+    }
+  }
+
+  // A new one turns each of the station's bearings, and nobody else's.
+  claim every other: Text, frequency: Frequency {
+    @held(other, frequency)
+      == if succeeds and earlier is none and other == name {
+        (old self).held(other, frequency)
+          .map(bearing => unnumbered.with_number(result.0).apply_to(bearing))
+      } else {
+        (old self).held(other, frequency)
+      }
+  }
+
+  // Once it's accepted, any earlier time is too old.
+  claim every time: Moment {
+    @is_too_old(name, time)
+      == ((old self).is_too_old(name, time) or (succeeds and time < unnumbered.time))
+  }
+
+  claim @has_other_members_of(old self, name)
+
   member = @members.get(name) else fail :not_a_station
   if unnumbered.time > @window(now).latest { fail :in_the_future }
   if member.has_changed_since(unnumbered.time) { fail :too_old }
@@ -395,6 +472,10 @@ pub fn Network.recalibrate_next(
   next = NextNumber.of(current + 1) else fail :wrong_calibration(current)
   recalibration = unnumbered.with_number(next)
   changes = recalibrate_all(edit @channels, name, recalibration)
+  prove every _, channel in @channels {
+    every other, track in channel.tracks { @members.get(other)?.station == track.station }
+  }
+
   @members[name].accept(recalibration)
   (next, :applied(changes))
 }

@@ -160,6 +160,11 @@ fn answer(datagram: [u8], peer: Peer, tokens: Tokens) -> Text? {
 
   claim every Watchers.tell(_, _, _) returned notice { result == protocol.describe(notice) }
 
+  // An `ok` to `next` has the number that the network gave it.
+  claim every Fusion.recalibrate_next(_, _, _) returned numbered {
+    result == request_in(datagram)?.accepted_as(numbered.0)
+  }
+
   // Without its own token, a sender gets the same reply whatever names and tokens there are.
   claim match protocol.open(datagram) {
     none => result is none
