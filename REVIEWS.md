@@ -62,3 +62,66 @@ Setting the server's clock back wasn't tried.
 
 ### What's called proved
 Four slips were made together in a scratch copy, and all 198 claims were still proved: a fixed station's line came from its newest bearing alone, a car's stops came from its oldest bearing alone, every `watch` was registered for frequency 1, and every refused bearing or recalibration was answered `ok`. The committed code has none of them. README.md now says that those jobs are only tested.
+
+## 2027-01-07, a second review, at 0ff7778
+Two bugs were found, both in the ellipse, and the one above is still open. Everything below was seen with the built server over UDP and the default options, except for changes of the clock, which were made with the real `main` in a simulation. Bearings are on one frequency, in calibration 0. In trials, each has its own independent normal error, of just its station's accuracy, and the transmitter is in a random direction.
+
+### Bug 1: a fixed station near the transmitter pulls the fix onto itself, and the ellipse misses
+This may be the bug above, but it needs no car, so a cure for mobile stations alone would leave it.
+
+Add `{"name": "farm", "latitude": 52.1, "longitude": 5.1}` to example/stations.json. The transmitter is at 52.103157, 5.086291, which is 1 km from farm. No bearing is out by as much as twice its station's accuracy:
+
+| Station | Angle | True angle |
+|-|-|-|
+| hill | 906 | 884 |
+| pier | 3590 | 3553 |
+| farm | 2936 | 2905 |
+
+**What it did.** With hill and pier alone, the ellipse holds the transmitter. With farm too, a query gives `lat=52.100361 lon=5.098656 major=952 minor=9 axis=1136`. That's 100 m from farm and 903 m from the transmitter, which would take an ellipse 6 times the size.
+
+Each row is 4,000 trials:
+
+| Stations | Distance from farm | Ellipses that hold the transmitter | Would have to be over 3 times the size |
+|-|-|-|-|
+| hill and pier alone | 500 m | 96% | None |
+| All three | 500 m | 90% | 1.0% |
+| All three | 1 km | 92% | 0.3% |
+| All three | 3 km | 96% | None |
+| All three, with an accuracy of 5 | 2 km | 88% | 1.7%, and up to 16 times |
+| All three, with an accuracy of 10 | 3 km | 87% | 2.6%, and up to 28 times |
+
+**The right answer** is an ellipse that holds the transmitter about 95 times in 100, and is all but never several times too small. The transmitter is at the network's edge or inside it, and every station hears it, so none of README.md's exceptions applies.
+
+### Bug 2: far outside the network, the ellipse holds the transmitter much less often than the stated 85%
+Use example/stations.json, whose stations are 18 km apart. The transmitter is 80 km away, at 52.397579, 6.028337. hill reports 693 and pier 516, where the true angles are 663 and 548.
+
+**What it did.** A query gives `lat=52.276166 lon=5.670844 major=17970 minor=2784 axis=625`. That's 28 km short, and would take an ellipse 1.6 times the size.
+
+The table gives the share of published fixes whose ellipse holds the transmitter, and in brackets the share of trials that gave a fix. Each cell is 4,000 trials, or 2,000 with 40 stations. The rings are 20 km across, with the default accuracy.
+
+| Stations | 60 km away | 80 km | 100 km |
+|-|-|-|-|
+| hill and pier | 86% (27%) | 44% (4%) | 0% (0.4%) |
+| A ring of 4 | 92% (81%) | 73% (27%) | 25% (7%) |
+| A ring of 16 | 85% (100%) | 74% (89%) | 40% (45%) |
+| A ring of 40 | 69% (100%) | 47% (100%) | 19% (87%) |
+
+From 80 km on, over 96% of a ring's fixes are too near. With 16 stations and a transmitter at 100 km, the median fix is at 78 km.
+
+**The right answer** is no fix, or an ellipse that holds the transmitter about as often as README.md says: "if the transmitter is far outside the network, where it holds about 85%". Interference from the next town is an ordinary case, and a hunter who trusts that figure searches the wrong place.
+
+### For the owner to decide
+1. **A map can ignore every fix for months after a restart with a slow clock.** README.md says that this lasts "until it has caught up", but putting the clock right doesn't help, since `seq` only rises by one for each fix sent. The server was restarted with its clock 70 s slow, and the clock was then corrected. Over ten minutes later, `seq` was still 59.8 million below the one from before, which is 69 days at ten pushes a second. A computer that starts before it has set its clock could do this.
+2. **With one fixed station and one car, a reflection at the fixed station isn't left out, and the car's good lines are.** README.md's list of where the search for a stray doesn't help lacks this case. With example/hunt.json, the car reports 1722 from 52.109, 5.098, then 2527 from 52.105, 5.126, and 3315 from 52.083, 5.115, which all meet at 52.1, 5.1. hill reports 2241. The fix uses just `car:2527` and hill, and is 21 km out, with `major=4175`. With hill pointing at random, 53% of trials gave a fix, and a third of those left out a good line and kept hill's.
+3. **A map that restarts on a new port loses its watches for up to a minute.** One with 200 watches had 144 of them refused as `too-many-watches`. From the new port, `unwatch` gets `ok` and frees nothing.
+4. **After the clocks are set back an hour, a station that had just recalibrated can't do so again for that hour,** as README.md warns. If it restarts in the old number meanwhile, its new bearings get `ok` as ones that the recalibration overtook.
+5. **A station's `accuracy` is rounded to a tenth of a degree,** which no document says. With two stations of 0.14, the ellipse holds the transmitter 78% of the time, and with 0.24, 88%.
+6. **A car whose GPS gives 0, 0 is believed.** Beside hill and pier, its one bearing took `major` from 951 to 27119. Beside hill alone, it gave a fix 2,600 km away.
+
+### What else was tried, and held
+- About 48,000 trials in random networks of 3 to 20 fixed stations, with mixed accuracies, and with ranges from 1 km to beyond 10,000 km. The ellipse held the transmitter 93 to 96% of the time.
+- 17 stations that streamed and sent `next` twice over, all at once, with 20 clients watching 64 frequencies each. None of 140,000 pushes mixed calibrations or was out of order. All 1,208 recalibrations were logged, including one just before SIGTERM.
+- Steady streams of up to 4,096 bearings a second while old ones expire, with strays and a twisted car. Requests were only lost when every station pointed its own wrong way, at 800 bearings a second or more, and pushes went on even then.
+- Setting the clock back while a frequency is watched. The watcher gets `nofix`, and then the new fix, with `seq` still rising.
+- A second server on the same port, a log that nobody reads, a server that's paused, and a stations file that has a byte order mark, is behind a link, or is overwritten while the server runs.
+- Repeated, short and JSON tokens, and numbers with signs, leading zeros, commas or other scripts' digits.
