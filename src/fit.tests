@@ -1,5 +1,6 @@
 import random
 import ./geodesy
+import ./hunts { normal_deviate }
 import ./sphere { Position }
 
 const origin = Position { latitude: 0, longitude: 0 }
@@ -63,18 +64,6 @@ test "a guess on the far side of the Earth leads to the same point" {
 
 expect best_fit([observe(0.0, -0.1, 900), observe(0.0, -0.2, 900)], origin.point()) is none
 
-fn Estimate.encloses(self, truth: Position) -> Bool {
-  (east, north) = geodesy.offset(@position(), truth)
-  direction = (F64(@ellipse.direction) / 10.0).to_radians()
-  along = (east * direction.sin() + north * direction.cos()) / F64(@ellipse.major)
-  across = (east * direction.cos() - north * direction.sin()) / F64(@ellipse.minor)
-  along.hypot(across) <= 1.0
-}
-
-fn normal_deviate(edit rng: random.Rng) -> F64 {
-  (-2.0 * (1.0 - rng.float()).ln()).sqrt() * (360.0 * rng.float()).to_radians().cos()
-}
-
 // With more than two stations it's a little over 95%, since disagreement only ever enlarges it.
 test "the transmitter is inside the ellipse 95 times in 100" {
   truth = Position.from_degrees(52.0, 5.0)
@@ -89,7 +78,8 @@ test "the transmitter is inside the ellipse 95 times in 100" {
       observations.push(observe(latitude, longitude, bearing))
     }
 
-    if estimate(observations, start: truth).encloses(truth) { hits += 1 }
+    fit = estimate(observations, start: truth)
+    if geodesy.size_to_hold(truth, fit.position(), fit.ellipse) <= 1.0 { hits += 1 }
   }
 
   expect low <= hits / 4 <= high

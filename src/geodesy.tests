@@ -1,5 +1,6 @@
 // Vincenty's formula for the WGS 84 ellipsoid, which shares nothing with the code that it checks.
 import ./angle { Angle }
+import ./fit { Ellipse }
 import ./sphere { Position }
 
 const flattening = 1.0 / 298.257223563
@@ -57,6 +58,25 @@ pub fn offset(from: Position, to: Position) -> (F64, F64) {
 pub fn distance(from: Position, to: Position) -> F64 {
   (east, north) = offset(from, to)
   east.hypot(north)
+}
+
+// The place that's roughly `meters` from `from`, in a direction that's in degrees from true north.
+pub fn place(from: Position, direction: F64, meters: F64) -> Position {
+  latitude = F64(from.latitude) / 1e6
+  degrees = meters / 111_200.0
+  Position.from_degrees(
+    latitude + degrees * direction.to_radians().cos(),
+    F64(from.longitude) / 1e6
+      + degrees * direction.to_radians().sin() / latitude.to_radians().cos(),
+  )
+}
+
+// How many times its size an ellipse around `center` would have to be, to hold `truth`.
+pub fn size_to_hold(truth: Position, center: Position, ellipse: Ellipse) -> F64 {
+  if truth == center { return 0.0 }
+  path = shortest_path(center, truth)
+  off_axis = (path.azimuth - F64(ellipse.direction) / 10.0).to_radians()
+  path.meters * (off_axis.cos() / F64(ellipse.major)).hypot(off_axis.sin() / F64(ellipse.minor))
 }
 
 // It's 306° 52' 05.37" and 54,972.271 m, in the Geocentric Datum of Australia's manual.

@@ -3,6 +3,7 @@ import random
 import server/scenarios {
   checkpoint, send_sigterm, start, move_clock, udp_connect_to, wait, write_bytes,
 }
+import ./fit { Ellipse }
 import ./geodesy
 import ./sphere { Position }
 
@@ -1069,6 +1070,65 @@ test "next is in lower case, is only for a recalibration's number, and needs the
     }
 
     expect exchange("pier", "recalibrate pier {token_of("hill")} next {now} 50") == "denied\n"
+  })
+}
+
+fn ellipse_holds(latitude: F64, longitude: F64, reply: Str) -> Bool {
+  center = Position.from_degrees(number_after("lat=", reply), number_after("lon=", reply))
+  ellipse = Ellipse {
+    major: whole_number_after("major=", reply),
+    minor: whole_number_after("minor=", reply),
+    direction: whole_number_after("axis=", reply),
+  }
+
+  geodesy.size_to_hold(Position.from_degrees(latitude, longitude), center, ellipse) <= 1.0
+}
+
+fn whole_number_after(prefix: Str, reply: Str) -> Int {
+  number_after(prefix, reply).to_int() else panic("it's a finite number")
+}
+
+test "the ellipse holds the transmitter that a car drives toward" {
+  with_example_hunt(now => {
+    report_at("hill", now - 5000, 889)
+    report_at("pier", now, 5)
+    report_at("car", now - 3, 1749, "52.117957 5.098325")
+    report_at("car", now - 2, 1761, "52.113478 5.098976")
+    report_at("car", now - 1, 1761, "52.108992 5.099474")
+    report_at("car", now, 1821, "52.104506 5.099972")
+    reply = query(7000)
+    expect reply.starts_with("fix 7000 lat=52.104311 lon=5.099963 ")
+    expect lines_in(reply)
+      == "car:1821@52.104506/5.099972,car:1761@52.108992/5.099474,"
+        + "car:1761@52.113478/5.098976,car:1749@52.117957/5.098325,hill:889,pier:5"
+
+    expect ellipse_holds(52.1, 5.1, reply)
+  })
+}
+
+test "the ellipse holds a transmitter that's 500 m from a car's only stop" {
+  with_example_hunt(now => {
+    report_at("hill", now - 5000, 882)
+    report_at("pier", now, 0)
+    report_at("car", now, 1820, "52.1045 5.1")
+    reply = query(7000)
+    expect reply.starts_with("fix 7000 lat=52.103701 lon=5.099955 ")
+    expect lines_in(reply) == "car:1820@52.104500/5.100000,hill:882,pier:0"
+    expect ellipse_holds(52.1, 5.1, reply)
+  })
+}
+
+test "the ellipse holds a transmitter that's 500 m from a fixed station" {
+  farm = `{"name": "farm", "latitude": 52.1, "longitude": 5.1}`
+  file = example_hunt_file.utf8_lossy().replace("[", "[{farm},")
+  with_stations(file, ["hill", "pier", "farm"], [], () => {
+    for (station, angle) in [("hill", 899), ("pier", 3595), ("farm", 2720)] {
+      report(station, 7000, angle)
+    }
+
+    reply = query(7000)
+    expect reply.starts_with("fix 7000 lat=52.100030 lon=5.098581 ")
+    expect ellipse_holds(52.1, 5.0927, reply)
   })
 }
 

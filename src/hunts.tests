@@ -1,0 +1,110 @@
+// Counts how often the ellipse holds the transmitter. In each trial, every station or stop reports
+// one bearing, with its own normal error of just its station's accuracy.
+import random { Rng }
+import ./fix { Line, fuse }
+import ./geodesy { place }
+import ./sphere { Position }
+
+const middle = Position { latitude: 52_100_000, longitude: 5_100_000 }
+
+// `accuracy` is in tenths of a degree.
+data Post { station: Text, site: Position, accuracy: Int = 20 }
+
+const hill = Post {
+  station: "hill",
+  site: Position { latitude: 52_100_000, longitude: 4_900_000 },
+  accuracy: 15,
+}
+
+const pier = Post { station: "pier", site: Position { latitude: 52_000_000, longitude: 5_100_000 } }
+const farm = Post { station: "farm", site: middle }
+
+fn car_at(site: Position) -> Post { Post { station: "car", site } }
+
+fn any_direction(edit rng: Rng) -> F64 { 360.0 * rng.float() }
+
+pub fn normal_deviate(edit rng: Rng) -> F64 {
+  (-2.0 * (1.0 - rng.float()).ln()).sqrt() * any_direction(edit rng).to_radians().cos()
+}
+
+fn Post.hear(self, transmitter: Position, edit rng: Rng) -> Line {
+  error = normal_deviate(edit rng) * F64(@accuracy) / 10.0
+  angle = geodesy.bearing(@site, transmitter, error)
+  Line { station: @station, site: @site, angle, error: @accuracy }
+}
+
+data Trial { transmitter: Position, lines: List<Line> }
+
+fn Trial.new(transmitter: Position, posts: [Post], edit rng: Rng) -> Trial {
+  Trial { transmitter, lines: posts.map(post => post.hear(transmitter, edit rng)) }
+}
+
+// `fixes` is a percentage of the trials. The next two are percentages of the fixes, whose ellipse
+// holds the transmitter, or would have to be over 3 times the size. The half axes are medians.
+data Tally { fixes: F64, hold: F64, far_too_small: F64, major: Int, minor: Int }
+
+fn tally(trials: Int, draw: fn() -> Trial) -> Tally {
+  var sizes = List<F64>(), majors = List<Int>(), minors = List<Int>()
+  for _ in 0..trials {
+    trial = draw()
+    fix = fuse(trial.lines, 150) else continue
+    sizes.push(geodesy.size_to_hold(trial.transmitter, fix.position, fix.ellipse))
+    majors.push(fix.ellipse.major)
+    minors.push(fix.ellipse.minor)
+  }
+
+  Tally {
+    fixes: percentage(sizes.size, trials),
+    hold: percentage(sizes.count(size => size <= 1.0), sizes.size),
+    far_too_small: percentage(sizes.count(size => size > 3.0), sizes.size),
+    major: median(majors),
+    minor: median(minors),
+  }
+}
+
+fn percentage(part: Int, whole: Int) -> F64 { 100.0 * F64(part) / F64(whole) }
+
+fn median(numbers: [Int]) -> Int { numbers.sorted()[numbers.size / 2] }
+
+// `major` and `minor` are the medians that the fit's own ellipse has.
+table NearHunt       | major: Int | minor: Int {
+  one_stop           | 943        | 57
+  straight_road      | 874        | 35
+  along_each_bearing | 740        | 18
+  beside_farm        | 946        | 55
+  rough_stations     | 5725       | 1491
+}
+
+fn NearHunt.trial(self, edit rng: Rng) -> Trial {
+  direction = any_direction(edit rng)
+  match self {
+    :one_stop => Trial(middle, [car_at(place(middle, direction, 500.0)), hill, pier], edit rng)
+    :straight_road => {
+      stops = List.filled_by(4, at => car_at(place(middle, direction, 500.0 * F64(at + 1))))
+      Trial(middle, stops + [hill, pier], edit rng)
+    }
+    :along_each_bearing => {
+      var trial = Trial(middle, [hill, pier], edit rng), site = place(middle, direction, 2000.0)
+      for _ in 0..4 {
+        line = car_at(site).hear(middle, edit rng)
+        site = place(site, F64(line.angle) / 10.0, 500.0)
+        trial.lines.insert(0, line)
+      }
+
+      trial
+    }
+    :beside_farm => Trial(place(middle, direction, 500.0), [farm, hill, pier], edit rng)
+    :rough_stations => {
+      posts = [farm, hill, pier].map(post => Post { ..post, accuracy: 100 })
+      Trial(place(middle, direction, 3000.0), posts, edit rng)
+    }
+  }
+}
+
+test "the ellipse holds a transmitter that's near a station, without being far larger" {
+  hunt = each(NearHunt.all)
+  var rng = random.new(7)
+  found = tally(2000, () => hunt.trial(edit rng))
+  expect found.hold >= 90.0 and found.far_too_small <= 1.0
+  expect found.major <= 4 * hunt.major and found.minor <= 4 * hunt.minor
+}
