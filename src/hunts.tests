@@ -108,3 +108,59 @@ test "the ellipse holds a transmitter that's near a station, without being far l
   expect found.hold >= 90.0 and found.far_too_small <= 1.0
   expect found.major <= 4 * hunt.major and found.minor <= 4 * hunt.minor
 }
+
+// Stations of the default accuracy, evenly spaced.
+fn ring(count: Size, meters_across: F64) -> List<Post> {
+  List.filled_by(count, at => Post {
+    station: "s{at.zero_pad(2)}",
+    site: place(middle, 360.0 * F64(at) / F64(count), meters_across / 2.0),
+  })
+}
+
+// Here the fit's own ellipse is right, and these are its medians.
+table EasyHunt  | major: Int | minor: Int {
+  two_stations  | 955        | 878
+  four_sides    | 62         | 61
+  inside_a_ring | 832        | 731
+}
+
+fn EasyHunt.trial(self, edit rng: Rng) -> Trial {
+  match self {
+    :two_stations => Trial(middle, [hill, pier], edit rng)
+    :four_sides => {
+      stops = List.filled_by(4, side => car_at(place(middle, 90.0 * F64(side), 1000.0)))
+      Trial(middle, stops + [hill, pier], edit rng)
+    }
+    :inside_a_ring => {
+      Trial(place(middle, any_direction(edit rng), 5000.0), ring(5, 30_000.0), edit rng)
+    }
+  }
+}
+
+test "an ellipse that the fit gets right keeps its size" {
+  hunt = each(EasyHunt.all)
+  var rng = random.new(7)
+  found = tally(2000, () => hunt.trial(edit rng))
+  expect found.hold >= 90.0
+  expect (found.major - hunt.major).abs() * 10 <= hunt.major
+  expect (found.minor - hunt.minor).abs() * 10 <= hunt.minor
+}
+
+// Stations in any direction from the middle, with accuracies from half a degree to 5. Each tenfold
+// step in range is as likely as any other.
+fn scattered(prefix: Str, count: Size, nearest: F64, furthest: F64, edit rng: Rng) -> List<Post> {
+  List.filled_by(count, at => Post {
+    station: "{prefix}{at.zero_pad(2)}",
+    site: place(middle, any_direction(edit rng), nearest * (furthest / nearest).pow(rng.float())),
+    accuracy: 5 + rng.below(46),
+  })
+}
+
+test "in any network, the ellipse holds the transmitter however near some stations are" {
+  var rng = random.new(each(0..40))
+  posts = scattered("far", 2 + rng.below(3), 5000.0, 30_000.0, edit rng)
+    + scattered("near", 1 + rng.below(3), 50.0, 3000.0, edit rng)
+
+  found = tally(500, () => Trial(middle, posts, edit rng))
+  expect found.hold >= 90.0 and found.far_too_small <= 1.0
+}
