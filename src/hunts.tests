@@ -164,3 +164,19 @@ test "in any network, the ellipse holds the transmitter however near some statio
   found = tally(500, () => Trial(middle, posts, edit rng))
   expect found.hold >= 90.0 and found.far_too_small <= 1.0
 }
+
+// Each ring is 20 km across. `major` and `minor` are the medians that the fit's own ellipse has.
+test "the ellipse holds a transmitter that's far outside a ring, without being far larger" {
+  (count, meters, major, minor) = each(
+    (16, 60_000.0, 10_297, 1257),
+    (16, 80_000.0, 16_826, 1603),
+    (40, 60_000.0, 6426, 785),
+    (40, 80_000.0, 10_756, 1015),
+  )
+
+  posts = ring(count, 20_000.0)
+  var rng = random.new(7)
+  found = tally(2000, () => Trial(place(middle, any_direction(edit rng), meters), posts, edit rng))
+  expect found.hold >= 90.0
+  expect found.major <= 4 * major and found.minor <= 4 * minor
+}
