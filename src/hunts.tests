@@ -180,3 +180,27 @@ test "the ellipse holds a transmitter that's far outside a ring, without being f
   expect found.hold >= 90.0
   expect found.major <= 4 * major and found.minor <= 4 * minor
 }
+
+// Whether some two exact bearings would cross widely enough. Otherwise only errors give a fix.
+fn can_locate(transmitter: Position, posts: [Post]) -> Bool {
+  lines = posts.map(post => Line {
+    station: post.station,
+    site: post.site,
+    angle: geodesy.bearing(post.site, transmitter),
+    error: post.accuracy,
+  })
+
+  fuse(lines, 150) is not none
+}
+
+// At the very edge, half of the trials give no fix, and README.md gives the limit for the rest.
+test "in any network, the ellipse holds the transmitter nearly as far out as its lines cross" {
+  var rng = random.new(each(0..30))
+  posts = scattered("s", 2 + rng.below(63), 3000.0, 15_000.0, edit rng)
+  direction = any_direction(edit rng)
+  var edge = 120_000.0
+  while not can_locate(place(middle, direction, edge), posts) { edge *= 0.9 }
+
+  found = tally(400, () => Trial(place(middle, direction, 0.9 * edge), posts, edit rng))
+  expect found.hold >= 90.0 and found.far_too_small <= 1.0
+}
