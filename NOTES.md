@@ -24,12 +24,14 @@
 18. Every fix is under 4,096 bytes.
 19. The number in the `ok` to a `next` is the calibration that its correction led to.
 20. A refused recalibration changes nothing, and uses no number up.
+21. The ellipse holds the transmitter at least 90 times in 100 in each hunt of src/hunts.tests: near a station, inside the network, and far outside it.
 
 ## Other rules that a user would notice
 - A fixed station's bearings on a frequency are averaged into one line, and so are those of each of a mobile station's stops. If they're scattered by more than about 67 degrees, there's no line, but such a stop is still one of the four.
 - Stops are found in one pass, from the newest bearing to the oldest. So a bearing never joins a stop that an older one starts, however near it is.
 - The fit weights each line by its station's accuracy, its scatter and its range, so near and steady stations count for more. A range under 100 m counts as 100 m. The ellipse grows if three or more lines disagree by more than that explains.
 - The fix is the point with the least weighted sum of squared distances to the lines, where the ranges are to that same point (Stansfield's fit). Lines that disagree badly can have more than one such point, and then the server gives the first that it finds.
+- The ellipse is centered on the fix. It's the fit's own, enlarged if need be to hold each place that explains the bearings within 2 standard deviations of the best. That margin grows too if lines disagree, to at most twice as much.
 - The crossing angle is the smaller one where two lines meet, rounded to a tenth. So stations that face each other give no fix.
 - Lines have to cross ahead of both stations, within 10,000 km.
 - Sums of squared misses are rounded to six decimal places, so that a tie isn't broken by rounding errors. Names are ordered by their bytes, so capitals come first.

@@ -32,6 +32,7 @@ pub data Observation { ray: Ray, error: F64 }
 // The half axes are in meters, and `direction` is that of the major one, from 0 to 1799.
 pub data Ellipse { major: Int, minor: Int, direction: Angle }
 
+// This ellipse goes by the lines' ranges to `point` alone, so region.stet may have to enlarge it.
 pub data Estimate { point: Vector, ellipse: Ellipse }
 
 // The normal equations for a step east and north from `point`: a symmetric matrix and a gradient.
@@ -70,7 +71,7 @@ fn Equations.at(
   sums
 }
 
-fn Observation.weight_at(self, point: Vector) -> F64 {
+pub fn Observation.weight_at(self, point: Vector) -> F64 {
   range_squared = max(@ray.origin.cross(point).length_squared(), min_range * min_range)
   1.0 / (@error * @error * range_squared)
 }
@@ -100,11 +101,20 @@ fn Equations.improve(self) -> Vector? {
   (@point + @compass.east.scale(eastward) + @compass.north.scale(northward)).normalize()
 }
 
+fn Equations.excess(self, line_count: Int) -> F64 {
+  if line_count > 2 { max(@misfit / F64(line_count - 2), 1.0) } else { 1.0 }
+}
+
+// How many times larger the lines' squared misses are than their errors explain, and at least 1.
+// Two lines always fit.
+pub fn excess(observations: [Observation], point: Vector) -> F64 {
+  weighted_equations(point, observations).excess(observations.size)
+}
+
 // Returns none if the lines are parallel, so that the ellipse has no end.
 fn Equations.ellipse(self, line_count: Int) -> Ellipse? {
-  // Two lines always fit. If more disagree by more than their errors explain, the ellipse grows.
-  excess = if line_count > 2 { max(@misfit / F64(line_count - 2), 1.0) } else { 1.0 }
-  scale = deviations_for_95_percent * excess.sqrt() * meters_per_radian
+  // If lines disagree by more than their errors explain, the ellipse grows.
+  scale = deviations_for_95_percent * @excess(line_count).sqrt() * meters_per_radian
 
   // The matrix is the inverse of the covariance, so its smaller eigenvalue gives the major axis.
   half_difference = (@east_east - @north_north) / 2.0

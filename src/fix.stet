@@ -1,6 +1,7 @@
 // Decides whether the stations' lines give a fix, and which of them it comes from.
 import ./angle { Angle }
 import ./fit { Ellipse, Estimate, Observation }
+import ./region { ellipse_around }
 import ./sphere { Position, Ray, Vector }
 
 // A stray is looked for among at least four lines or stations, since of three, any two that cross
@@ -26,11 +27,12 @@ fn Line.observation(self) -> Observation {
 // stations, and the ellipse and the misfit are theirs at that point.
 pub spec fn Fix.fits_its_lines(self) -> Bool {
   observations = @lines.map(line => line.observation())
-  any point: Vector {
-    Estimate { point, ellipse: @ellipse }.fits(observations)
-      and @position == Position.from_point(point)
-      and @misfit == fit.misfit(observations, point)
-      and every observation in observations { observation.ray.faces(point) }
+  any estimate: Estimate {
+    estimate.fits(observations)
+      and @position == Position.from_point(estimate.point)
+      and @ellipse == ellipse_around(observations, estimate)
+      and @misfit == fit.misfit(observations, estimate.point)
+      and every observation in observations { observation.ray.faces(estimate.point) }
   }
 }
 
@@ -93,10 +95,14 @@ pub fn fix_from(lines: [Line], min_crossing: Angle) -> Fix? {
 
   start = try first_crossing(lines, min_crossing)
   observations = lines.map(line => line.observation())
-  Estimate { point, ellipse } = try fit.best_fit(observations, start)
-  if not observations.all(observation => observation.ray.faces(point)) { return none }
-  misfit = fit.misfit(observations, point)
-  Fix { position: Position.from_point(point), ellipse, lines: copy lines, misfit }
+  estimate = try fit.best_fit(observations, start)
+  if not observations.all(observation => observation.ray.faces(estimate.point)) { return none }
+  Fix {
+    position: Position.from_point(estimate.point),
+    ellipse: ellipse_around(observations, estimate),
+    lines: copy lines,
+    misfit: fit.misfit(observations, estimate.point),
+  }
 }
 
 // Whether the lines give a fix all together, and none misses it by over 3 standard deviations.

@@ -584,7 +584,7 @@ test "if several stations could be the stray one, it's the one whose rest agree 
   with_towns(() => {
     report_from([:ash, :cove, :dune, :elm], wrong: [(:dune, 1754)])
     expect query(7000)
-      == "fix 7000 lat=51.899932 lon=4.889826 major=3164 minor=481 axis=462"
+      == "fix 7000 lat=51.899932 lon=4.889826 major=3491 minor=531 axis=462"
         + " lines=ash:2507,cove:2344,elm:2229\n"
   })
 }
@@ -793,7 +793,7 @@ fn summary(reply: Str) -> Text {
     .join(" ")
 }
 
-const fix_from_d = "lat=52.099838 lon=5.100000 major=950 minor=88"
+const fix_from_d = "lat=52.099838 lon=5.100000 major=1005 minor=94"
   + " lines=car:2690@52.100000/5.115000,hill:900,pier:0"
 
 test "a car's bearing narrows the fix, and one with the same time replaces it, position and all" {
@@ -801,7 +801,7 @@ test "a car's bearing narrows the fix, and one with the same time replaces it, p
     expect query(7000).contains(" major=951 minor=880 ")
     report_at("car", now, 321, "52.09 5.09")
     expect summary(send("other-map", "watch", "7000"))
-      == "lat=52.099827 lon=5.100010 major=897 minor=110"
+      == "lat=52.099827 lon=5.100010 major=908 minor=112"
         + " lines=car:321@52.090000/5.090000,hill:900,pier:0"
 
     report_at("car", now, 2690, Place.d.position())
@@ -885,7 +885,7 @@ test "a car's own lines don't count as a crossing" {
     expect query(7000) == "nofix 7000\n"
     report_at("hill", now, 900)
     expect summary(query(7000))
-      == "lat=52.099866 lon=5.100000 major=339 minor=69 lines={pair},hill:900,pier:0"
+      == "lat=52.099866 lon=5.100000 major=341 minor=70 lines={pair},hill:900,pier:0"
   })
 }
 

@@ -55,14 +55,17 @@ pub fn Compass.at(point: Vector) -> Compass {
   Compass { east, north: point.cross(east) }
 }
 
+pub fn Compass.toward(self, direction: Angle) -> Vector {
+  radians = angle.to_radians(direction)
+  @north.scale(radians.cos()) + @east.scale(radians.sin())
+}
+
 // The great circle that leaves `origin` toward `heading`. `normal` is square to its plane.
 pub data Ray { origin: Vector, heading: Vector, normal: Vector }
 
 pub fn Ray.new(site: Position, bearing: Angle) -> Ray {
   origin = site.point()
-  Compass { east, north } = Compass.at(origin)
-  radians = angle.to_radians(bearing)
-  heading = north.scale(radians.cos()) + east.scale(radians.sin())
+  heading = Compass.at(origin).toward(bearing)
   Ray { origin, heading, normal: origin.cross(heading) }
 }
 
