@@ -88,26 +88,32 @@ fn facing_away(observations: [Observation], point: Vector) -> Int? {
   if observations[worst].ray.faces(point) { none } else { worst }
 }
 
-// The fix that uses every one of these lines. No other function makes a fix.
-pub fn fix_from(lines: [Line], min_crossing: Angle) -> Fix? {
-  claim if result is some(fix) { fix.lines == lines and has_crossing(lines, min_crossing) }
-  claim if result is some(fix) { fix.fits_its_lines() }
+// A fix without its ellipse, which is slow to work out, and of no use in the search for a stray.
+data Solution { observations: List<Observation>, estimate: Estimate, misfit: Int? }
 
+// Returns none unless two of the lines cross, and they all face the point that fits them best.
+fn solve(lines: [Line], min_crossing: Angle) -> Solution? {
   start = try first_crossing(lines, min_crossing)
   observations = lines.map(line => line.observation())
   estimate = try fit.best_fit(observations, start)
   if not observations.all(observation => observation.ray.faces(estimate.point)) { return none }
-  Fix {
-    position: Position.from_point(estimate.point),
-    ellipse: ellipse_around(observations, estimate),
-    lines: copy lines,
-    misfit: fit.misfit(observations, estimate.point),
-  }
+  Solution { misfit: fit.misfit(observations, estimate.point), observations, estimate }
+}
+
+// The fix that uses every one of these lines. No other function makes a fix.
+pub fn fix_from(lines: [Line], min_crossing: Angle) -> Fix? {
+  claim if result is some(fix) { fix.lines == lines and has_crossing(lines, min_crossing) }
+  claim if result is some(fix) { fix.fits_its_lines() }
+  claim result?.misfit == solve(lines, min_crossing)?.misfit
+
+  Solution { observations, estimate, misfit } = try solve(lines, min_crossing)
+  ellipse = ellipse_around(observations, estimate)
+  Fix { position: Position.from_point(estimate.point), ellipse, lines: copy lines, misfit }
 }
 
 // Whether the lines give a fix all together, and none misses it by over 3 standard deviations.
 pub spec fn agree(lines: [Line], min_crossing: Angle) -> Bool {
-  fix_from(lines, min_crossing) is some(fix) and fix.misfit is not none
+  solve(lines, min_crossing)?.misfit is not none
 }
 
 spec fn has_line_from(lines: [Line], station: Str) -> Bool {
@@ -149,23 +155,23 @@ pub spec fn has_lone_stray(lines: [Line], min_crossing: Angle) -> Bool {
     and any at in 0..lines.size { agree(lines.without(at), min_crossing) }
 }
 
-fn fix_without(lines: [Line], at: Int, min_crossing: Angle) -> Fix? {
+fn all_but(lines: [Line], at: Int) -> List<Line> {
   require 0 <= at < lines.size
 
-  claim result == fix_from(lines.without(at), min_crossing)
+  claim result == lines.without(at)
 
   var rest = copy lines
   _ = rest.remove(at)
-  fix_from(rest, min_crossing)
+  rest
 }
 
 // Whether the rest agree without this line, and better than without any other, or else as well as
 // without one that comes later, by name and then in the list.
 spec fn is_likeliest_stray(lines: [Line], at: Int, min_crossing: Angle) -> Bool {
   0 <= at < lines.size
-    and fix_from(lines.without(at), min_crossing)?.misfit is some(least)
+    and solve(lines.without(at), min_crossing)?.misfit is some(least)
     and every other in 0..lines.size {
-      if fix_from(lines.without(other), min_crossing)?.misfit is some(misfit) {
+      if solve(lines.without(other), min_crossing)?.misfit is some(misfit) {
         least < misfit
           or (least == misfit and (lines[at].station, at) <= (lines[other].station, other))
       }
@@ -184,7 +190,7 @@ fn likeliest_stray(lines: [Line], min_crossing: Angle) -> Int? {
     invariant every suspect in suspects {
       0 <= suspect.at < at
         and suspect.station == lines[suspect.at].station
-        and fix_from(lines.without(suspect.at), min_crossing)?.misfit == suspect.misfit
+        and solve(lines.without(suspect.at), min_crossing)?.misfit == suspect.misfit
     }
 
     invariant every earlier in 0..at {
@@ -193,7 +199,7 @@ fn likeliest_stray(lines: [Line], min_crossing: Angle) -> Int? {
       }
     }
 
-    misfit = fix_without(lines, at, min_crossing)?.misfit else continue
+    misfit = solve(all_but(lines, at), min_crossing)?.misfit else continue
     suspects.push(Suspect { at, station: line.station, misfit })
   }
 
@@ -204,10 +210,10 @@ pub spec fn without_station(lines: [Line], station: Str) -> [Line] {
   lines.filter(line => line.station != station)
 }
 
-fn fix_without_station(lines: [Line], station: Str, min_crossing: Angle) -> Fix? {
-  claim result == fix_from(without_station(lines, station), min_crossing)
+fn all_but_station(lines: [Line], station: Str) -> List<Line> {
+  claim result == without_station(lines, station)
 
-  fix_from(lines.filter(line => line.station != station), min_crossing)
+  lines.filter(line => line.station != station)
 }
 
 proof fn leaving_out_an_only_line(lines: [Line], station: Str) {
@@ -240,7 +246,7 @@ pub spec fn has_stray(lines: [Line], min_crossing: Angle) -> Bool {
 spec fn misfit_without_station(lines: [Line], station: Str, min_crossing: Angle) -> Int? {
   opaque
 
-  fix_from(without_station(lines, station), min_crossing)?.misfit
+  solve(without_station(lines, station), min_crossing)?.misfit
 }
 
 // Whether the rest agree without this station, and better than without any other, or else as well
@@ -264,7 +270,7 @@ fn station_misfit(lines: [Line], station: Str, min_crossing: Angle) -> Int? {
     return none
   }
 
-  fix_without_station(lines, station, min_crossing)?.misfit
+  solve(all_but_station(lines, station), min_crossing)?.misfit
 }
 
 fn likeliest_stray_station(lines: [Line], min_crossing: Angle) -> Text? {
@@ -329,11 +335,11 @@ fn fix_without_stray(lines: [Line], min_crossing: Angle) -> Fix? {
   stations = stations_of(lines).size
   if stations > max_stations_for_stray { return none }
   if likeliest_stray(lines, min_crossing) is some(at) {
-    return fix_without(lines, at, min_crossing)
+    return fix_from(all_but(lines, at), min_crossing)
   }
 
   if stations < min_stations_for_stray { return none }
-  fix_without_station(lines, try likeliest_stray_station(lines, min_crossing), min_crossing)
+  fix_from(all_but_station(lines, try likeliest_stray_station(lines, min_crossing)), min_crossing)
 }
 
 // Leaves out the line that faces furthest away and fits the rest again, until all face the fit.
