@@ -1073,6 +1073,39 @@ test "next is in lower case, is only for a recalibration's number, and needs the
   })
 }
 
+test "a late copy of a wrong guess at the number doesn't apply its correction again" {
+  is_numbered = each(false, true)
+  with_example_hunt(now => {
+    report_at("pier", now - 5000, 3550)
+    guess = "2 {now} 50"
+    expect send("pier", "recalibrate", guess) == "refused recalibrate 2 wrong-calibration 0\n"
+    if is_numbered {
+      expect send("pier", "recalibrate", "1 {now} 50") == "ok recalibrate 1\n"
+    } else {
+      recalibrate_next("pier", now, 50, gets: 1)
+    }
+
+    expect_example_fix()
+    since = checkpoint()
+    expect send("pier", "recalibrate", guess) == "refused recalibrate 2 already-applied\n"
+    expect_example_fix()
+    expect since.log_lines().is_empty()
+
+    for (arguments, reply, angle) in [
+      ("1 {now} 50", "ok recalibrate 1", 0),
+      ("next {now} 50", "ok recalibrate next {now} 1", 0),
+      ("3 {now} 50", "refused recalibrate 3 wrong-calibration 1", 0),
+      ("2 {now} -20", "ok recalibrate 2", 3580),
+      ("3 {now} 50", "refused recalibrate 3 already-applied", 3580),
+      ("3 {now + 1} 50", "ok recalibrate 3", 30),
+      ("4 {now} 50", "refused recalibrate 4 too-old", 30),
+    ] {
+      expect send("pier", "recalibrate", arguments) == "{reply}\n"
+      expect lines_in(query(7000)) == "hill:900,pier:{angle}"
+    }
+  })
+}
+
 fn ellipse_holds(latitude: F64, longitude: F64, reply: Str) -> Bool {
   center = Position.from_degrees(number_after("lat=", reply), number_after("lon=", reply))
   ellipse = Ellipse {
