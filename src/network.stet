@@ -369,6 +369,13 @@ pub fn Network.recalibrate(
       and @members.get(name)?.calibration == (old @members).get(name)?.calibration
   }
 
+  // Whatever its number, one with the time and correction of an accepted one turns no held bearing.
+  claim every accepted in (old self).accepted_from(name) {
+    if accepted.time == recalibration.time and accepted.correction == recalibration.correction {
+      identical(@channels, old @channels)
+    }
+  }
+
   claim @has_other_members_of(old self, name)
   claim if fails { identical(self, old self) }
 

@@ -287,3 +287,26 @@ test "the last number can be reached and repeated, and having no next one is the
 
   expect network.angles("west", 7000) == [910]
 }
+
+type FewNumbers = Int where 1 <= it <= 4
+type Tick = Int where 0 <= it <= 1
+type Nudge = Int where 1 <= it <= 2
+
+// A step with no number says `next`.
+test "each time and correction turns a bearing once, whatever numbers they're sent under" (
+  steps: List<(FewNumbers?, Tick, Nudge)>,
+) {
+  var network = new_network(), accepted = Set<(Int, Int)>()
+  network.hear("west", 7000, 900)
+  for (number, tick, correction) in steps {
+    time = start + 1ms * tick
+    if number is some(given) {
+      _ = network.turn_west(given, correction, time) catch _ { continue }
+    } else {
+      _ = network.turn_west_next(correction, time) catch _ { continue }
+    }
+
+    accepted.add((tick, correction))
+    expect network.angles("west", 7000) == [900 + accepted.keys().sum(each => each.1)]
+  }
+}
