@@ -1,7 +1,7 @@
 # Notes
 
 ## Open questions about the spec
-- Is it right that `next` doesn't always take a new number? The ticket says that it stands for the number after the server's, but then a datagram that's sent twice would turn the bearings twice, against rule 14. So a `next` with the time and correction of a recalibration that the server has accepted from that station is taken for a repeat, even if that one gave a number. A station that really makes the same correction twice in one millisecond has to give the second a number, or a later time.
+None.
 
 ## Rules that must always hold
 1. A turned bearing is between 0 and 3599 tenths, and turning it back by the same correction restores it exactly.
@@ -17,7 +17,7 @@
 11. A reply or a push has the current fix of the frequency that it names, and a higher `seq` than those before it.
 12. Nobody can end or shorten another client's watch.
 13. With at least 4 lines from at most 16 stations, if all of them agree, or all but one, the fix comes from lines that agree. So it does if 4 to 16 stations have lines, and all but one station's agree. None is left out if they all agree.
-14. While the server runs, a repeat of a recalibration that it has accepted never turns a bearing, however late it comes. That holds for `next` too, whose repeats are known by their time and correction.
+14. While the server runs, a repeat of a recalibration that it has accepted never turns a bearing, however late it comes. One with the time and correction of a recalibration that it has accepted from that station never turns a held bearing, whatever its number, and nor does such a `next`.
 15. A recalibration over 2 s ahead of the server's clock is refused, and no time that a request gives can push bearings out of the window.
 16. A mobile station's bearing counts in one line at most, which starts within 25 m of where it was taken, give or take 1%.
 17. The order in which a mobile station's bearings arrive doesn't change its stops. Of two with the same time, though, the one that arrives last is held.
@@ -44,8 +44,8 @@
 - While none of a station's bearings is held, the server takes its calibration number from any bearing that's newer than the last change of that number. A recalibration may then skip numbers, but never lowers it.
 - If the server took a number from a bearing, the recalibration with that number turns nothing. So it's refused if a bearing from before its time is held, and the station has to send it under the next number. If it's no later than one that has taken effect, by time and then by number, it may be a repeat: it gets `ok`, but isn't logged, and its correction isn't used for bearings that arrive late.
 - A recalibration that's both too old and ahead of the server's clock is refused as `in-the-future`.
-- A repeat of a `next` is refused like a new one if it's too old or ahead of the server's clock. Otherwise it gets `ok` and isn't logged, even in calibration 4294967295. If several accepted recalibrations have its time and correction, it gets the number of the first.
-- A numbered recalibration is never taken for a repeat of one with another number, even of a `next` with the same time and correction.
+- A repeat of a `next` is refused like a new one if it's too old or ahead of the server's clock. Otherwise it gets `ok` and isn't logged, even in calibration 4294967295.
+- Only a recalibration that's in turn is refused as `already-applied`. One with a number that the server took from a bearing can get `ok` though an earlier number had its time and correction. It turns no held bearing.
 - A fixed station can't move while the server runs.
 - A mobile entry whose latitude or longitude is `null` is refused, like one that gives a number.
 - The file lists at most 64 stations, of which at most 12 are mobile, and a name has at most 16 characters, so that a fix fits in one datagram. The largest is about 3,500 bytes, which a network may have to send in three fragments.

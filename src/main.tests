@@ -1181,6 +1181,7 @@ type Action =
   | turn_before_hearing(Reporter, Frequency, Offset)  // The recalibration overtakes the bearing.
   | turn_by_next(Reporter)
   | repeat_by_next(Reporter, u8)  // The number chooses one of the station's recalibrations.
+  | repeat_in_turn(Reporter, u8)  // The same, but it's sent under the station's next number.
   | pause
 
 type Actions = List<Action> where it.size <= 20
@@ -1241,6 +1242,15 @@ fn Model.repeat_by_next(self, reporter: Reporter, choice: Int) {
     }
 }
 
+fn Model.repeat_in_turn(self, reporter: Reporter, choice: Int) {
+  turns = @turns.filter(turn => turn.reporter == reporter)
+  if turns.is_empty() { return }
+  Turn { number, time, reporter: _ } = turns[choice % turns.size]
+  reason = if number == turns.size { "already-applied" } else { "too-old" }
+  expect send(reporter.name, "recalibrate", "{turns.size + 1} {time} {correction_numbered(number)}")
+    == "refused recalibrate {turns.size + 1} {reason}\n"
+}
+
 fn Model.take(edit self, action: Action) {
   match action {
     :hear(reporter, frequency, offset) => @hear_now(reporter, frequency, offset)
@@ -1257,6 +1267,7 @@ fn Model.take(edit self, action: Action) {
     }
     :turn_by_next(reporter) => @turn(reporter, says_next: true)
     :repeat_by_next(reporter, choice) => @repeat_by_next(reporter, choice)
+    :repeat_in_turn(reporter, choice) => @repeat_in_turn(reporter, choice)
     :pause => {}
   }
 }

@@ -24,6 +24,7 @@ pub type Refusal =
   | too_old
   | in_the_future
   | too_many_frequencies
+  | already_applied
   | wrong_calibration(current: Number)
 
 pub data Change { frequency: Frequency, before: Fix?, after: Fix? }
@@ -314,14 +315,26 @@ pub fn Network.recalibrate(
 ) -> Outcome fails Refusal {
   spec is_next = (old self).number_of(name) == recalibration.number - 1
   spec is_repeat = (old @members).get(name)?.calibration == recalibration.outcome()
+  spec is_applied =
+    first_number_in((old self).accepted_from(name), recalibration.without_number()) is not none
+
   spec is_ahead = recalibration.time.micros() - now.micros() > 2_000_000
 
   claim if is_ahead and (old @members).has(name) { fails :in_the_future }
 
-  // Otherwise the next one is accepted unless it's too old, and isn't the next one again afterward.
+  // Otherwise the next one is accepted unless it's too old or has the time and correction of an
+  // accepted one, and isn't the next one again afterward.
   claim if is_next and not is_ahead {
-    if (old self).is_too_old(name, recalibration.time) { fails :too_old } else { succeeds }
+    if (old self).is_too_old(name, recalibration.time) {
+      fails :too_old
+    } else if is_applied {
+      fails :already_applied
+    } else {
+      succeeds
+    }
   }
+
+  claim if fails :already_applied { is_next }
 
   claim if is_repeat and not is_ahead { succeeds }
   claim if succeeds { @number_of(name) == recalibration.number }
@@ -386,6 +399,7 @@ pub fn Network.recalibrate(
     :repeated
   } else if current.is_followed_by(recalibration) {
     if @members[name].has_changed_since(recalibration.time) { fail :too_old }
+    if @members[name].latest_numbers.has(recalibration.without_number()) { fail :already_applied }
     :applied(recalibrate_all(edit @channels, name, recalibration))
   } else if @was_overtaken(name, current, recalibration) {
     if @members[name].may_be_repeat(recalibration) { :repeated } else { :applied([]) }

@@ -177,14 +177,12 @@ test "the next recalibration may be as old as the one before it, and no older" {
   time = each(start - 1h, Moment.epoch() - 1h)
   first = Recalibration { number: 1, time, correction: 10 }
   _ = network.recalibrate("west", first, start)
-  expect network.recalibrate(
-    "west",
-    Recalibration { ..first, number: 2, time: time - 1ms },
-    start,
-  ) fails :too_old
+  second = Recalibration { number: 2, time, correction: 20 }
+  earlier = Recalibration { ..second, time: time - 1ms }
+  expect network.recalibrate("west", earlier, start) fails :too_old
 
-  _ = network.recalibrate("west", Recalibration { ..first, number: 2 }, start)
-  expect network.angles("west", 7000) == [920]
+  _ = network.recalibrate("west", second, start)
+  expect network.angles("west", 7000) == [930]
 }
 
 test "the next recalibration may be as old as the bearing that gave the number, and no older" {
@@ -241,13 +239,14 @@ test "recalibrations with the same time each keep their own number" {
   network.hear("west", 7000, 900)
   expect network.turn_west_next(10) == (1, :applied([]))
   expect network.turn_west_next(20) == (2, :applied([]))
-  network.turn_west(3, 10)
+  expect network.turn_west(3, 10) fails :already_applied
+  network.turn_west(3, 30)
   network.turn_west(4, 40)
-  for (correction, number) in [(10, 1), (20, 2), (40, 4)] {
+  for (correction, number) in [(10, 1), (20, 2), (30, 3), (40, 4)] {
     expect network.turn_west_next(correction) == (number, :repeated)
   }
 
-  expect network.angles("west", 7000) == [980]
+  expect network.angles("west", 7000) == [1000]
 }
 
 test "one station's next isn't a repeat of another's" {

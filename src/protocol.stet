@@ -115,6 +115,7 @@ pub fn reason_for(refusal: Refusal) -> Text {
     :too_old => "too-old"
     :in_the_future => "in-the-future"
     :too_many_frequencies => "too-many-frequencies"
+    :already_applied => "already-applied"
     :wrong_calibration(current) => "wrong-calibration {current}"
   }
 }

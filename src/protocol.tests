@@ -70,6 +70,7 @@ test reason_for {
   :too_old              => "too-old"
   :in_the_future        => "in-the-future"
   :too_many_frequencies => "too-many-frequencies"
+  :already_applied      => "already-applied"
   :wrong_calibration(7) => "wrong-calibration 7"
 }
 

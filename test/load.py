@@ -114,7 +114,7 @@ def check(bearings):
     expect_ok("stations that point at random", client, [
         ("bearing", name, f"{frequency} {now} {chance.randrange(3600)} {numbers[name]}")
         for frequency in scattered for name in STATIONS])
-    expect_ok("a recalibration of their fixes", client, [("recalibrate", turned, f"3 {now} 100")])
+    expect_ok("a recalibration of their fixes", client, [("recalibrate", turned, f"3 {now} 200")])
     for reply in exchange(client, [("query", "map", frequency) for frequency in scattered]):
         assert len(lines(reply)) >= 2, reply
 
@@ -142,6 +142,11 @@ def check_next(bearings):
 
         # Together they add up to nothing.
         assert lines(exchange(client, [("query", "map", BUSY)])[0]) == bearings
+
+    number = len(corrections) + 1
+    replies = exchange(client, [
+        ("recalibrate", STATIONS[5], f"{number} {now} {correction}") for correction in corrections])
+    assert set(replies) == {f"refused recalibrate {number} already-applied\n"}, set(replies)
 
 
 def check_strays(bearings):
