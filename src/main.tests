@@ -406,6 +406,50 @@ test "the sequence rises, even across a restart" {
   })
 }
 
+test "the sequence keeps up with the clock, in replies and in pushes" {
+  with_server(() => {
+    for verb in ["query", "query", "watch"] {
+      wait(5s)
+      sent = Clock.now().micros()
+      expect sequence_in(send("map", verb, "7000")) >= sent
+    }
+
+    wait(5s)
+    report("west", 7000, 900)
+    sent = Clock.now().micros()
+    report("south", 7000, 0)
+    expect sequence_in(next_push()) >= sent
+  })
+}
+
+test "the sequence recovers as soon as a clock that was slow at a restart is put right" {
+  is_pushed = each(false, true)
+  with_server(() => {
+    before = sequence_in(send("map", "query", "7000"))
+    send_sigterm()
+    move_clock(-70s)
+    start([])
+    expect sequence_in(send("map", "watch", "7000")) < before
+
+    move_clock(70s)
+    report("west", 7000, 900)
+    report("south", 7000, 0)
+    expect sequence_in(if is_pushed { next_push() } else { send("east", "query", "7000") }) > before
+  })
+}
+
+test "the sequence rises though the clock is set back" {
+  with_server(() => {
+    wait(5s)
+    first = sequence_in(send("map", "watch", "7000"))
+    move_clock(-1h)
+    report("west", 7000, 900)
+    report("south", 7000, 0)
+    second = sequence_in(next_push())
+    expect first < second < sequence_in(send("map", "query", "7000"))
+  })
+}
+
 test "a station's bearing is acknowledged" {
   with_server(() => {
     now = Clock.now().ms()
