@@ -89,9 +89,16 @@ pub fn Audience.frequencies(self) -> List<Frequency> {
 }
 
 // Makes a notice for one peer, who may or may not be watching.
-pub fn Audience.tell(edit self, peer: Peer, frequency: Frequency, fix: Fix?) -> Notice {
+pub fn Audience.tell(
+  edit self,
+  peer: Peer,
+  frequency: Frequency,
+  fix: Fix?,
+  now: Moment,
+) -> Notice {
   claim result.peer == peer and result.frequency == frequency and result.fix == fix
   claim old @sequence < result.sequence and result.sequence == @sequence
+  claim result.sequence >= now.micros()
   claim every key: (Peer, Frequency) {
     if key == (peer, frequency) and (old @watches).get(key) is some(watch) {
       @watches.get(key) == Watch { ..watch, told: fix }
@@ -110,7 +117,7 @@ spec fn Audience.is_due(self, key: (Peer, Frequency), fixes: Map<Frequency, Fix?
 }
 
 // Makes a notice for each watcher of these frequencies who was last told something else.
-pub fn Audience.announce(edit self, fixes: Map<Frequency, Fix?>) -> List<Notice> {
+pub fn Audience.announce(edit self, fixes: Map<Frequency, Fix?>, now: Moment) -> List<Notice> {
   // Each notice goes to a watcher of its frequency, and has that frequency's fix.
   claim every notice in result {
     (old @watches).has((notice.peer, notice.frequency))
@@ -123,6 +130,8 @@ pub fn Audience.announce(edit self, fixes: Map<Frequency, Fix?>) -> List<Notice>
     old @sequence < notice.sequence <= @sequence
       and every earlier in result[..at] { earlier.sequence < notice.sequence }
   }
+
+  claim every notice in result { notice.sequence >= now.micros() }
 
   // No watcher misses a change, or is told of it again next time.
   claim every key, _ in old @watches { @watches.has(key) and not @is_due(key, fixes) }
@@ -144,7 +153,7 @@ pub fn Audience.announce(edit self, fixes: Map<Frequency, Fix?>) -> List<Notice>
     }
 
     if fixes.get(frequency) is some(fix) and not @was_told(peer, frequency, fix) {
-      notices.push(@tell(peer, frequency, fix))
+      notices.push(@tell(peer, frequency, fix, now))
     }
   }
 

@@ -17,9 +17,12 @@ claim never uses Fusion.report except [relay.answer]
 claim never uses Fusion.recalibrate except [relay.answer]
 claim never uses Fusion.recalibrate_next except [relay.answer]
 
-// These two are proved to pass the clock's time, and any other could drop bearings too soon.
+// These two are proved to pass the clock's time. Any other could drop bearings too soon, or give a
+// fix a sequence number that's behind the clock.
 claim never uses Fusion.expire except [relay.answer, relay.due_notices]
 claim never uses Fusion.fix_at except [relay.answer, relay.due_notices]
+claim never uses Watchers.tell except [relay.answer, relay.due_notices]
+claim never uses Watchers.announce except [relay.due_notices]
 
 type WindowLength = Duration where it > 0s, "must be longer than 0s"
 type Degrees = Int where 0 <= it < 90

@@ -450,6 +450,39 @@ test "the sequence rises though the clock is set back" {
   })
 }
 
+type Seconds = Int where -100 <= it <= 100
+type Upset = move_clock(Seconds) | restart | pause
+type Upsets = List<Upset> where it.size <= 8
+
+test "whatever the clock does, the sequence is never behind it, and rises until a restart" (
+  upsets: Upsets,
+) {
+  with_server(() => {
+    var latest = 0
+    for at, upset in upsets {
+      match upset {
+        :move_clock(seconds) => move_clock(1s * seconds)
+        :restart => {
+          start([])
+          latest = 0
+        }
+        :pause => wait(3s)
+      }
+
+      sent = Clock.now().micros()
+      reply = sequence_in(send("map", "watch", "{at + 1}"))
+      expect reply >= sent and reply > latest
+
+      report("west", at + 1, 900)
+      changed = Clock.now().micros()
+      report("south", at + 1, 0)
+      latest = sequence_in(next_push())
+      expect latest > reply and latest >= changed
+      expect send("map", "unwatch", "{at + 1}") == "ok unwatch {at + 1}\n"
+    }
+  })
+}
+
 test "a station's bearing is acknowledged" {
   with_server(() => {
     now = Clock.now().ms()

@@ -59,13 +59,14 @@ spec fn is_current(frequency: Frequency, fix: Fix?) -> Bool {
 // it. These ports never wait, so no newer fix can be given a lower sequence number meanwhile.
 fn due_notices() -> List<Notice> uses Clock, Fusion, Watchers {
   // What's announced is the current fix of each frequency that's watched, and nothing else.
-  claim before Watchers.announce(fixes) {
+  claim before Watchers.announce(fixes, _) {
     (every frequency, fix in fixes { is_current(frequency, fix) })
       and last Watchers.frequencies() returned watched
       and every frequency in watched { fixes.has(frequency) }
   }
 
-  claim last Watchers.announce(_) returned notices and identical(notices, result)
+  claim last Watchers.announce(_, _) returned notices and identical(notices, result)
+  claim before Watchers.announce(_, time) { is_now(time) }
 
   // Watches and bearings are only dropped by the server's own clock.
   claim before Watchers.expire(time) { last Clock.monotonic() returned now and time == now }
@@ -80,7 +81,7 @@ fn due_notices() -> List<Notice> uses Clock, Fusion, Watchers {
     Map.of(watched, frequency => (frequency, Fusion.fix_at(frequency, now)))
   }
 
-  Watchers.announce(fixes)
+  Watchers.announce(fixes, now)
 }
 
 fn answer_requests(socket: Socket, tokens: Tokens) {
@@ -149,16 +150,17 @@ fn answer(datagram: [u8], peer: Peer, tokens: Tokens) -> Text? {
   claim before Fusion.recalibrate_next(_, _, time) { is_now(time) }
   claim before Fusion.expire(time) { is_now(time) }
   claim before Fusion.fix_at(_, time) { is_now(time) }
+  claim before Watchers.tell(_, _, _, time) { is_now(time) }
   claim before Watchers.watch(_, _, _, time) { last Clock.monotonic() returned now and time == now }
 
   // A query or a watch is answered with the current fix of the frequency that it names.
-  claim before Watchers.tell(to, frequency, fix) {
+  claim before Watchers.tell(to, frequency, fix, _) {
     to == peer
       and is_current(frequency, fix)
       and (request_in(datagram) == :query(frequency) or request_in(datagram) == :watch(frequency))
   }
 
-  claim every Watchers.tell(_, _, _) returned notice { result == protocol.describe(notice) }
+  claim every Watchers.tell(_, _, _, _) returned notice { result == protocol.describe(notice) }
 
   // An `ok` to `next` has the number that the network gave it.
   claim every Fusion.recalibrate_next(_, _, _) returned numbered {
@@ -210,7 +212,7 @@ fn carry_out(request: Request, sender: Str, peer: Peer) -> Text {
 
 // As in `due_notices`, nothing waits between reading the fix and numbering it.
 fn current_fix(peer: Peer, frequency: Frequency, now: Moment) -> Text uses Fusion, Watchers {
-  protocol.describe(Watchers.tell(peer, frequency, Fusion.fix_at(frequency, now)))
+  protocol.describe(Watchers.tell(peer, frequency, Fusion.fix_at(frequency, now), now))
 }
 
 fn recalibrate(station: Str, recalibration: Recalibration, now: Moment) {
