@@ -14,7 +14,7 @@ None.
 8. A fix's position and ellipse come from just the lines that it lists, and the fit has settled there.
 9. If two stations alone would give a fix, there is one, whatever the others report.
 10. A valid bearing is accepted, and its station's others are kept.
-11. A reply or a push has the current fix of the frequency that it names, and a higher `seq` than those before it.
+11. A reply or a push has the current fix of the frequency that it names, and a higher `seq` than those before it. `seq` is never behind the server's clock, in microseconds since 1970.
 12. Nobody can end or shorten another client's watch.
 13. With at least 4 lines from at most 16 stations, if all of them agree, or all but one, the fix comes from lines that agree. So it does if 4 to 16 stations have lines, and all but one station's agree. None is left out if they all agree.
 14. While the server runs, a repeat of a recalibration that it has accepted never turns a bearing, however late it comes. One with the time and correction of a recalibration that it has accepted from that station never turns a held bearing, whatever its number, and nor does such a `next`.
@@ -49,5 +49,6 @@ None.
 - A fixed station can't move while the server runs.
 - A mobile entry whose latitude or longitude is `null` is refused, like one that gives a number.
 - The file lists at most 64 stations, of which at most 12 are mobile, and a name has at most 16 characters, so that a fix fits in one datagram. The largest is about 3,500 bytes, which a network may have to send in three fragments.
+- The clock is read once for a reply, or for a whole round of pushes, just before the fixes are. That's the time that `seq` keeps up with.
 - Anyone with a token may query and watch every frequency.
 - Clients that watch a frequency from the same address and port get one push between them, until the last of their watches ends.

@@ -23,7 +23,7 @@ pub type Audience { sequence: Int, watches: Map<(Peer, Frequency), Watch> = Map(
   // No number is used twice, since `tell` gives out each one as it's reached.
   claim every method { @sequence >= old @sequence }
 
-// Counting from the time in microseconds keeps the sequence rising across a restart.
+// Keeping up with the time in microseconds keeps the sequence rising across a restart.
 pub fn Audience.new(now: Moment) -> Audience { Audience { sequence: now.micros() } }
 
 // When a client's watch of a frequency from an address ends, if it has one.
@@ -108,7 +108,8 @@ pub fn Audience.tell(
   }
 
   if edit @watches.get((peer, frequency)) is some(watch) { watch.told = fix }
-  @sequence += 1
+  next = @sequence.checked_add(1) else panic("the sequence takes thousands of years to overflow")
+  @sequence = max(next, now.micros())
   Notice { peer, sequence: @sequence, frequency, fix }
 }
 
