@@ -1183,6 +1183,25 @@ test "a late copy of a wrong guess at the number doesn't apply its correction ag
   })
 }
 
+test "a car whose GPS has no lock is refused, and doesn't spoil the fix" {
+  position = each("0 0", "0.000000 -0.0")
+  with_example_hunt(now => {
+    expect send("car", "bearing", "7000 {now} 321 0 {position}")
+      == "refused bearing 7000 {now} needs-position\n"
+
+    expect query(7000) == "nofix 7000\n"
+    report_at("pier", now, 0)
+    expect_example_fix()
+    expect send("pier", "bearing", "7000 {now} 0 0 {position}")
+      == "refused bearing 7000 {now} not-mobile\n"
+  })
+}
+
+test "a car may be on the equator or the prime meridian" {
+  position = each("0 5.1", "52.1 0", "0.000001 0")
+  with_example_hunt(now => report_at("car", now, 321, position))
+}
+
 fn ellipse_holds(latitude: F64, longitude: F64, reply: Str) -> Bool {
   center = Position.from_degrees(number_after("lat=", reply), number_after("lon=", reply))
   ellipse = Ellipse {
