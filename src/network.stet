@@ -114,6 +114,14 @@ pub type Network {
       }
     }
   }
+  // None is from 0, 0, which is what a GPS receiver gives until it has a lock.
+  claim every _, channel in @channels {
+    every name: Text {
+      every bearing in channel.held(name) {
+        if bearing.site is some(site) { site.latitude != 0 or site.longitude != 0 }
+      }
+    }
+  }
   claim every _, channel in @channels { channel.min_crossing == @rules.min_crossing }
   claim every name, member in @members { member.station.name == name }
   // Each track has its station's entry in the operator's list.
