@@ -13,7 +13,7 @@ None.
 7. Nobody can report or recalibrate in another station's name.
 8. A fix's position and ellipse come from just the lines that it lists, and the fit has settled there.
 9. If two stations alone would give a fix, there is one, whatever the others report.
-10. A valid bearing is accepted, and its station's others are kept.
+10. A valid bearing is accepted, and its station's others are kept. A mobile station's from 0, 0 isn't valid, and is never held.
 11. A reply or a push has the current fix of the frequency that it names, and a higher `seq` than those before it. `seq` is never behind the server's clock, in microseconds since 1970.
 12. Nobody can end or shorten another client's watch.
 13. With at least 4 lines from at most 16 stations, if all of them agree, or all but one, the fix comes from lines that agree. So it does if 4 to 16 stations have lines, and all but one station's agree. None is left out if they all agree.

@@ -12,6 +12,11 @@ pub type NextNumber = Number where it > 0
 // `site` is where a mobile station took the bearing. A fixed station's bearings have none.
 pub data Bearing { time: Moment, angle: Angle, calibration: Number, site: Position? = none }
 
+// A GPS receiver gives 0, 0 until it has a lock.
+pub fn Bearing.has_position(self) -> Bool {
+  @site is some(site) and site != Position { latitude: 0, longitude: 0 }
+}
+
 pub spec fn is_oldest_first(bearings: [Bearing]) -> Bool {
   every later in 0..bearings.size {
     every earlier in 0..later { bearings[earlier].time < bearings[later].time }

@@ -775,6 +775,7 @@ test "a mobile station's bearing needs a position, and a fixed station's can't h
     for time in [now, now - 61_000, now + 60_000] {
       for (sender, position, reason) in [
         ("car", "", "needs-position"),
+        ("car", "-0 00.0", "needs-position"),
         ("hill", "52.1 4.9", "not-mobile"),
         ("map", "52.1 4.9", "not-a-station"),
       ] {

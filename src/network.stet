@@ -6,6 +6,7 @@ import ./fix {
   Fix, Line, agree, any_give_a_fix, fix_from, has_crossing, has_lone_stray, has_stray,
   has_stray_station, without_station,
 }
+import ./sphere { Position }
 import ./stations { Station }
 import ./track { keeps_newest, lines_from, max_bearings }
 import ./window { Window }
@@ -117,9 +118,7 @@ pub type Network {
   // None is from 0, 0, which is what a GPS receiver gives until it has a lock.
   claim every _, channel in @channels {
     every name: Text {
-      every bearing in channel.held(name) {
-        if bearing.site is some(site) { site.latitude != 0 or site.longitude != 0 }
-      }
+      every bearing in channel.held(name) { bearing.site != Position { latitude: 0, longitude: 0 } }
     }
   }
   claim every _, channel in @channels { channel.min_crossing == @rules.min_crossing }
@@ -233,13 +232,14 @@ fn Network.was_overtaken(self, name: Str, current: Calibration, late: Recalibrat
 pub fn Network.report(edit self, name: Str, frequency: Frequency, bearing: Bearing, now: Moment)
     fails Refusal {
   spec reading = (old self).reading_of(name, bearing)
+  spec is_located = bearing.site is some(site) and (site.latitude != 0 or site.longitude != 0)
 
-  // A bearing is accepted just when it's a listed station's, has a position if and only if that
-  // station is mobile, and is in time, within the station's quota, and either in a calibration that
-  // the server can read, or the news of another one.
+  // A bearing is accepted just when it's a listed station's, has a position other than 0, 0 if that
+  // station is mobile and otherwise none, and is in time, within the station's quota, and either in
+  // a calibration that the server can read, or the news of another one.
   claim succeeds
     == ((old @members).get(name) is some(member)
-      and (bearing.site is not none) == member.station.is_mobile()
+      and (if member.station.is_mobile() { is_located } else { bearing.site is none })
       and (old self).is_timely(bearing.time, now)
       and (old self).is_within_quota(name, frequency)
       and (reading is not none
@@ -247,7 +247,7 @@ pub fn Network.report(edit self, name: Str, frequency: Frequency, bearing: Beari
 
   // A listed station's missing or unwanted position is the first reason to refuse it.
   claim if (old @members).get(name) is some(member) {
-    (fails :needs_position) == (member.station.is_mobile() and bearing.site is none)
+    (fails :needs_position) == (member.station.is_mobile() and not is_located)
       and (fails :not_mobile) == (not member.station.is_mobile() and bearing.site is not none)
   }
 
@@ -293,7 +293,7 @@ pub fn Network.report(edit self, name: Str, frequency: Frequency, bearing: Beari
   }
 
   station = (@members.get(name) else fail :not_a_station).station
-  if station.is_mobile() and bearing.site is none { fail :needs_position }
+  if station.is_mobile() and not bearing.has_position() { fail :needs_position }
   if not station.is_mobile() and bearing.site is not none { fail :not_mobile }
 
   window = @window(now)
@@ -600,7 +600,12 @@ pub fn Network.fix_at(edit self, frequency: Frequency, now: Moment) -> Fix? {
 
   window = @window(now)
   edit channel = @channels.get(frequency) else return none
+  spec before = channel
   channel.expire(window)
+  prove every name: Text {
+    every bearing in channel.held(name) { before.held(name).has(bearing) }
+  }
+
   prove every name, track in channel.tracks {
     @members.get(name)?.station == track.station and @held(name, frequency) == track.bearings
   }

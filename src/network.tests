@@ -1,5 +1,4 @@
 import ./angle { Correction }
-import ./sphere { Position }
 
 const start = Moment.from_seconds(1_800_000_000)
 
