@@ -1,4 +1,5 @@
 # Reviews
+Each review gives the program as it was then. All three bugs in the ellipse have since been mended, and so have the late copy of a guessed number, the `seq` that stayed low and the car at 0, 0. README.md gives the other gaps.
 
 ## 2027-01-07, at 626fe42
 One bug was found. Everything below was seen with the built server, over UDP. Unless it says otherwise, the stations are those of example/hunt.json, the options are the defaults, and T is now.
