@@ -5,26 +5,20 @@ None.
 
 ## Rules that must always hold
 1. A turned bearing is between 0 and 3599 tenths, and turning it back by the same correction restores it exactly.
-2. A recalibration turns every bearing that its station has reported, used or not, exactly once, and nobody else's. It moves none.
+2. A recalibration turns every bearing that its station has reported, used or not, exactly once, and nobody else's. It moves none. So while the server runs, a repeat of an accepted one never turns a bearing, however late it comes. Nor does one with the same time and correction turn a held bearing, under another number or as a `next`.
 3. No fix that is served mixes one station's bearings from before and after a recalibration.
-4. A fix is published only from at least two stations whose bearings cross at more than the set angle. One station alone never gives a fix, however it moves.
-5. Bearings older than the window never contribute to a fix.
-6. A fix that is served is never stale: it's the one that the bearings held at that moment give.
-7. Nobody can report or recalibrate in another station's name.
-8. A fix's position and ellipse come from just the lines that it lists, and the fit has settled there.
-9. If two stations alone would give a fix, there is one, whatever the others report.
-10. A valid bearing is accepted, and its station's others are kept. A mobile station's from 0, 0 isn't valid, and is never held.
-11. A reply or a push has the current fix of the frequency that it names, and a higher `seq` than those before it. `seq` is never behind the server's clock, in microseconds since 1970.
-12. Nobody can end or shorten another client's watch.
-13. With at least 4 lines from at most 16 stations, if all of them agree, or all but one, the fix comes from lines that agree. So it does if 4 to 16 stations have lines, and all but one station's agree. None is left out if they all agree.
-14. While the server runs, a repeat of a recalibration that it has accepted never turns a bearing, however late it comes. One with the time and correction of a recalibration that it has accepted from that station never turns a held bearing, whatever its number, and nor does such a `next`.
-15. A recalibration over 2 s ahead of the server's clock is refused, and no time that a request gives can push bearings out of the window.
-16. A mobile station's bearing counts in one line at most, which starts within 25 m of where it was taken, give or take 1%.
-17. The order in which a mobile station's bearings arrive doesn't change its stops. Of two with the same time, though, the one that arrives last is held.
-18. Every fix is under 4,096 bytes.
-19. The number in the `ok` to a `next` is the calibration that its correction led to.
-20. A refused recalibration changes nothing, and uses no number up.
-21. The ellipse holds the transmitter at least 90 times in 100 in each hunt of src/hunts.tests: near a station, inside the network, and far outside it.
+4. The number in the `ok` to a `next` is the calibration that its correction led to.
+5. A recalibration over 2 s ahead of the server's clock is refused. One that's refused, for any reason, changes nothing and uses no number up.
+6. A valid bearing is accepted, and its station's others are kept. A mobile station's from 0, 0 isn't valid, and is never held.
+7. Bearings older than the window never contribute to a fix, and no time that a request gives can push bearings out of the window.
+8. A mobile station's bearing counts in one line at most, which starts within 25 m of where it was taken, give or take 1%. The order in which its bearings arrive doesn't change its stops, except that of two with the same time, the one that arrives last is held.
+9. A fix is published only from at least two stations whose bearings cross at more than the set angle, so one station alone never gives a fix, however it moves. If two stations alone would give a fix, there is one, whatever the others report.
+10. With at least 4 lines from at most 16 stations, if all of them agree, or all but one, the fix comes from lines that agree. So it does if 4 to 16 stations have lines, and all but one station's agree. None is left out if they all agree.
+11. A fix's position and ellipse come from just the lines that it lists, and the fit has settled there.
+12. The ellipse holds the transmitter at least 90 times in 100 in each hunt of src/hunts.tests: near a station, inside the network, and far outside it.
+13. A reply or a push is never stale: it has the fix that the bearings held at that moment give, on the frequency that it names. Its `seq` is higher than those before it, and never behind the server's clock, in microseconds since 1970.
+14. Every fix is under 4,096 bytes.
+15. Nobody can act in another's name: to report, to recalibrate, or to end or shorten a watch.
 
 ## Other rules that a user would notice
 - A fixed station's bearings on a frequency are averaged into one line, and so are those of each of a mobile station's stops. If they're scattered by more than about 67 degrees, there's no line, but such a stop is still one of the four.
