@@ -10,7 +10,7 @@ import ./sphere { Position }
 with scenarios
 
 // Seen from 0°N 0°E, each station is a tenth of a degree away in the direction of its name.
-const stations_file = """
+const compass = """
   \{"stations": [
     \{"name": "west", "latitude": 0, "longitude": -0.1},
     \{"name": "south", "latitude": -0.1, "longitude": 0},
@@ -18,71 +18,119 @@ const stations_file = """
   ]}
   """
 
+// The first lists hill and pier, and the second adds car.
+const example_stations: Str = embed "../example/stations.json"
+const example_hunt: Str = embed "../example/hunt.json"
+
+const large_hunt = """
+  \{"stations": [
+    \{"name": "hill", "latitude": 52.1, "longitude": 4.9, "accuracy": 1.5},
+    \{"name": "pier", "latitude": 52.0, "longitude": 5.1},
+    \{"name": "mill", "latitude": 52.17, "longitude": 5.2},
+    \{"name": "car", "mobile": true},
+    \{"name": "van", "mobile": true}
+  ]}
+  """
+
+fn names_in(stations_file: Str) -> List<Text> {
+  stations_file.split_text(`"name": "`).list()[1..].map(rest => copy rest.cut('"').0)
+}
+
+// Starts a new server, to which nobody has reported. Each station in the file has a token and a
+// socket, and so have the clients map and other-map.
+fn with_server(stations_file: Str, options: [Str] = [], scenario: fn()) {
+  clients: List<Text> = ["map", "other-map"]
+  senders = clients + names_in(stations_file)
+  tokens = "TOKENS={senders.map(sender => "{sender}:{token_of(sender)}").join(",")}"
+  var settings: List<Str> = [tokens, "--listen", "127.0.0.1:8090", "--stations", "s.json"]
+  settings.extend(options)
+  scenarios.run(main, settings: settings, files: [("s.json", stations_file)], () => {
+    for sender in senders { udp_connect_to(sender, 8090) }
+    scenario()
+  })
+}
+
 fn token_of(sender: Str) -> Text { "{sender}-0123456789abcdef" }
 
-fn settings_with(senders: [Text], options: [Str]) -> List<Text> {
-  tokens = senders.map(sender => "{sender}:{token_of(sender)}").join(",")
-  common: List<Text> = ["TOKENS={tokens}", "--listen", "127.0.0.1:8090", "--stations", "s.json"]
-  common + options.map(option => copy option)
-}
-
-// `names` are those that the file lists.
-fn with_stations(file: Str, names: [Text], options: [Str] = [], scenario: fn()) {
-  clients: List<Text> = ["map", "other-map"]
-  senders = clients + names
-  settings = settings_with(senders, options)
-  scenarios.run(
-    main,
-    settings: settings.map(setting => setting[..]),
-    files: [("s.json", file)],
-    () => {
-      for sender in senders { udp_connect_to(sender, 8090) }
-      scenario()
-    },
-  )
-}
-
-fn with_server(options: [Str] = [], scenario: fn()) {
-  with_stations(stations_file, ["west", "south", "east"], options, scenario)
-}
+fn now_ms() -> Int { Clock.now().ms() }
 
 // Sends a datagram, unless it's empty, and returns the next one that arrives.
-fn exchange(sender: Str, datagram: Str) -> Text {
-  write_bytes(sender, datagram, 200ms).bytes().utf8_lossy()
+fn exchange(socket: Str, datagram: Str) -> Text {
+  write_bytes(socket, datagram, 200ms).bytes().utf8_lossy()
 }
 
 fn send(sender: Str, verb: Str, arguments: Str) -> Text {
   exchange(sender, "{verb} {sender} {token_of(sender)} {arguments}\n")
 }
 
-// Reports a bearing that was measured just now.
-fn report(station: Str, frequency: Int, angle: Int, calibration: Int = 0) {
-  now = Clock.now().ms()
-  expect send(station, "bearing", "{frequency} {now} {angle} {calibration}")
-    == "ok bearing {frequency} {now}\n"
-}
-
-fn recalibrate(station: Str, number: Int, correction: Int) {
-  expect send(station, "recalibrate", "{number} {Clock.now().ms()} {correction}")
-    == "ok recalibrate {number}\n"
-}
-
-fn recalibrate_next(station: Str, time: Int, correction: Int, gets: Int) {
-  expect send(station, "recalibrate", "next {time} {correction}")
-    == "ok recalibrate next {time} {gets}\n"
-}
-
 fn query(frequency: Int) -> Text { without_sequence(send("map", "query", "{frequency}")) }
+
+fn next_push(client: Str = "map") -> Text { exchange(client, "") }
+
+// The next three check the whole reply, which has to be `ok` unless `refused` gives a reason. A
+// time is in milliseconds, and is the present if it's left out.
+fn report(
+  station: Str,
+  frequency: Int,
+  angle: Int,
+  time: Int? = none,
+  calibration: Int = 0,
+  position: Str = "",
+  refused: Str? = none,
+) {
+  subject = "{frequency} {time else now_ms()}"
+  expect send(station, "bearing", "{subject} {angle} {calibration} {position}".trim())
+    == reply_to("bearing {subject}", refused)
+}
+
+fn recalibrate(
+  station: Str,
+  number: Int,
+  correction: Int,
+  time: Int? = none,
+  refused: Str? = none,
+) {
+  expect send(station, "recalibrate", "{number} {time else now_ms()} {correction}")
+    == reply_to("recalibrate {number}", refused)
+}
+
+// `gets` is the number that the `ok` has to end with.
+fn recalibrate_next(
+  station: Str,
+  correction: Int,
+  time: Int? = none,
+  gets: Int? = none,
+  refused: Str? = none,
+) {
+  subject = "next {time else now_ms()}"
+  ending = gets.map(number => " {number}") else ""
+  expect send(station, "recalibrate", "{subject} {correction}")
+    == reply_to("recalibrate {subject}{ending}", refused)
+}
+
+fn reply_to(request: Str, refused: Str?) -> Text {
+  if refused is some(reason) { "refused {request} {reason}\n" } else { "ok {request}\n" }
+}
+
+fn report_hill_and_pier(time: Int? = none) {
+  report("hill", 7000, 900, time)
+  report("pier", 7000, 0, time)
+}
+
+// What those two bearings give by themselves.
+const plain_fix =
+  "fix 7000 lat=52.099831 lon=5.100000 major=951 minor=880 axis=911 lines=hill:900,pier:0\n"
 
 fn without_sequence(reply: Str) -> Text {
   "{reply.words().filter(word => not word.starts_with("seq=")).join(" ")}\n"
 }
 
-fn sequence_in(reply: Str) -> Int {
-  reply.words().get(2)?.strip_prefix("seq=")?.to_int() else panic("there's no sequence: {reply}")
+// A fix's position, the size of its ellipse, and its lines.
+fn summary(reply: Str) -> Text {
+  reply.words()
+    .filter(word => word.cut('=').0 is "lat" | "lon" | "major" | "minor" | "lines")
+    .join(" ")
 }
-
-fn next_push(client: Str = "map") -> Text { exchange(client, "") }
 
 // The stations and bearings that a reply's fix comes from.
 fn lines_in(reply: Str) -> Text {
@@ -91,8 +139,32 @@ fn lines_in(reply: Str) -> Text {
   lines else panic("that isn't a fix: {reply}")
 }
 
+fn sequence_in(reply: Str) -> Int {
+  reply.words().get(2)?.strip_prefix("seq=")?.to_int() else panic("there's no sequence: {reply}")
+}
+
+fn number_after(prefix: Str, reply: Str) -> F64 {
+  (_, rest) = reply.replace(",", " ").cut_text(prefix)
+  rest?.words().first()?.to_float() else panic("there's no {prefix} in {reply}")
+}
+
+fn whole_number_after(prefix: Str, reply: Str) -> Int {
+  number_after(prefix, reply).to_int() else panic("it's a finite number")
+}
+
+fn ellipse_holds(latitude: F64, longitude: F64, reply: Str) -> Bool {
+  center = Position.from_degrees(number_after("lat=", reply), number_after("lon=", reply))
+  ellipse = Ellipse {
+    major: whole_number_after("major=", reply),
+    minor: whole_number_after("minor=", reply),
+    direction: whole_number_after("axis=", reply),
+  }
+
+  geodesy.size_to_hold(Position.from_degrees(latitude, longitude), center, ellipse) <= 1.0
+}
+
 test "two stations' bearings give a fix on their frequency" {
-  with_server(() => {
+  with_server(compass, () => {
     report("west", 7000, 900)
     report("south", 7001, 0)
     expect query(7000) == "nofix 7000\n"
@@ -107,7 +179,7 @@ test "two stations' bearings give a fix on their frequency" {
 
 test "the operator sets the crossing angle" {
   (min_angle, expected) = each(("29", "south:600,west:900"), ("30", "none"))
-  with_server(["--min-angle", min_angle], () => {
+  with_server(compass, ["--min-angle", min_angle], () => {
     report("west", 7000, 900)
     report("south", 7000, 600)
     expect lines_in(query(7000)) == expected
@@ -115,7 +187,7 @@ test "the operator sets the crossing angle" {
 }
 
 test "by default lines have to cross at more than 15 degrees, and bearings count for a minute" {
-  with_server(() => {
+  with_server(compass, () => {
     for (frequency, angle) in [(7000, 749), (7001, 750)] {
       report("west", frequency, 900)
       report("south", frequency, angle)
@@ -129,7 +201,7 @@ test "by default lines have to cross at more than 15 degrees, and bearings count
 }
 
 test "a station's accuracy sets the width of the ellipse across its line" {
-  with_server(() => {
+  with_server(compass, () => {
     report("east", 7000, 2700)
     report("south", 7000, 0)
     expect query(7000).contains(" major=944 minor=238 axis=900 ")  // 238 is a quarter of 951.
@@ -137,7 +209,7 @@ test "a station's accuracy sets the width of the ellipse across its line" {
 }
 
 test "bearings stop counting as they leave the window" {
-  with_server(["--window", "10s"], () => {
+  with_server(compass, ["--window", "10s"], () => {
     report("west", 7000, 800)
     wait(4s)
     report("south", 7000, 0)
@@ -153,16 +225,16 @@ test "bearings stop counting as they leave the window" {
 
 test "a bearing from outside the window is refused" {
   (lead, reason) = each((-61s, "too-old"), (3s, "in-the-future"), (24h * 36_500, "in-the-future"))
-  with_server(() => {
+  with_server(compass, () => {
     report("south", 7000, 0)
     time = (Clock.now() + lead).ms()
-    expect send("west", "bearing", "7000 {time} 900 0") == "refused bearing 7000 {time} {reason}\n"
+    report("west", 7000, 900, time, refused: reason)
     expect lines_in(query(7000)) == "none"
   })
 }
 
 test "no fix outlasts a jump of the clock" {
-  with_server(() => {
+  with_server(compass, () => {
     report("west", 7000, 900)
     report("south", 7000, 0)
     move_clock(each(1h, -1h))
@@ -171,7 +243,7 @@ test "no fix outlasts a jump of the clock" {
 }
 
 test "a recalibration moves every fix that its station is in, and its opposite moves them back" {
-  with_server(() => {
+  with_server(compass, () => {
     for frequency in [7000, 7001] {
       report("west", frequency, 900)
       report("south", frequency, 3550)
@@ -191,16 +263,14 @@ test "a recalibration moves every fix that its station is in, and its opposite m
 }
 
 test "a recalibration is logged once, with each fix that it changed" {
-  with_server(() => {
+  with_server(compass, () => {
     report("west", 7000, 900)
     report("south", 7000, 1800)
     report("south", 7001, 1800)
 
     since = checkpoint()
-    arguments = "1 {Clock.now().ms()} -1800"
-    for _ in 0..2 {
-      expect send("south", "recalibrate", arguments) == "ok recalibrate 1\n"
-    }
+    now = now_ms()
+    for _ in 0..2 { recalibrate("south", 1, -1800, time: now) }
 
     expect since.log_lines() == [
       `info: recalibrated station="south" calibration=1 correction=-1800 fixes_changed=1`,
@@ -213,17 +283,13 @@ test "a recalibration isn't logged as changing a fix that had left the window" {
   // The regular sweep may drop the bearings first, but not for all of these delays.
   delay = each(0ms, 30ms, 60ms)
   is_numbered = each(true, false)
-  with_server(["--window", "10ms"], () => {
+  with_server(compass, ["--window", "10ms"], () => {
     since = checkpoint()
     wait(delay)
     report("west", 7000, 900)
     report("south", 7000, 0)
     wait(15ms)
-    if is_numbered {
-      recalibrate("south", 1, 50)
-    } else {
-      recalibrate_next("south", Clock.now().ms(), 50, gets: 1)
-    }
+    if is_numbered { recalibrate("south", 1, 50) } else { recalibrate_next("south", 50, gets: 1) }
 
     expect since.log_lines()
       == [`info: recalibrated station="south" calibration=1 correction=50 fixes_changed=0`]
@@ -231,11 +297,9 @@ test "a recalibration isn't logged as changing a fix that had left the window" {
 }
 
 test "a station gets its frequencies back as they leave the window, though nobody asks for them" {
-  with_server(["--window", "5s"], () => {
+  with_server(compass, ["--window", "5s"], () => {
     for frequency in 1..=256 { report("west", frequency, 900) }
-    now = Clock.now().ms()
-    expect send("west", "bearing", "257 {now} 900 0")
-      == "refused bearing 257 {now} too-many-frequencies\n"
+    report("west", 257, 900, refused: "too-many-frequencies")
 
     wait(6s)
     report("west", 257, 900)
@@ -243,28 +307,23 @@ test "a station gets its frequencies back as they leave the window, though nobod
 }
 
 test "a station that's out of step is told the server's number" {
-  with_server(() => {
+  with_server(compass, () => {
     report("west", 7000, 900)
     recalibrate("west", 1, 10)
-    now = Clock.now().ms()
-    expect send("west", "bearing", "7000 {now} 900 2")
-      == "refused bearing 7000 {now} wrong-calibration 1\n"
-
-    expect send("west", "recalibrate", "3 {now} 10")
-      == "refused recalibrate 3 wrong-calibration 1\n"
+    report("west", 7000, 900, calibration: 2, refused: "wrong-calibration 1")
+    recalibrate("west", 3, 10, refused: "wrong-calibration 1")
   })
 }
 
 test "a station that has lost count isn't told that its bearings were turned when they weren't" {
-  with_server(() => {
+  with_server(compass, () => {
     // The server is new, so it takes the station's number from this bearing.
     report("west", 7000, 800, calibration: 1)
     report("south", 7000, 0)
 
     // The station restarts with its antenna mended, and counts from 1 again.
     wait(5s)
-    expect send("west", "recalibrate", "1 {Clock.now().ms()} 100")
-      == "refused recalibrate 1 wrong-calibration 1\n"
+    recalibrate("west", 1, 100, refused: "wrong-calibration 1")
 
     recalibrate("west", 2, 100)
     report("west", 7000, 900, calibration: 2)
@@ -273,7 +332,7 @@ test "a station that has lost count isn't told that its bearings were turned whe
 }
 
 test "a watcher is pushed each change to its frequency, and nothing else" {
-  with_server(() => {
+  with_server(compass, () => {
     expect without_sequence(send("map", "watch", "7000")) == "nofix 7000\n"
     expect send("other-map", "watch", "7001").starts_with("nofix 7001 ")
     report("west", 7000, 900)
@@ -291,7 +350,7 @@ test "a watcher is pushed each change to its frequency, and nothing else" {
 }
 
 test "a recalibration is pushed to every watcher of every frequency" {
-  with_server(() => {
+  with_server(compass, () => {
     for frequency in 1..=10 {
       report("west", frequency, 900)
       report("south", frequency, frequency)
@@ -309,7 +368,7 @@ test "a recalibration is pushed to every watcher of every frequency" {
 }
 
 test "a watcher gets ten pushes a second, however fast the fix changes" {
-  with_server(() => {
+  with_server(compass, () => {
     _ = send("map", "watch", "7000")
     report("west", 7000, 900)
     report("south", 7000, 0)
@@ -327,7 +386,7 @@ test "a watcher gets ten pushes a second, however fast the fix changes" {
 }
 
 test "a client can't end another's watch, even from the same address" {
-  with_server(() => {
+  with_server(compass, () => {
     _ = send("map", "watch", "7000")
     expect exchange("map", "unwatch other-map {token_of("other-map")} 7000") == "ok unwatch 7000\n"
     report("west", 7000, 900)
@@ -338,7 +397,7 @@ test "a client can't end another's watch, even from the same address" {
 
 test "two clients at one address each have their own watch, and share its pushes" {
   is_ended = each(true, false)
-  with_server(() => {
+  with_server(compass, () => {
     other = "other-map {token_of("other-map")} 7000"
     _ = send("map", "watch", "7000")
     expect exchange("map", "watch {other}").starts_with("nofix 7000 ")
@@ -353,7 +412,7 @@ test "two clients at one address each have their own watch, and share its pushes
 }
 
 test "a watcher hears when a fix leaves the window" {
-  with_server(["--window", "5s"], () => {
+  with_server(compass, ["--window", "5s"], () => {
     report("west", 7000, 900)
     report("south", 7000, 0)
     expect lines_in(send("map", "watch", "7000")) == "south:0,west:900"
@@ -365,7 +424,7 @@ test "a watcher hears when a fix leaves the window" {
 }
 
 test "a watch lasts for a minute from when it was last renewed, or until it's ended" {
-  with_server(() => {
+  with_server(compass, () => {
     for client in ["map", "other-map"] { _ = send(client, "watch", "7000") }
     wait(30s)
     _ = send("map", "watch", "7000")
@@ -381,7 +440,7 @@ test "a watch lasts for a minute from when it was last renewed, or until it's en
 }
 
 test "a client that uses up its watches can renew them, and doesn't hold up another" {
-  with_server(() => {
+  with_server(compass, () => {
     for frequency in 1..=256 {
       expect send("map", "watch", "{frequency}").starts_with("nofix ")
     }
@@ -395,7 +454,7 @@ test "a client that uses up its watches can renew them, and doesn't hold up anot
 }
 
 test "the sequence rises, even across a restart" {
-  with_server(() => {
+  with_server(compass, () => {
     first = sequence_in(send("map", "watch", "7000"))
     report("west", 7000, 900)
     report("south", 7000, 0)
@@ -407,7 +466,7 @@ test "the sequence rises, even across a restart" {
 }
 
 test "the sequence keeps up with the clock, in replies and in pushes" {
-  with_server(() => {
+  with_server(compass, () => {
     for verb in ["query", "query", "watch"] {
       wait(5s)
       sent = Clock.now().micros()
@@ -424,7 +483,7 @@ test "the sequence keeps up with the clock, in replies and in pushes" {
 
 test "the sequence recovers as soon as a clock that was slow at a restart is put right" {
   is_pushed = each(false, true)
-  with_server(() => {
+  with_server(compass, () => {
     before = sequence_in(send("map", "query", "7000"))
     send_sigterm()
     move_clock(-70s)
@@ -439,7 +498,7 @@ test "the sequence recovers as soon as a clock that was slow at a restart is put
 }
 
 test "the sequence rises though the clock is set back" {
-  with_server(() => {
+  with_server(compass, () => {
     wait(5s)
     first = sequence_in(send("map", "watch", "7000"))
     move_clock(-1h)
@@ -457,7 +516,7 @@ type Upsets = List<Upset> where it.size <= 8
 test "whatever the clock does, the sequence is never behind it, and rises until a restart" (
   upsets: Upsets,
 ) {
-  with_server(() => {
+  with_server(compass, () => {
     var latest = 0
     for at, upset in upsets {
       match upset {
@@ -484,37 +543,36 @@ test "whatever the clock does, the sequence is never behind it, and rises until 
 }
 
 test "a station's bearing is acknowledged" {
-  with_server(() => {
-    now = Clock.now().ms()
+  with_server(compass, () => {
+    now = now_ms()
     expect send("west", "bearing", "7000 {now} 900 0") == "ok bearing 7000 {now}\n"
   })
 }
 
 test "nobody reports in another station's name" {
-  with_server(() => {
-    now = Clock.now().ms()
+  with_server(compass, () => {
+    now = now_ms()
     expect exchange("east", "bearing west {token_of("east")} 7000 {now} 900 0") == "denied\n"
     expect exchange("east", "bearing west {token_of("nobody")} 7000 {now} 900 0") == "denied\n"
-    expect send("map", "bearing", "7000 {now} 900 0")
-      == "refused bearing 7000 {now} not-a-station\n"
+    report("map", 7000, 900, time: now, refused: "not-a-station")
   })
 }
 
 test "nobody recalibrates another station" {
-  with_server(() => {
+  with_server(compass, () => {
     report("west", 7000, 900)
     report("south", 7000, 0)
-    now = Clock.now().ms()
+    now = now_ms()
     expect exchange("east", "recalibrate west {token_of("east")} 1 {now} 50") == "denied\n"
-    expect send("map", "recalibrate", "1 {now} 50") == "refused recalibrate 1 not-a-station\n"
+    recalibrate("map", 1, 50, time: now, refused: "not-a-station")
     expect lines_in(query(7000)) == "south:0,west:900"
   })
 }
 
 test "without its own token a sender learns nothing, not even which names there are" {
-  with_server(() => {
+  with_server(compass, () => {
     since = checkpoint()
-    now = Clock.now().ms()
+    now = now_ms()
     for name in ["west", "map", "nobody"] {
       for token in [token_of("east"), token_of("nobody"), "{token_of(name)}0"] {
         for (verb, arguments) in [
@@ -536,8 +594,8 @@ test "without its own token a sender learns nothing, not even which names there 
 }
 
 test "a request with a bad argument is malformed" {
-  with_server(() => {
-    now = Clock.now().ms()
+  with_server(compass, () => {
+    now = now_ms()
     for arguments in [
       "7000 {now} 3600 0",
       "7000 {now} -1 0",
@@ -558,7 +616,7 @@ test "a request with a bad argument is malformed" {
 }
 
 test "a request may have 512 bytes, and no more" {
-  with_server(() => {
+  with_server(compass, () => {
     request = "query map {token_of("map")} 7000"
     expect exchange("map", request.pad_end(512)).starts_with("nofix 7000 ")
     expect exchange("map", request.pad_end(513)) == ""
@@ -566,7 +624,7 @@ test "a request may have 512 bytes, and no more" {
 }
 
 test "a datagram that isn't a request gets no reply" {
-  with_server(() => {
+  with_server(compass, () => {
     expect exchange("west", "denied\n") == ""
     expect exchange("west", "bearing west short 7000 0 900 0") == ""
     expect send("west", "ok", "") == ""
@@ -576,7 +634,7 @@ test "a datagram that isn't a request gets no reply" {
 }
 
 test "the server stops when it's told to" {
-  with_server(() => {
+  with_server(compass, () => {
     since = checkpoint()
     send_sigterm()
     expect since.exit_codes() == [0] and checkpoint().at - since.at < 1000
@@ -593,25 +651,25 @@ table Town | latitude: F64 | longitude: F64 | bearing: Int {
 }
 
 // `twins` more stations stand where dune does, and are named twin-0 and so on.
-fn with_towns(twins: Size = 0, scenario: fn()) {
+fn towns_file(twins: Size = 0) -> Text {
   var towns = Map.of(Town.all, town => ("{town.name}", town))
   for at in 0..twins { towns["twin-{at}"] = :dune }
   listings = towns.map((name, town) => {
     "\{\"name\": \"{name}\", \"latitude\": {town.latitude}, \"longitude\": {town.longitude}}"
   })
 
-  with_stations("\{\"stations\": [{listings.join(",")}]}", towns.keys(), [], scenario)
+  "\{\"stations\": [{listings.join(",")}]}"
 }
 
 // Each of these towns reports on 7000, and points at the transmitter unless it's in `wrong`.
-fn report_from(towns: [Town], wrong: [(Town, Int)]) {
+fn report_towns(towns: [Town], wrong: [(Town, Int)]) {
   angles = Map.of_pairs(wrong)
   for town in towns { report(town.name, 7000, angles.get(town) else town.bearing) }
 }
 
 test "a station that's off by no more than its accuracy explains stays in the fix" {
-  with_towns(() => {
-    report_from(Town.all, wrong: [(:cove, 2394)])
+  with_server(towns_file(), () => {
+    report_towns(Town.all, wrong: [(:cove, 2394)])
     expect query(7000)
       == "fix 7000 lat=51.902088 lon=4.891529 major=1847 minor=560 axis=435"
         + " lines=ash:2507,bay:2503,cove:2394,dune:1954,elm:2229\n"
@@ -619,8 +677,8 @@ test "a station that's off by no more than its accuracy explains stays in the fi
 }
 
 test "four stations that agree don't lose to a fifth that spoils the fit" {
-  with_towns(() => {
-    report_from(Town.all, wrong: [(:ash, 3400)])
+  with_server(towns_file(), () => {
+    report_towns(Town.all, wrong: [(:ash, 3400)])
     expect query(7000)
       == "fix 7000 lat=51.899991 lon=4.889921 major=1505 minor=424 axis=412"
         + " lines=bay:2503,cove:2344,dune:1954,elm:2229\n"
@@ -628,8 +686,8 @@ test "four stations that agree don't lose to a fifth that spoils the fit" {
 }
 
 test "a stray station is left out even though all five give a fix together" {
-  with_towns(() => {
-    report_from(Town.all, wrong: [(:bay, 2950)])
+  with_server(towns_file(), () => {
+    report_towns(Town.all, wrong: [(:bay, 2950)])
     expect query(7000)
       == "fix 7000 lat=51.899973 lon=4.889901 major=1644 minor=433 axis=398"
         + " lines=ash:2507,cove:2344,dune:1954,elm:2229\n"
@@ -637,8 +695,8 @@ test "a stray station is left out even though all five give a fix together" {
 }
 
 test "a stray station's bearings are held and turned, and its line is back once it agrees" {
-  with_towns(() => {
-    report_from(Town.all, wrong: [(:cove, 2644)])
+  with_server(towns_file(), () => {
+    report_towns(Town.all, wrong: [(:cove, 2644)])
     expect without_sequence(send("other-map", "watch", "7000"))
       == "fix 7000 lat=51.899964 lon=4.889897 major=1361 minor=419 axis=429"
         + " lines=ash:2507,bay:2503,dune:1954,elm:2229\n"
@@ -658,8 +716,8 @@ test "a stray station's bearings are held and turned, and its line is back once 
 }
 
 test "if several stations could be the stray one, it's the one whose rest agree best" {
-  with_towns(() => {
-    report_from([:ash, :cove, :dune, :elm], wrong: [(:dune, 1754)])
+  with_server(towns_file(), () => {
+    report_towns([:ash, :cove, :dune, :elm], wrong: [(:dune, 1754)])
     expect query(7000)
       == "fix 7000 lat=51.899932 lon=4.889826 major=3491 minor=531 axis=462"
         + " lines=ash:2507,cove:2344,elm:2229\n"
@@ -667,16 +725,16 @@ test "if several stations could be the stray one, it's the one whose rest agree 
 }
 
 test "a stray station stays in a fix of three" {
-  with_towns(() => {
-    report_from([:ash, :cove, :dune], wrong: [(:cove, 2644)])
+  with_server(towns_file(), () => {
+    report_towns([:ash, :cove, :dune], wrong: [(:cove, 2644)])
     expect query(7000).starts_with("fix 7000 lat=51.945362 lon=4.912187 ")
     expect lines_in(query(7000)) == "ash:2507,cove:2644,dune:1954"
   })
 }
 
 test "two stray stations both stay in the fix" {
-  with_towns(() => {
-    report_from(Town.all, wrong: [(:ash, 2107), (:cove, 2644)])
+  with_server(towns_file(), () => {
+    report_towns(Town.all, wrong: [(:ash, 2107), (:cove, 2644)])
     expect query(7000).starts_with("fix 7000 lat=51.927429 lon=4.932366 ")
     expect lines_in(query(7000)) == "ash:2107,bay:2503,cove:2644,dune:1954,elm:2229"
   })
@@ -684,45 +742,32 @@ test "two stray stations both stay in the fix" {
 
 test "a stray station is left out of 16 lines, but not of 17" {
   (twins, expected) = each((11, 15), (12, 17))
-  with_towns(twins, () => {
-    report_from(Town.all, wrong: [(:cove, 2644)])
+  with_server(towns_file(twins), () => {
+    report_towns(Town.all, wrong: [(:cove, 2644)])
     for at in 0..twins { report("twin-{at}", 7000, Town.dune.bearing) }
     lines = lines_in(query(7000))
     expect lines.split(',').count() == expected and lines.contains("cove:") == (expected == 17)
   })
 }
 
-const example_file: [u8] = embed "../example/stations.json"
-
-fn with_example(scenario: fn()) {
-  with_stations(example_file.utf8_lossy(), ["hill", "pier"], [], scenario)
-}
-
-fn expect_example_fix() {
-  expect query(7000).starts_with("fix 7000 lat=52.099831 lon=5.100000 ")
-  expect lines_in(query(7000)) == "hill:900,pier:0"
-}
-
 test "a late repeat of a recalibration doesn't turn a restarted station's new bearings" {
-  with_example(() => {
-    now = Clock.now().ms()
-    expect send("pier", "recalibrate", "1 {now - 9000} 50") == "ok recalibrate 1\n"
+  with_server(example_stations, () => {
+    now = now_ms()
+    recalibrate("pier", 1, 50, time: now - 9000)
 
     // The station restarts, and counts from 0 again.
-    expect send("pier", "bearing", "7000 {now - 3000} 0 0") == "ok bearing 7000 {now - 3000}\n"
+    report("pier", 7000, 0, time: now - 3000)
     report("hill", 7000, 900)
-    expect_example_fix()
+    expect query(7000) == plain_fix
 
     since = checkpoint()
-    expect send("pier", "recalibrate", "1 {now - 9000} 50") == "refused recalibrate 1 too-old\n"
-    expect_example_fix()
+    recalibrate("pier", 1, 50, time: now - 9000, refused: "too-old")
+    expect query(7000) == plain_fix
     expect since.log_lines().is_empty()
     report("pier", 7000, 0)
 
     for (number, correction, angle) in [(1, 50, 50), (2, -50, 0)] {
-      expect send("pier", "recalibrate", "{number} {now} {correction}")
-        == "ok recalibrate {number}\n"
-
+      recalibrate("pier", number, correction, time: now)
       expect lines_in(query(7000)) == "hill:900,pier:{angle}"
     }
   })
@@ -730,48 +775,26 @@ test "a late repeat of a recalibration doesn't turn a restarted station's new be
 
 test "a recalibration from a clock that's ahead is refused, and drops nobody's bearings" {
   lead = each(2.1s, 1h)
-  with_example(() => {
-    report("hill", 7000, 900)
-    report("pier", 7000, 0)
-    expect send("pier", "recalibrate", "1 {(Clock.now() + lead).ms()} 50")
-      == "refused recalibrate 1 in-the-future\n"
+  with_server(example_stations, () => {
+    report_hill_and_pier()
+    recalibrate("pier", 1, 50, time: (Clock.now() + lead).ms(), refused: "in-the-future")
 
-    expect_example_fix()
+    expect query(7000) == plain_fix
   })
 }
 
 test "a recalibration from before the window is accepted, and drops nobody's bearings" {
-  with_example(() => {
+  with_server(example_stations, () => {
     report("hill", 7000, 900)
     report("pier", 7000, 3550)
-    expect send("pier", "recalibrate", "1 {(Clock.now() - 1h).ms()} 50") == "ok recalibrate 1\n"
-    expect_example_fix()
+    recalibrate("pier", 1, 50, time: (Clock.now() - 1h).ms())
+    expect query(7000) == plain_fix
   })
 }
 
-const hunt_file = """
-  \{"stations": [
-    \{"name": "hill", "latitude": 52.1, "longitude": 4.9, "accuracy": 1.5},
-    \{"name": "pier", "latitude": 52.0, "longitude": 5.1},
-    \{"name": "mill", "latitude": 52.17, "longitude": 5.2},
-    \{"name": "car", "mobile": true},
-    \{"name": "van", "mobile": true}
-  ]}
-  """
-
-// The scenario is given the time at which it starts, in milliseconds.
-fn with_hunters(options: [Str] = [], scenario: fn(Int)) {
-  names: List<Text> = ["hill", "pier", "mill", "car", "van"]
-  with_stations(hunt_file, names, options, () => scenario(Clock.now().ms()))
-}
-
-// Reports a bearing on 7000, in calibration 0. `position` is empty for a fixed station.
-fn report_at(station: Str, time: Int, angle: Int, position: Str = "") {
-  expect send(station, "bearing", "7000 {time} {angle} 0 {position}") == "ok bearing 7000 {time}\n"
-}
-
 test "a mobile station's bearing needs a position, and a fixed station's can't have one" {
-  with_hunters(now => {
+  with_server(large_hunt, () => {
+    now = now_ms()
     for time in [now, now - 61_000, now + 60_000] {
       for (sender, position, reason) in [
         ("car", "", "needs-position"),
@@ -779,27 +802,29 @@ test "a mobile station's bearing needs a position, and a fixed station's can't h
         ("hill", "52.1 4.9", "not-mobile"),
         ("map", "52.1 4.9", "not-a-station"),
       ] {
-        expect send(sender, "bearing", "7000 {time} 321 0 {position}")
-          == "refused bearing 7000 {time} {reason}\n"
+        report(sender, 7000, 321, time, position: position, refused: reason)
       }
     }
 
-    report_at("car", now, 321, "-0.5 -180")
-    expect send("car", "bearing", "7000 {now - 61_000} 321 0 52.09 5.09")
-      == "refused bearing 7000 {now - 61_000} too-old\n"
+    report("car", 7000, 321, time: now, position: "-0.5 -180")
+    report("car", 7000, 321, time: now - 61_000, position: "52.09 5.09", refused: "too-old")
   })
 }
 
 test "a bearing that's refused over its position doesn't give the server a new number" {
-  (station, wrong, right) = each(("car", "", "52.09 5.09"), ("hill", "52.1 4.9", ""))
-  with_hunters(now => {
-    expect send(station, "bearing", "7000 {now} 321 5 {wrong}").starts_with("refused ")
-    report_at(station, now - 1000, 321, right)
+  (station, wrong, reason, right) =
+    each(("car", "", "needs-position", "52.09 5.09"), ("hill", "52.1 4.9", "not-mobile", ""))
+
+  with_server(large_hunt, () => {
+    now = now_ms()
+    report(station, 7000, 321, time: now, calibration: 5, position: wrong, refused: reason)
+    report(station, 7000, 321, time: now - 1000, position: right)
   })
 }
 
 test "a bearing with a bad position is malformed" {
-  with_hunters(now => {
+  with_server(large_hunt, () => {
+    now = now_ms()
     for position in ["90 5", "52 180.000001", "52.0900001 5", "5e1 5", "nan 5", "52. 5", "52.09"] {
       expect send("car", "bearing", "7000 {now} 321 0 {position}") == "malformed\n"
     }
@@ -851,55 +876,44 @@ fn visit(now: Int, places: [Place], wrong: [(Place, Int)] = []) {
   angles = Map.of_pairs(wrong)
   for at, place in places {
     time = now - 1000 * (places.size - at)
-    report_at("car", time, angles.get(place) else place.bearing, place.position())
+    report("car", 7000, angles.get(place) else place.bearing, time, position: place.position())
   }
-}
-
-// In this hunt, hill and pier have already reported.
-fn with_hunt(options: [Str] = [], scenario: fn(Int)) {
-  with_hunters(options, now => {
-    report_at("hill", now, 900)
-    report_at("pier", now, 0)
-    scenario(now)
-  })
-}
-
-// A fix's position, the size of its ellipse, and its lines.
-fn summary(reply: Str) -> Text {
-  reply.words()
-    .filter(word => word.cut('=').0 is "lat" | "lon" | "major" | "minor" | "lines")
-    .join(" ")
 }
 
 const fix_from_d = "lat=52.099838 lon=5.100000 major=1005 minor=94"
   + " lines=car:2690@52.100000/5.115000,hill:900,pier:0"
 
 test "a car's bearing narrows the fix, and one with the same time replaces it, position and all" {
-  with_hunt(now => {
+  with_server(large_hunt, () => {
+    now = now_ms()
+    report_hill_and_pier(now)
     expect query(7000).contains(" major=951 minor=880 ")
-    report_at("car", now, 321, "52.09 5.09")
+    report("car", 7000, 321, time: now, position: "52.09 5.09")
     expect summary(send("other-map", "watch", "7000"))
       == "lat=52.099827 lon=5.100010 major=908 minor=112"
         + " lines=car:321@52.090000/5.090000,hill:900,pier:0"
 
-    report_at("car", now, 2690, Place.d.position())
+    report("car", 7000, 2690, time: now, position: Place.d.position())
     expect summary(query(7000)) == fix_from_d and summary(next_push("other-map")) == fix_from_d
   })
 }
 
 test "a change in just a line's start is pushed" {
-  with_hunt(now => {
-    report_at("car", now, 0, "52.09 5.1")
+  with_server(large_hunt, () => {
+    now = now_ms()
+    report_hill_and_pier(now)
+    report("car", 7000, 0, time: now, position: "52.09 5.1")
     before = without_sequence(send("map", "watch", "7000"))
-    report_at("car", now, 0, "52.090001 5.1")
+    report("car", 7000, 0, time: now, position: "52.090001 5.1")
     expect without_sequence(next_push()) == before.replace("@52.090000/", "@52.090001/")
   })
 }
 
 test "a start to the south and west is listed with its signs" {
-  with_hunters(now => {
-    report_at("car", now, 900, "-0.5 -180")
-    report_at("van", now, 0, "-0.6 -179.9")
+  with_server(large_hunt, () => {
+    now = now_ms()
+    report("car", 7000, 900, time: now, position: "-0.5 -180")
+    report("van", 7000, 0, time: now, position: "-0.6 -179.9")
     expect lines_in(query(7000)) == "car:900@-0.500000/-180.000000,van:0@-0.600000/-179.900000"
   })
 }
@@ -911,9 +925,12 @@ const fix_from_four_stops = "lat=52.099834 lon=5.099996 major=76 minor=66"
 test "a car's newest four stops count, in whatever order their bearings arrive" (seed: u64) {
   var order = copy Place.all[..], rng = random.new(seed)
   rng.shuffle(edit order)
-  with_hunt(now => {
+  with_server(large_hunt, () => {
+    now = now_ms()
+    report_hill_and_pier(now)
     for place in order {
-      report_at("car", now - 5000 + 1000 * Int(place), place.bearing, place.position())
+      time = now - 5000 + 1000 * Int(place)
+      report("car", 7000, place.bearing, time, position: place.position())
     }
 
     expect summary(query(7000)) == fix_from_four_stops
@@ -921,17 +938,21 @@ test "a car's newest four stops count, in whatever order their bearings arrive" 
 }
 
 test "an older bearing from 100 m beside a stop isn't used" {
-  with_hunt(now => {
+  with_server(large_hunt, () => {
+    now = now_ms()
+    report_hill_and_pier(now)
     visit(now, Place.all)
-    report_at("car", now - 9000, 1000, "52.0891 5.11")
+    report("car", 7000, 1000, time: now - 9000, position: "52.0891 5.11")
     expect summary(query(7000)) == fix_from_four_stops
   })
 }
 
 test "an older bearing from 11 m beside a stop is averaged into its line" {
-  with_hunt(now => {
+  with_server(large_hunt, () => {
+    now = now_ms()
+    report_hill_and_pier(now)
     visit(now, Place.all)
-    report_at("car", now - 8000, 3299, "52.0901 5.11")
+    report("car", 7000, 3299, time: now - 8000, position: "52.0901 5.11")
     expect summary(query(7000))
       == "lat=52.099878 lon=5.100085 major=77 minor=67"
         + " lines={car_lines([:e, :d])},car:3289@52.090000/5.110000,{car_lines([:b])},hill:900,pier:0"
@@ -939,9 +960,11 @@ test "an older bearing from 11 m beside a stop is averaged into its line" {
 }
 
 test "a newer bearing from 100 m beside a stop takes its place" {
-  with_hunt(now => {
+  with_server(large_hunt, () => {
+    now = now_ms()
+    report_hill_and_pier(now)
     visit(now, Place.all)
-    report_at("car", now, 2091, "52.1109 5.11")
+    report("car", 7000, 2091, time: now, position: "52.1109 5.11")
     expect summary(query(7000))
       == "lat=52.099835 lon=5.099995 major=77 minor=67"
         + " lines=car:2091@52.110900/5.110000,{car_lines([:d, :c, :b])},hill:900,pier:0"
@@ -950,39 +973,43 @@ test "a newer bearing from 100 m beside a stop takes its place" {
 
 // These two lines cross at 21 degrees, and pier's crosses each at under 11.
 fn report_narrow_pair(now: Int) -> Text {
-  report_at("car", now - 1000, 106, "52.09 5.097")
-  report_at("car", now, 3494, "52.09 5.103")
+  report("car", 7000, 106, time: now - 1000, position: "52.09 5.097")
+  report("car", 7000, 3494, time: now, position: "52.09 5.103")
   "car:3494@52.090000/5.103000,car:106@52.090000/5.097000"
 }
 
 test "a car's own lines don't count as a crossing" {
-  with_hunters(now => {
+  with_server(large_hunt, () => {
+    now = now_ms()
     pair = report_narrow_pair(now)
     expect query(7000) == "nofix 7000\n"
-    report_at("pier", now, 0)
+    report("pier", 7000, 0, time: now)
     expect query(7000) == "nofix 7000\n"
-    report_at("hill", now, 900)
+    report("hill", 7000, 900, time: now)
     expect summary(query(7000))
       == "lat=52.099866 lon=5.100000 major=341 minor=70 lines={pair},hill:900,pier:0"
   })
 }
 
 test "two mobile stations give a fix with no fixed one" {
-  with_hunters(now => {
+  with_server(large_hunt, () => {
+    now = now_ms()
     pair = report_narrow_pair(now)
-    report_at("van", now, 2690, Place.d.position())
+    report("van", 7000, 2690, time: now, position: Place.d.position())
     expect summary(query(7000))
       == "lat=52.099840 lon=5.100000 major=86 minor=69 lines={pair},van:2690@52.100000/5.115000"
   })
 }
 
 test "a car's recalibration turns every stop's line and a late bearing, and moves none" {
-  with_hunt(now => {
+  with_server(large_hunt, () => {
+    now = now_ms()
+    report_hill_and_pier(now)
     visit(now, [:a, :b, :c], wrong: [(:a, 351), (:b, 30), (:c, 3309)])
     expect summary(query(7000)).starts_with("lat=52.099794 lon=5.100996 ")
 
     since = checkpoint()
-    expect send("car", "recalibrate", "1 {now} -30") == "ok recalibrate 1\n"
+    recalibrate("car", 1, -30, time: now)
     expect summary(query(7000))
       == "lat=52.099818 lon=5.100000 major=145 minor=66 lines={car_lines([:c, :b, :a])},hill:900,pier:0"
 
@@ -992,16 +1019,18 @@ test "a car's recalibration turns every stop's line and a late bearing, and move
         + " frequency=7000",
     ]
 
-    report_at("car", now - 500, 2720, Place.d.position())
+    report("car", 7000, 2720, time: now - 500, position: Place.d.position())
     expect summary(query(7000))
       == "lat=52.099832 lon=5.100000 major=76 minor=66 lines={car_lines([:d, :c, :b, :a])},hill:900,pier:0"
   })
 }
 
 test "a stop goes when its bearings leave the window" {
-  with_hunt(["--window", "5s"], now => {
-    report_at("car", now - 3000, 321, Place.a.position())
-    report_at("car", now, 2690, Place.d.position())
+  with_server(large_hunt, ["--window", "5s"], () => {
+    now = now_ms()
+    report_hill_and_pier(now)
+    report("car", 7000, 321, time: now - 3000, position: Place.a.position())
+    report("car", 7000, 2690, time: now, position: Place.d.position())
     expect lines_in(send("other-map", "watch", "7000")) == "{car_lines([:d, :a])},hill:900,pier:0"
     wait(Moment.from_ms(now + 3000) - Clock.now())
     expect summary(next_push("other-map")) == fix_from_d and summary(query(7000)) == fix_from_d
@@ -1009,7 +1038,9 @@ test "a stop goes when its bearings leave the window" {
 }
 
 test "a stop that hears a reflection is left out, and the car's others stay" {
-  with_hunt(now => {
+  with_server(large_hunt, () => {
+    now = now_ms()
+    report_hill_and_pier(now)
     visit(now, [:a, :b, :c, :d], wrong: [(:b, 400)])
     expect summary(query(7000))
       == "lat=52.099832 lon=5.100000 major=92 minor=76 lines={car_lines([:d, :c, :a])},hill:900,pier:0"
@@ -1017,47 +1048,32 @@ test "a stop that hears a reflection is left out, and the car's others stay" {
 }
 
 test "a car with a twisted antenna is left out, and is back once it recalibrates" {
-  with_hunt(now => {
-    report_at("mill", now, 2213)
+  with_server(large_hunt, () => {
+    now = now_ms()
+    report_hill_and_pier(now)
+    report("mill", 7000, 2213, time: now)
     visit(now, [:a, :c, :d, :e], wrong: [(:a, 721), (:c, 79), (:d, 3090), (:e, 2512)])
     expect summary(query(7000))
       == "lat=52.099836 lon=5.099988 major=910 minor=638 lines=hill:900,mill:2213,pier:0"
 
-    expect send("car", "recalibrate", "1 {now} -400") == "ok recalibrate 1\n"
+    recalibrate("car", 1, -400, time: now)
     expect summary(query(7000))
       == "lat=52.099832 lon=5.100000 major=83 minor=67"
         + " lines={car_lines([:e, :d, :c, :a])},hill:900,mill:2213,pier:0"
   })
 }
 
-const example_hunt_file: [u8] = embed "../example/hunt.json"
-
-// Reports a fixed station's bearing on 7000.
-fn report_in(calibration: Int, station: Str, time: Int, angle: Int) {
-  expect send(station, "bearing", "7000 {time} {angle} {calibration}") == "ok bearing 7000 {time}\n"
-}
-
-// hill has already reported. The scenario is given the time at which it starts, in milliseconds.
-fn with_example_hunt(scenario: fn(Int)) {
-  with_stations(example_hunt_file.utf8_lossy(), ["hill", "pier", "car"], [], () => {
-    now = Clock.now().ms()
-    report_at("hill", now - 5000, 900)
-    scenario(now)
-  })
-}
-
 test "a recalibration that says next is given its number, and is pushed and logged once" {
   copies = each(1, 3)
-  with_example_hunt(now => {
-    report_at("pier", now - 5000, 3550)
+  with_server(example_hunt, () => {
+    now = now_ms()
+    report("hill", 7000, 900, time: now - 5000)
+    report("pier", 7000, 3550, time: now - 5000)
     expect send("other-map", "watch", "7000").contains(" lat=52.099854 lon=5.085815 ")
 
     since = checkpoint()
-    for _ in 0..copies { recalibrate_next("pier", now - 4000, 50, gets: 1) }
-    mended =
-      "fix 7000 lat=52.099831 lon=5.100000 major=951 minor=880 axis=911 lines=hill:900,pier:0\n"
-
-    expect query(7000) == mended and without_sequence(next_push("other-map")) == mended
+    for _ in 0..copies { recalibrate_next("pier", 50, time: now - 4000, gets: 1) }
+    expect query(7000) == plain_fix and without_sequence(next_push("other-map")) == plain_fix
     expect next_push("other-map") == ""
     expect since.log_lines() == [
       `info: recalibrated station="pier" calibration=1 correction=50 fixes_changed=1`,
@@ -1068,71 +1084,76 @@ test "a recalibration that says next is given its number, and is pushed and logg
 }
 
 test "a station may mix next with numbers" {
-  with_example_hunt(now => {
-    report_at("pier", now - 5000, 3550)
-    expect send("pier", "recalibrate", "1 {now - 4000} 20") == "ok recalibrate 1\n"
-    recalibrate_next("pier", now - 3000, 20, gets: 2)
+  with_server(example_hunt, () => {
+    now = now_ms()
+    report("hill", 7000, 900, time: now - 5000)
+    report("pier", 7000, 3550, time: now - 5000)
+    recalibrate("pier", 1, 20, time: now - 4000)
+    recalibrate_next("pier", 20, time: now - 3000, gets: 2)
     expect lines_in(query(7000)) == "hill:900,pier:3590"
-    expect send("pier", "recalibrate", "3 {now - 2000} 10") == "ok recalibrate 3\n"
+    recalibrate("pier", 3, 10, time: now - 2000)
     before = query(7000)
     expect lines_in(before) == "hill:900,pier:0"
 
-    recalibrate_next("hill", now - 1000, 0, gets: 1)
+    recalibrate_next("hill", 0, time: now - 1000, gets: 1)
     expect query(7000) == before
   })
 }
 
 test "next follows a number that came from a bearing, and turns a bearing that it overtook" {
-  with_example_hunt(now => {
-    report_in(7, "pier", now - 5000, 3550)
-    recalibrate_next("pier", now - 4000, 50, gets: 8)
-    report_in(7, "pier", now - 4500, 3570)
+  with_server(example_hunt, () => {
+    now = now_ms()
+    report("hill", 7000, 900, time: now - 5000)
+    report("pier", 7000, 3550, time: now - 5000, calibration: 7)
+    recalibrate_next("pier", 50, time: now - 4000, gets: 8)
+    report("pier", 7000, 3570, time: now - 4500, calibration: 7)
     expect lines_in(query(7000)) == "hill:900,pier:10"
 
-    report_in(8, "pier", now, 10)
-    expect send("pier", "bearing", "7000 {now - 1000} 10 7")
-      == "refused bearing 7000 {now - 1000} wrong-calibration 8\n"
+    report("pier", 7000, 10, time: now, calibration: 8)
+    report("pier", 7000, 10, time: now - 1000, calibration: 7, refused: "wrong-calibration 8")
   })
 }
 
 test "a car may say next" {
-  with_example_hunt(now => {
-    report_at("pier", now - 5000, 0)
-    report_at("car", now - 5000, 351, "52.09 5.09")
-    recalibrate_next("car", now - 4000, -30, gets: 1)
+  with_server(example_hunt, () => {
+    now = now_ms()
+    report("hill", 7000, 900, time: now - 5000)
+    report("pier", 7000, 0, time: now - 5000)
+    report("car", 7000, 351, time: now - 5000, position: "52.09 5.09")
+    recalibrate_next("car", -30, time: now - 4000, gets: 1)
     expect lines_in(query(7000)) == "car:321@52.090000/5.090000,hill:900,pier:0"
   })
 }
 
 test "a next that's refused changes nothing, and uses no number up" {
-  with_example_hunt(now => {
-    report_in(7, "pier", now - 5000, 3550)
+  with_server(example_hunt, () => {
+    now = now_ms()
+    report("hill", 7000, 900, time: now - 5000)
+    report("pier", 7000, 3550, time: now - 5000, calibration: 7)
     for (time, reason) in [(now + 9000, "in-the-future"), (now - 6000, "too-old")] {
-      expect send("pier", "recalibrate", "next {time} 50")
-        == "refused recalibrate next {time} {reason}\n"
+      recalibrate_next("pier", 50, time, refused: reason)
     }
 
     expect lines_in(query(7000)) == "hill:900,pier:3550"
-    recalibrate_next("pier", now, 50, gets: 8)
-    for time in [now, now + 9000] {
-      expect send("map", "recalibrate", "next {time} 50")
-        == "refused recalibrate next {time} not-a-station\n"
-    }
+    recalibrate_next("pier", 50, time: now, gets: 8)
+    for time in [now, now + 9000] { recalibrate_next("map", 50, time, refused: "not-a-station") }
   })
 }
 
 test "a station in the last calibration has no next one" {
-  with_example_hunt(now => {
-    report_in(4_294_967_295, "pier", now - 5000, 3550)
-    expect send("pier", "recalibrate", "next {now} 50")
-      == "refused recalibrate next {now} wrong-calibration 4294967295\n"
+  with_server(example_hunt, () => {
+    now = now_ms()
+    report("hill", 7000, 900, time: now - 5000)
+    report("pier", 7000, 3550, time: now - 5000, calibration: 4_294_967_295)
+    recalibrate_next("pier", 50, time: now, refused: "wrong-calibration 4294967295")
 
     expect lines_in(query(7000)) == "hill:900,pier:3550"
   })
 }
 
 test "next is in lower case, is only for a recalibration's number, and needs the token" {
-  with_example_hunt(now => {
+  with_server(example_hunt, () => {
+    now = now_ms()
     for (verb, arguments) in [
       ("recalibrate", "Next {now} 50"),
       ("recalibrate", "next {now}"),
@@ -1153,20 +1174,21 @@ test "next is in lower case, is only for a recalibration's number, and needs the
 
 test "a late copy of a wrong guess at the number doesn't apply its correction again" {
   is_numbered = each(false, true)
-  with_example_hunt(now => {
-    report_at("pier", now - 5000, 3550)
-    guess = "2 {now} 50"
-    expect send("pier", "recalibrate", guess) == "refused recalibrate 2 wrong-calibration 0\n"
+  with_server(example_hunt, () => {
+    now = now_ms()
+    report("hill", 7000, 900, time: now - 5000)
+    report("pier", 7000, 3550, time: now - 5000)
+    recalibrate("pier", 2, 50, time: now, refused: "wrong-calibration 0")
     if is_numbered {
-      expect send("pier", "recalibrate", "1 {now} 50") == "ok recalibrate 1\n"
+      recalibrate("pier", 1, 50, time: now)
     } else {
-      recalibrate_next("pier", now, 50, gets: 1)
+      recalibrate_next("pier", 50, time: now, gets: 1)
     }
 
-    expect_example_fix()
+    expect query(7000) == plain_fix
     since = checkpoint()
-    expect send("pier", "recalibrate", guess) == "refused recalibrate 2 already-applied\n"
-    expect_example_fix()
+    recalibrate("pier", 2, 50, time: now, refused: "already-applied")
+    expect query(7000) == plain_fix
     expect since.log_lines().is_empty()
 
     for (arguments, reply, angle) in [
@@ -1186,46 +1208,32 @@ test "a late copy of a wrong guess at the number doesn't apply its correction ag
 
 test "a car whose GPS has no lock is refused, and doesn't spoil the fix" {
   position = each("0 0", "0.000000 -0.0")
-  with_example_hunt(now => {
-    expect send("car", "bearing", "7000 {now} 321 0 {position}")
-      == "refused bearing 7000 {now} needs-position\n"
+  with_server(example_hunt, () => {
+    now = now_ms()
+    report("hill", 7000, 900, time: now - 5000)
+    report("car", 7000, 321, time: now, position: position, refused: "needs-position")
 
     expect query(7000) == "nofix 7000\n"
-    report_at("pier", now, 0)
-    expect_example_fix()
-    expect send("pier", "bearing", "7000 {now} 0 0 {position}")
-      == "refused bearing 7000 {now} not-mobile\n"
+    report("pier", 7000, 0, time: now)
+    expect query(7000) == plain_fix
+    report("pier", 7000, 0, time: now, position: position, refused: "not-mobile")
   })
 }
 
 test "a car may be on the equator or the prime meridian" {
   position = each("0 5.1", "52.1 0", "0.000001 0")
-  with_example_hunt(now => report_at("car", now, 321, position))
-}
-
-fn ellipse_holds(latitude: F64, longitude: F64, reply: Str) -> Bool {
-  center = Position.from_degrees(number_after("lat=", reply), number_after("lon=", reply))
-  ellipse = Ellipse {
-    major: whole_number_after("major=", reply),
-    minor: whole_number_after("minor=", reply),
-    direction: whole_number_after("axis=", reply),
-  }
-
-  geodesy.size_to_hold(Position.from_degrees(latitude, longitude), center, ellipse) <= 1.0
-}
-
-fn whole_number_after(prefix: Str, reply: Str) -> Int {
-  number_after(prefix, reply).to_int() else panic("it's a finite number")
+  with_server(example_hunt, () => report("car", 7000, 321, position: position))
 }
 
 test "the ellipse holds the transmitter that a car drives toward" {
-  with_example_hunt(now => {
-    report_at("hill", now - 5000, 889)
-    report_at("pier", now, 5)
-    report_at("car", now - 3, 1749, "52.117957 5.098325")
-    report_at("car", now - 2, 1761, "52.113478 5.098976")
-    report_at("car", now - 1, 1761, "52.108992 5.099474")
-    report_at("car", now, 1821, "52.104506 5.099972")
+  with_server(example_hunt, () => {
+    now = now_ms()
+    report("hill", 7000, 889, time: now - 5000)
+    report("pier", 7000, 5, time: now)
+    report("car", 7000, 1749, time: now - 3, position: "52.117957 5.098325")
+    report("car", 7000, 1761, time: now - 2, position: "52.113478 5.098976")
+    report("car", 7000, 1761, time: now - 1, position: "52.108992 5.099474")
+    report("car", 7000, 1821, time: now, position: "52.104506 5.099972")
     reply = query(7000)
     expect reply.starts_with("fix 7000 lat=52.104311 lon=5.099963 ")
     expect lines_in(reply)
@@ -1237,10 +1245,11 @@ test "the ellipse holds the transmitter that a car drives toward" {
 }
 
 test "the ellipse holds a transmitter that's 500 m from a car's only stop" {
-  with_example_hunt(now => {
-    report_at("hill", now - 5000, 882)
-    report_at("pier", now, 0)
-    report_at("car", now, 1820, "52.1045 5.1")
+  with_server(example_hunt, () => {
+    now = now_ms()
+    report("hill", 7000, 882, time: now - 5000)
+    report("pier", 7000, 0, time: now)
+    report("car", 7000, 1820, time: now, position: "52.1045 5.1")
     reply = query(7000)
     expect reply.starts_with("fix 7000 lat=52.103701 lon=5.099955 ")
     expect lines_in(reply) == "car:1820@52.104500/5.100000,hill:882,pier:0"
@@ -1250,8 +1259,7 @@ test "the ellipse holds a transmitter that's 500 m from a car's only stop" {
 
 test "the ellipse holds a transmitter that's 500 m from a fixed station" {
   farm = `{"name": "farm", "latitude": 52.1, "longitude": 5.1}`
-  file = example_hunt_file.utf8_lossy().replace("[", "[{farm},")
-  with_stations(file, ["hill", "pier", "farm"], [], () => {
+  with_server(example_hunt.replace("[", "[{farm},"), () => {
     for (station, angle) in [("hill", 899), ("pier", 3595), ("farm", 2720)] {
       report(station, 7000, angle)
     }
@@ -1296,14 +1304,13 @@ const model_window_ms = 4900
 fn Model.hear(edit self, heard: Heard, calibration: Int) {
   Heard { reporter, frequency, time, offset } = heard
   angle = (reporter.toward_origin + offset).floor_mod(3600)
-  expect send(reporter.name, "bearing", "{frequency} {time} {angle} {calibration}")
-    == "ok bearing {frequency} {time}\n"
+  report(reporter.name, frequency, angle, time, calibration)
 
   @heard.push(heard)
 }
 
 fn Model.hear_now(edit self, reporter: Reporter, frequency: Int, offset: Int) {
-  @hear(Heard { reporter, frequency, time: Clock.now().ms(), offset }, @calibrations[Int(reporter)])
+  @hear(Heard { reporter, frequency, time: now_ms(), offset }, @calibrations[Int(reporter)])
 }
 
 fn correction_numbered(number: Int) -> Int {
@@ -1313,9 +1320,9 @@ fn correction_numbered(number: Int) -> Int {
 fn Model.turn(edit self, reporter: Reporter, says_next: Bool = false) {
   @calibrations[Int(reporter)] += 1
   number = @calibrations[Int(reporter)]
-  time = Clock.now().ms()
+  time = now_ms()
   if says_next {
-    recalibrate_next(reporter.name, time, correction_numbered(number), gets: number)
+    recalibrate_next(reporter.name, correction_numbered(number), time, gets: number)
   } else {
     recalibrate(reporter.name, number, correction_numbered(number))
   }
@@ -1331,12 +1338,11 @@ fn Model.repeat_by_next(self, reporter: Reporter, choice: Int) {
   turns = @turns.filter(turn => turn.reporter == reporter)
   if turns.is_empty() { return }
   Turn { number, time, reporter: _ } = turns[choice % turns.size]
-  expect send(reporter.name, "recalibrate", "next {time} {correction_numbered(number)}")
-    == if number == turns.size {
-      "ok recalibrate next {time} {number}\n"
-    } else {
-      "refused recalibrate next {time} too-old\n"
-    }
+  if number == turns.size {
+    recalibrate_next(reporter.name, correction_numbered(number), time, gets: number)
+  } else {
+    recalibrate_next(reporter.name, correction_numbered(number), time, refused: "too-old")
+  }
 }
 
 fn Model.repeat_in_turn(self, reporter: Reporter, choice: Int) {
@@ -1344,8 +1350,7 @@ fn Model.repeat_in_turn(self, reporter: Reporter, choice: Int) {
   if turns.is_empty() { return }
   Turn { number, time, reporter: _ } = turns[choice % turns.size]
   reason = if number == turns.size { "already-applied" } else { "too-old" }
-  expect send(reporter.name, "recalibrate", "{turns.size + 1} {time} {correction_numbered(number)}")
-    == "refused recalibrate {turns.size + 1} {reason}\n"
+  recalibrate(reporter.name, turns.size + 1, correction_numbered(number), time, refused: reason)
 }
 
 fn Model.take(edit self, action: Action) {
@@ -1357,7 +1362,7 @@ fn Model.take(edit self, action: Action) {
     }
     :turn(reporter) => @turn(reporter)
     :turn_before_hearing(reporter, frequency, offset) => {
-      (time, before) = (Clock.now().ms(), @calibrations[Int(reporter)])
+      (time, before) = (now_ms(), @calibrations[Int(reporter)])
       @turn(reporter)
       @hear(Heard { reporter, frequency, time, offset }, before)
       @heard[@heard.size - 1].offset += correction_numbered(before + 1)
@@ -1371,7 +1376,7 @@ fn Model.take(edit self, action: Action) {
 
 // In degrees from true north.
 fn Model.mean(self, reporter: Reporter, frequency: Int) -> F64? {
-  now = Clock.now().ms()
+  now = now_ms()
   angles = @heard
     .filter(heard => heard.reporter == reporter and heard.frequency == frequency)
     .filter(heard => now - heard.time <= model_window_ms)
@@ -1379,11 +1384,6 @@ fn Model.mean(self, reporter: Reporter, frequency: Int) -> F64? {
 
   if angles.is_empty() { return none }
   angles.sum(angle => angle.sin()).atan2(angles.sum(angle => angle.cos())).to_degrees()
-}
-
-fn number_after(prefix: Str, reply: Str) -> F64 {
-  (_, rest) = reply.replace(",", " ").cut_text(prefix)
-  rest?.words().first()?.to_float() else panic("there's no {prefix} in {reply}")
 }
 
 fn degrees_between(a: F64, b: F64) -> F64 { ((a - b + 180.0).floor_mod(360.0) - 180.0).abs() }
@@ -1407,7 +1407,7 @@ fn Model.expect_fix(self, frequency: Int, reply: Str) {
 }
 
 test "queries and pushes agree with a plain list of bearings" (actions: Actions) {
-  with_server(["--window", "{model_window_ms}ms"], () => {
+  with_server(compass, ["--window", "{model_window_ms}ms"], () => {
     var model = Model {}, shown = Map<Text, Text>(), sequence = 0
     for frequency in ["7000", "7001"] { shown[frequency] = send("other-map", "watch", frequency) }
 
