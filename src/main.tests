@@ -1,11 +1,17 @@
 // These tests run the real main on a simulated network and clock.
 import random
 import server/scenarios {
-  checkpoint, send_sigterm, start, move_clock, udp_connect_to, wait, write_bytes,
+  checkpoint, move_clock, send_sigterm, start, udp_connect_to, wait, write_bytes,
 }
-import ./fit { Ellipse }
 import ./geodesy
 import ./sphere { Position }
+import ./scenes/client {
+  exchange, next_push, now_ms, plain_fix, query, recalibrate, recalibrate_next, report,
+  report_hill_and_pier, send, token_of,
+}
+import ./scenes/replies {
+  ellipse_holds, lines_in, number_after, sequence_in, summary, without_sequence,
+}
 
 with scenarios
 
@@ -48,119 +54,6 @@ fn with_server(stations_file: Str, options: [Str] = [], scenario: fn()) {
     for sender in senders { udp_connect_to(sender, 8090) }
     scenario()
   })
-}
-
-fn token_of(sender: Str) -> Text { "{sender}-0123456789abcdef" }
-
-fn now_ms() -> Int { Clock.now().ms() }
-
-// Sends a datagram, unless it's empty, and returns the next one that arrives.
-fn exchange(socket: Str, datagram: Str) -> Text {
-  write_bytes(socket, datagram, 200ms).bytes().utf8_lossy()
-}
-
-fn send(sender: Str, verb: Str, arguments: Str) -> Text {
-  exchange(sender, "{verb} {sender} {token_of(sender)} {arguments}\n")
-}
-
-fn query(frequency: Int) -> Text { without_sequence(send("map", "query", "{frequency}")) }
-
-fn next_push(client: Str = "map") -> Text { exchange(client, "") }
-
-// The next three check the whole reply, which has to be `ok` unless `refused` gives a reason. A
-// time is in milliseconds, and is the present if it's left out.
-fn report(
-  station: Str,
-  frequency: Int,
-  angle: Int,
-  time: Int? = none,
-  calibration: Int = 0,
-  position: Str = "",
-  refused: Str? = none,
-) {
-  subject = "{frequency} {time else now_ms()}"
-  expect send(station, "bearing", "{subject} {angle} {calibration} {position}".trim())
-    == reply_to("bearing {subject}", refused)
-}
-
-fn recalibrate(
-  station: Str,
-  number: Int,
-  correction: Int,
-  time: Int? = none,
-  refused: Str? = none,
-) {
-  expect send(station, "recalibrate", "{number} {time else now_ms()} {correction}")
-    == reply_to("recalibrate {number}", refused)
-}
-
-// `gets` is the number that the `ok` has to end with.
-fn recalibrate_next(
-  station: Str,
-  correction: Int,
-  time: Int? = none,
-  gets: Int? = none,
-  refused: Str? = none,
-) {
-  subject = "next {time else now_ms()}"
-  ending = gets.map(number => " {number}") else ""
-  expect send(station, "recalibrate", "{subject} {correction}")
-    == reply_to("recalibrate {subject}{ending}", refused)
-}
-
-fn reply_to(request: Str, refused: Str?) -> Text {
-  if refused is some(reason) { "refused {request} {reason}\n" } else { "ok {request}\n" }
-}
-
-fn report_hill_and_pier(time: Int? = none) {
-  report("hill", 7000, 900, time)
-  report("pier", 7000, 0, time)
-}
-
-// What those two bearings give by themselves.
-const plain_fix =
-  "fix 7000 lat=52.099831 lon=5.100000 major=951 minor=880 axis=911 lines=hill:900,pier:0\n"
-
-fn without_sequence(reply: Str) -> Text {
-  "{reply.words().filter(word => not word.starts_with("seq=")).join(" ")}\n"
-}
-
-// A fix's position, the size of its ellipse, and its lines.
-fn summary(reply: Str) -> Text {
-  reply.words()
-    .filter(word => word.cut('=').0 is "lat" | "lon" | "major" | "minor" | "lines")
-    .join(" ")
-}
-
-// The stations and bearings that a reply's fix comes from.
-fn lines_in(reply: Str) -> Text {
-  if reply.starts_with("nofix ") { return "none" }
-  (_, lines) = reply.trim().cut_text(" lines=")
-  lines else panic("that isn't a fix: {reply}")
-}
-
-fn sequence_in(reply: Str) -> Int {
-  reply.words().get(2)?.strip_prefix("seq=")?.to_int() else panic("there's no sequence: {reply}")
-}
-
-fn number_after(prefix: Str, reply: Str) -> F64 {
-  (_, rest) = reply.replace(",", " ").cut_text(prefix)
-  rest?.words().first()?.to_float() else panic("there's no {prefix} in {reply}")
-}
-
-fn whole_number_after(prefix: Str, reply: Str) -> Int {
-  number_after(prefix, reply).to_int() else panic("it's a finite number")
-}
-
-fn ellipse_holds(latitude: F64, longitude: F64, reply: Str) -> Bool {
-  center = Position.from_degrees(number_after("lat=", reply), number_after("lon=", reply))
-  ellipse = Ellipse {
-    major: whole_number_after("major=", reply),
-    minor: whole_number_after("minor=", reply),
-    direction: whole_number_after("axis=", reply),
-  }
-
-  geodesy.size_to_hold(Position.from_degrees(latitude, longitude), center, ellipse) <= 1.0
 }
 
 test "two stations' bearings give a fix on their frequency" {
