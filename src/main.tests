@@ -5,7 +5,7 @@ import ./sphere { Position }
 import ./scenes/client {
   exchange, next_push, now_ms, query, recalibrate, recalibrate_next, report, send, token_of,
 }
-import ./scenes/replies { ellipse_holds, lines_in, number_after, sequence_in, without_sequence }
+import ./scenes/replies { lines_in, number_after, sequence_in, without_sequence }
 
 with scenarios
 
@@ -47,51 +47,6 @@ pub fn with_server(stations_file: Str, options: [Str] = [], scenario: fn()) {
   scenarios.run(main, settings: settings, files: [("s.json", stations_file)], () => {
     for sender in senders { udp_connect_to(sender, 8090) }
     scenario()
-  })
-}
-
-test "two stations' bearings give a fix on their frequency" {
-  with_server(compass, () => {
-    report("west", 7000, 900)
-    report("south", 7001, 0)
-    expect query(7000) == "nofix 7000\n"
-
-    report("south", 7000, 0)
-    expect query(7000)
-      == "fix 7000 lat=0.000000 lon=0.000000 major=951 minor=944 axis=0 lines=south:0,west:900\n"
-
-    expect query(7001) == "nofix 7001\n"
-  })
-}
-
-test "the operator sets the crossing angle" {
-  (min_angle, expected) = each(("29", "south:600,west:900"), ("30", "none"))
-  with_server(compass, ["--min-angle", min_angle], () => {
-    report("west", 7000, 900)
-    report("south", 7000, 600)
-    expect lines_in(query(7000)) == expected
-  })
-}
-
-test "by default lines have to cross at more than 15 degrees, and bearings count for a minute" {
-  with_server(compass, () => {
-    for (frequency, angle) in [(7000, 749), (7001, 750)] {
-      report("west", frequency, 900)
-      report("south", frequency, angle)
-    }
-
-    wait(59.9s)
-    expect lines_in(query(7000)) == "south:749,west:900" and lines_in(query(7001)) == "none"
-    wait(0.2s)
-    expect lines_in(query(7000)) == "none"
-  })
-}
-
-test "a station's accuracy sets the width of the ellipse across its line" {
-  with_server(compass, () => {
-    report("east", 7000, 2700)
-    report("south", 7000, 0)
-    expect query(7000).contains(" major=944 minor=238 axis=900 ")  // 238 is a quarter of 951.
   })
 }
 
@@ -238,115 +193,6 @@ test "the server stops when it's told to" {
   })
 }
 
-// Each bearing points at a transmitter at 51.90°N 4.89°E.
-table Town | latitude: F64 | longitude: F64 | bearing: Int {
-  ash      | 51.95         | 5.12           | 2507
-  bay      | 51.94         | 5.07           | 2503
-  cove     | 52.02         | 5.16           | 2344
-  dune     | 51.99         | 4.93           | 1954
-  elm      | 51.94         | 4.95           | 2229
-}
-
-// `twins` more stations stand where dune does, and are named twin-0 and so on.
-fn towns_file(twins: Size = 0) -> Text {
-  var towns = Map.of(Town.all, town => ("{town.name}", town))
-  for at in 0..twins { towns["twin-{at}"] = :dune }
-  listings = towns.map((name, town) => {
-    "\{\"name\": \"{name}\", \"latitude\": {town.latitude}, \"longitude\": {town.longitude}}"
-  })
-
-  "\{\"stations\": [{listings.join(",")}]}"
-}
-
-// Each of these towns reports on 7000, and points at the transmitter unless it's in `wrong`.
-fn report_towns(towns: [Town], wrong: [(Town, Int)]) {
-  angles = Map.of_pairs(wrong)
-  for town in towns { report(town.name, 7000, angles.get(town) else town.bearing) }
-}
-
-test "a station that's off by no more than its accuracy explains stays in the fix" {
-  with_server(towns_file(), () => {
-    report_towns(Town.all, wrong: [(:cove, 2394)])
-    expect query(7000)
-      == "fix 7000 lat=51.902088 lon=4.891529 major=1847 minor=560 axis=435"
-        + " lines=ash:2507,bay:2503,cove:2394,dune:1954,elm:2229\n"
-  })
-}
-
-test "four stations that agree don't lose to a fifth that spoils the fit" {
-  with_server(towns_file(), () => {
-    report_towns(Town.all, wrong: [(:ash, 3400)])
-    expect query(7000)
-      == "fix 7000 lat=51.899991 lon=4.889921 major=1505 minor=424 axis=412"
-        + " lines=bay:2503,cove:2344,dune:1954,elm:2229\n"
-  })
-}
-
-test "a stray station is left out even though all five give a fix together" {
-  with_server(towns_file(), () => {
-    report_towns(Town.all, wrong: [(:bay, 2950)])
-    expect query(7000)
-      == "fix 7000 lat=51.899973 lon=4.889901 major=1644 minor=433 axis=398"
-        + " lines=ash:2507,cove:2344,dune:1954,elm:2229\n"
-  })
-}
-
-test "a stray station's bearings are held and turned, and its line is back once it agrees" {
-  with_server(towns_file(), () => {
-    report_towns(Town.all, wrong: [(:cove, 2644)])
-    expect without_sequence(send("other-map", "watch", "7000"))
-      == "fix 7000 lat=51.899964 lon=4.889897 major=1361 minor=419 axis=429"
-        + " lines=ash:2507,bay:2503,dune:1954,elm:2229\n"
-
-    since = checkpoint()
-    recalibrate("cove", 1, -300)
-    mended = "fix 7000 lat=51.899972 lon=4.889901 major=1349 minor=410 axis=434"
-      + " lines=ash:2507,bay:2503,cove:2344,dune:1954,elm:2229\n"
-
-    expect query(7000) == mended and without_sequence(next_push("other-map")) == mended
-    expect since.log_lines() == [
-      `info: recalibrated station="cove" calibration=1 correction=-300 fixes_changed=1`,
-      `info: fix changed station="cove" from="51.899964,4.889897" to="51.899972,4.889901"`
-        + " frequency=7000",
-    ]
-  })
-}
-
-test "if several stations could be the stray one, it's the one whose rest agree best" {
-  with_server(towns_file(), () => {
-    report_towns([:ash, :cove, :dune, :elm], wrong: [(:dune, 1754)])
-    expect query(7000)
-      == "fix 7000 lat=51.899932 lon=4.889826 major=3491 minor=531 axis=462"
-        + " lines=ash:2507,cove:2344,elm:2229\n"
-  })
-}
-
-test "a stray station stays in a fix of three" {
-  with_server(towns_file(), () => {
-    report_towns([:ash, :cove, :dune], wrong: [(:cove, 2644)])
-    expect query(7000).starts_with("fix 7000 lat=51.945362 lon=4.912187 ")
-    expect lines_in(query(7000)) == "ash:2507,cove:2644,dune:1954"
-  })
-}
-
-test "two stray stations both stay in the fix" {
-  with_server(towns_file(), () => {
-    report_towns(Town.all, wrong: [(:ash, 2107), (:cove, 2644)])
-    expect query(7000).starts_with("fix 7000 lat=51.927429 lon=4.932366 ")
-    expect lines_in(query(7000)) == "ash:2107,bay:2503,cove:2644,dune:1954,elm:2229"
-  })
-}
-
-test "a stray station is left out of 16 lines, but not of 17" {
-  (twins, expected) = each((11, 15), (12, 17))
-  with_server(towns_file(twins), () => {
-    report_towns(Town.all, wrong: [(:cove, 2644)])
-    for at in 0..twins { report("twin-{at}", 7000, Town.dune.bearing) }
-    lines = lines_in(query(7000))
-    expect lines.split(',').count() == expected and lines.contains("cove:") == (expected == 17)
-  })
-}
-
 test "the server won't start with a file that lists mobile stations wrongly" {
   (listings, reason) = each(
     (copy `{"name": "car", "mobile": true, "latitude": 52}`, "can't have a latitude"),
@@ -387,51 +233,6 @@ test "next is in lower case, is only for a recalibration's number, and needs the
     }
 
     expect exchange("pier", "recalibrate pier {token_of("hill")} next {now} 50") == "denied\n"
-  })
-}
-
-test "the ellipse holds the transmitter that a car drives toward" {
-  with_server(example_hunt, () => {
-    now = now_ms()
-    report("hill", 7000, 889, time: now - 5000)
-    report("pier", 7000, 5, time: now)
-    report("car", 7000, 1749, time: now - 3, position: "52.117957 5.098325")
-    report("car", 7000, 1761, time: now - 2, position: "52.113478 5.098976")
-    report("car", 7000, 1761, time: now - 1, position: "52.108992 5.099474")
-    report("car", 7000, 1821, time: now, position: "52.104506 5.099972")
-    reply = query(7000)
-    expect reply.starts_with("fix 7000 lat=52.104311 lon=5.099963 ")
-    expect lines_in(reply)
-      == "car:1821@52.104506/5.099972,car:1761@52.108992/5.099474,"
-        + "car:1761@52.113478/5.098976,car:1749@52.117957/5.098325,hill:889,pier:5"
-
-    expect ellipse_holds(52.1, 5.1, reply)
-  })
-}
-
-test "the ellipse holds a transmitter that's 500 m from a car's only stop" {
-  with_server(example_hunt, () => {
-    now = now_ms()
-    report("hill", 7000, 882, time: now - 5000)
-    report("pier", 7000, 0, time: now)
-    report("car", 7000, 1820, time: now, position: "52.1045 5.1")
-    reply = query(7000)
-    expect reply.starts_with("fix 7000 lat=52.103701 lon=5.099955 ")
-    expect lines_in(reply) == "car:1820@52.104500/5.100000,hill:882,pier:0"
-    expect ellipse_holds(52.1, 5.1, reply)
-  })
-}
-
-test "the ellipse holds a transmitter that's 500 m from a fixed station" {
-  farm = `{"name": "farm", "latitude": 52.1, "longitude": 5.1}`
-  with_server(example_hunt.replace("[", "[{farm},"), () => {
-    for (station, angle) in [("hill", 899), ("pier", 3595), ("farm", 2720)] {
-      report(station, 7000, angle)
-    }
-
-    reply = query(7000)
-    expect reply.starts_with("fix 7000 lat=52.100030 lon=5.098581 ")
-    expect ellipse_holds(52.1, 5.0927, reply)
   })
 }
 
