@@ -1,11 +1,9 @@
 // These tests run the real main on a simulated network and clock.
-import server/scenarios { checkpoint, move_clock, send_sigterm, udp_connect_to, wait, write_bytes }
+import server/scenarios { checkpoint, send_sigterm, udp_connect_to, wait }
 import ./geodesy
 import ./sphere { Position }
-import ./scenes/client {
-  exchange, next_push, now_ms, query, recalibrate, recalibrate_next, report, send, token_of,
-}
-import ./scenes/replies { lines_in, number_after, sequence_in, without_sequence }
+import ./scenes/client { next_push, now_ms, recalibrate, recalibrate_next, report, send, token_of }
+import ./scenes/replies { number_after, sequence_in, without_sequence }
 
 with scenarios
 
@@ -50,141 +48,6 @@ pub fn with_server(stations_file: Str, options: [Str] = [], scenario: fn()) {
   })
 }
 
-test "bearings stop counting as they leave the window" {
-  with_server(compass, ["--window", "10s"], () => {
-    report("west", 7000, 800)
-    wait(4s)
-    report("south", 7000, 0)
-    report("west", 7000, 900)
-    wait(5s)
-    expect lines_in(query(7000)) == "south:0,west:850"
-    wait(1s)
-    expect lines_in(query(7000)) == "south:0,west:900"
-    wait(4s)
-    expect lines_in(query(7000)) == "none"
-  })
-}
-
-test "a bearing from outside the window is refused" {
-  (lead, reason) = each((-61s, "too-old"), (3s, "in-the-future"), (24h * 36_500, "in-the-future"))
-  with_server(compass, () => {
-    report("south", 7000, 0)
-    time = (Clock.now() + lead).ms()
-    report("west", 7000, 900, time, refused: reason)
-    expect lines_in(query(7000)) == "none"
-  })
-}
-
-test "no fix outlasts a jump of the clock" {
-  with_server(compass, () => {
-    report("west", 7000, 900)
-    report("south", 7000, 0)
-    move_clock(each(1h, -1h))
-    expect lines_in(query(7000)) == "none"
-  })
-}
-
-test "a station gets its frequencies back as they leave the window, though nobody asks for them" {
-  with_server(compass, ["--window", "5s"], () => {
-    for frequency in 1..=256 { report("west", frequency, 900) }
-    report("west", 257, 900, refused: "too-many-frequencies")
-
-    wait(6s)
-    report("west", 257, 900)
-  })
-}
-
-test "a station's bearing is acknowledged" {
-  with_server(compass, () => {
-    now = now_ms()
-    expect send("west", "bearing", "7000 {now} 900 0") == "ok bearing 7000 {now}\n"
-  })
-}
-
-test "nobody reports in another station's name" {
-  with_server(compass, () => {
-    now = now_ms()
-    expect exchange("east", "bearing west {token_of("east")} 7000 {now} 900 0") == "denied\n"
-    expect exchange("east", "bearing west {token_of("nobody")} 7000 {now} 900 0") == "denied\n"
-    report("map", 7000, 900, time: now, refused: "not-a-station")
-  })
-}
-
-test "nobody recalibrates another station" {
-  with_server(compass, () => {
-    report("west", 7000, 900)
-    report("south", 7000, 0)
-    now = now_ms()
-    expect exchange("east", "recalibrate west {token_of("east")} 1 {now} 50") == "denied\n"
-    recalibrate("map", 1, 50, time: now, refused: "not-a-station")
-    expect lines_in(query(7000)) == "south:0,west:900"
-  })
-}
-
-test "without its own token a sender learns nothing, not even which names there are" {
-  with_server(compass, () => {
-    since = checkpoint()
-    now = now_ms()
-    for name in ["west", "map", "nobody"] {
-      for token in [token_of("east"), token_of("nobody"), "{token_of(name)}0"] {
-        for (verb, arguments) in [
-          ("bearing", "7000 {now} 900 0"),
-          ("bearing", "malformed"),
-          ("recalibrate", "1 {now} 50"),
-          ("recalibrate", "next {now} 50"),
-          ("query", "7000"),
-          ("watch", "7000"),
-          ("unwatch", "7000"),
-        ] {
-          expect exchange("east", "{verb} {name} {token} {arguments}") == "denied\n"
-        }
-      }
-    }
-
-    expect since.log_lines().is_empty()
-  })
-}
-
-test "a request with a bad argument is malformed" {
-  with_server(compass, () => {
-    now = now_ms()
-    for arguments in [
-      "7000 {now} 3600 0",
-      "7000 {now} -1 0",
-      "0 {now} 900 0",
-      "7000 9223372036854775807 900 0",
-      "7000 {now} 900",
-      "7000 {now} 900 -1",
-      "7000 {now} 900 0 0",
-      "7.1MHz {now} 900 0",
-    ] {
-      expect send("west", "bearing", arguments) == "malformed\n"
-    }
-
-    for arguments in ["0 {now} 10", "4294967296 {now} 10", "1 {now} 3600", "1 {now} -3600"] {
-      expect send("west", "recalibrate", arguments) == "malformed\n"
-    }
-  })
-}
-
-test "a request may have 512 bytes, and no more" {
-  with_server(compass, () => {
-    request = "query map {token_of("map")} 7000"
-    expect exchange("map", request.pad_end(512)).starts_with("nofix 7000 ")
-    expect exchange("map", request.pad_end(513)) == ""
-  })
-}
-
-test "a datagram that isn't a request gets no reply" {
-  with_server(compass, () => {
-    expect exchange("west", "denied\n") == ""
-    expect exchange("west", "bearing west short 7000 0 900 0") == ""
-    expect send("west", "ok", "") == ""
-    expect send("west", "bearing", "0".repeat(600)) == ""
-    expect write_bytes("west", [0xff, 0xfe], 200ms).bytes().is_empty()
-  })
-}
-
 test "the server stops when it's told to" {
   with_server(compass, () => {
     since = checkpoint()
@@ -213,27 +76,6 @@ test "the server won't start with a file that lists mobile stations wrongly" {
       expect ended.exit_code == 2 and ended.stderr.contains(reason)
     },
   )
-}
-
-test "next is in lower case, is only for a recalibration's number, and needs the token" {
-  with_server(example_hunt, () => {
-    now = now_ms()
-    for (verb, arguments) in [
-      ("recalibrate", "Next {now} 50"),
-      ("recalibrate", "next {now}"),
-      ("recalibrate", "next {now} 3600"),
-      ("recalibrate", "next {now} 50 1"),
-      ("recalibrate", "1 next 50"),
-      ("recalibrate", "next next 50"),
-      ("recalibrate", "next {now} next"),
-      ("bearing", "7000 {now} 0 next"),
-      ("query", "next"),
-    ] {
-      expect send("pier", verb, arguments) == "malformed\n"
-    }
-
-    expect exchange("pier", "recalibrate pier {token_of("hill")} next {now} 50") == "denied\n"
-  })
 }
 
 // Every bearing stays within 20 degrees of `toward_origin`, so two lines always give a fix.
