@@ -1,7 +1,7 @@
 // A scene runs the real main on a simulated network and clock. Those here are about starting and
 // stopping it, and scenes/ has the rest, by subject.
 import server/scenarios { checkpoint, send_sigterm, udp_connect_to }
-import ./scenes/client { token_of }
+import ./scenes/client { query, token_of }
 
 with scenarios
 
@@ -54,6 +54,44 @@ test "the server stops when it's told to" {
   })
 }
 
+// Expects the server to exit with 2 before it listens, and returns what it says is wrong.
+fn refusal_to_start(stations_file: Str, options: Str = "") -> Text {
+  var complaint = ""
+  settings: List<Str> = ["TOKENS=map:map-0123456789abcdef"]
+  scenarios.run(
+    main,
+    autostart: false,
+    settings: settings,
+    files: [("s.json", stations_file)],
+    () => {
+      ended = scenarios.run_command("--listen 127.0.0.1:8090 --stations s.json {options}")
+      expect ended.exit_code == 2 and not ended.stdout.contains("listening")
+      complaint = ended.stderr
+    },
+  )
+
+  complaint
+}
+
+fn hunt_with_accuracy(hill_accuracy: Str) -> Text {
+  example_hunt.replace(`"accuracy": 1.5`, "\"accuracy\": {hill_accuracy}")
+}
+
+test "the server won't start with a setting that's just out of range" {
+  expect refusal_to_start(example_hunt, "--window 0s").contains("--window")
+  expect refusal_to_start(example_hunt, "--min-angle 90").contains("--min-angle")
+  for accuracy in ["0.09", "90.1"] {
+    expect refusal_to_start(hunt_with_accuracy(accuracy)).contains("accuracy")
+  }
+}
+
+test "the server listens with a setting that's just in range" {
+  (min_angle, accuracy) = each(("0", "1.5"), ("89", "1.5"), ("15", "90"))
+  with_server(hunt_with_accuracy(accuracy), ["--min-angle", min_angle], () => {
+    expect query(7000) == "nofix 7000\n"
+  })
+}
+
 test "the server won't start with a file that lists mobile stations wrongly" {
   (listings, reason) = each(
     (copy `{"name": "car", "mobile": true, "latitude": 52}`, "can't have a latitude"),
@@ -64,14 +102,5 @@ test "the server won't start with a file that lists mobile stations wrongly" {
     ),
   )
 
-  scenarios.run(
-    main,
-    autostart: false,
-    settings: ["TOKENS=car:{token_of("car")}"],
-    files: [("s.json", "\{\"stations\": [{listings}]}")],
-    () => {
-      ended = scenarios.run_command("--listen 127.0.0.1:8090 --stations s.json")
-      expect ended.exit_code == 2 and ended.stderr.contains(reason)
-    },
-  )
+  expect refusal_to_start("\{\"stations\": [{listings}]}").contains(reason)
 }

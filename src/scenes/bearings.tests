@@ -1,6 +1,6 @@
 // Which bearings are accepted, and how long they count.
 import server/scenarios { move_clock, wait }
-import ../main { compass, with_server }
+import ../main { compass, example_hunt, with_server }
 import ./client { now_ms, query, report, send }
 import ./replies { lines_in }
 
@@ -54,5 +54,20 @@ test "a station gets its frequencies back as they leave the window, though nobod
 
     wait(6s)
     report("west", 257, 900)
+  })
+}
+
+test "a bearing is refused for its time first, then for its frequency, then for its calibration" {
+  with_server(example_hunt, () => {
+    for frequency in 1..=256 { report("hill", frequency, 900) }
+    now = now_ms()
+    for (frequency, time, reason) in [
+      (257, now - 61_000, "too-old"),
+      (257, now + 9000, "in-the-future"),
+      (257, now, "too-many-frequencies"),
+      (256, now, "wrong-calibration 0"),
+    ] {
+      report("hill", frequency, 900, time, calibration: 3, refused: reason)
+    }
   })
 }

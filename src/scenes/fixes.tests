@@ -51,6 +51,28 @@ test "a station's accuracy sets the width of the ellipse across its line" {
   })
 }
 
+test "a station's accuracy is rounded to a tenth, and names with capitals are listed first" {
+  (accuracy, size) = each(
+    ("0.1", "major=59 minor=48 axis=1797"),
+    ("0.14", "major=59 minor=48 axis=1797"),
+    ("0.16", "major=118 minor=95"),
+  )
+
+  file = """
+    \{"stations": [
+      \{"name": "hill", "latitude": 52.1, "longitude": 4.9, "accuracy": {accuracy}},
+      \{"name": "Pier", "latitude": 52.0, "longitude": 5.1, "accuracy": {accuracy}}
+    ]}
+    """
+
+  with_server(file, () => {
+    report("hill", 7000, 900)
+    report("Pier", 7000, 0)
+    expect query(7000).starts_with("fix 7000 lat=52.099831 lon=5.100000 {size} ")
+    expect lines_in(query(7000)) == "Pier:0,hill:900"
+  })
+}
+
 test "the ellipse holds the transmitter that a car drives toward" {
   with_server(example_hunt, () => {
     now = now_ms()
@@ -77,7 +99,7 @@ test "the ellipse holds a transmitter that's 500 m from a car's only stop" {
     report("pier", 7000, 0, time: now)
     report("car", 7000, 1820, time: now, position: "52.1045 5.1")
     reply = query(7000)
-    expect reply.starts_with("fix 7000 lat=52.103701 lon=5.099955 ")
+    expect reply.starts_with("fix 7000 lat=52.103701 lon=5.099955 major=1011 minor=35 axis=20 ")
     expect lines_in(reply) == "car:1820@52.104500/5.100000,hill:882,pier:0"
     expect ellipse_holds(52.1, 5.1, reply)
   })
@@ -93,5 +115,15 @@ test "the ellipse holds a transmitter that's 500 m from a fixed station" {
     reply = query(7000)
     expect reply.starts_with("fix 7000 lat=52.100030 lon=5.098581 ")
     expect ellipse_holds(52.1, 5.0927, reply)
+  })
+}
+
+test "the ellipse is enlarged far outside the network" {
+  with_server(example_hunt, () => {
+    report("hill", 7000, 693)
+    report("pier", 7000, 516)
+    expect query(7000)
+      == "fix 7000 lat=52.276166 lon=5.670844 major=20341 minor=2966 axis=625"
+        + " lines=hill:693,pier:516\n"
   })
 }

@@ -1,4 +1,5 @@
-// Recalibrations with a number come first, then those that say `next`, and then late copies.
+// Recalibrations with a number come first, then those that say `next`, then late copies, and last
+// those that come out of turn.
 import server/scenarios { checkpoint, wait }
 import ../main { compass, example_hunt, example_stations, with_server }
 import ./client {
@@ -127,6 +128,21 @@ test "a recalibration that says next is given its number, and is pushed and logg
   })
 }
 
+test "a recalibration that ends a fix is pushed and logged" {
+  with_server(example_hunt, () => {
+    report_hill_and_pier()
+    expect without_sequence(send("map", "watch", "7000")) == plain_fix
+
+    since = checkpoint()
+    recalibrate_next("pier", 1800, gets: 1)
+    expect without_sequence(next_push()) == "nofix 7000\n"
+    expect since.log_lines() == [
+      `info: recalibrated station="pier" calibration=1 correction=1800 fixes_changed=1`,
+      `info: fix changed station="pier" from="52.099831,5.100000" to="nofix" frequency=7000`,
+    ]
+  })
+}
+
 test "a station may mix next with numbers" {
   with_server(example_hunt, () => {
     now = now_ms()
@@ -238,5 +254,47 @@ test "a late copy of a wrong guess at the number doesn't apply its correction ag
       expect send("pier", "recalibrate", arguments) == "{reply}\n"
       expect lines_in(query(7000)) == "hill:900,pier:{angle}"
     }
+  })
+}
+
+test "a recalibration whose number came from a bearing turns only the bearings that come late" {
+  with_server(example_hunt, () => {
+    now = now_ms()
+    since = checkpoint()
+    report("hill", 7000, 900, time: now)
+    recalibrate("pier", 1, 50, time: now - 3000)
+    report("pier", 7000, 0, time: now - 1000, calibration: 5)
+    for _ in 0..2 {
+      recalibrate("pier", 5, 50, time: now - 3000)
+      expect query(7000) == plain_fix
+    }
+
+    recalibrate_next("pier", 50, time: now - 3000, refused: "too-old")
+    recalibrate("pier", 6, 50, time: now - 3000, refused: "too-old")
+    report("pier", 7000, 3550, time: now - 4000, calibration: 4)
+    expect query(7000) == plain_fix
+
+    recalibrate_next("pier", 0, time: now - 1000, gets: 6)
+    expect since.log_lines() == [
+      `info: recalibrated station="pier" calibration=1 correction=50 fixes_changed=0`,
+      `info: recalibrated station="pier" calibration=5 correction=50 fixes_changed=0`,
+      `info: recalibrated station="pier" calibration=6 correction=0 fixes_changed=0`,
+    ]
+  })
+}
+
+test "a silent station may skip to a number at a later time, and that correction is remembered" {
+  with_server(example_hunt, () => {
+    now = now_ms()
+    recalibrate("pier", 1, 50, time: now - 1000)
+    recalibrate("pier", 5, 20, time: now - 1000, refused: "wrong-calibration 1")
+    recalibrate("pier", 5, 20, time: now)
+    recalibrate_next("pier", 20, time: now, gets: 5)
+    recalibrate("pier", 6, 20, time: now, refused: "already-applied")
+    recalibrate("pier", 6, 20, time: now + 9000, refused: "in-the-future")
+
+    report("hill", 7000, 900, time: now)
+    report("pier", 7000, 3580, time: now - 500, calibration: 4)
+    expect query(7000) == plain_fix
   })
 }

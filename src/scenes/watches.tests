@@ -1,7 +1,9 @@
 // What a watcher is pushed, and how long a watch lasts.
-import server/scenarios { wait }
-import ../main { compass, with_server }
-import ./client { exchange, next_push, query, recalibrate, report, send, token_of }
+import server/scenarios { udp_connect_to, wait }
+import ../main { compass, example_hunt, with_server }
+import ./client {
+  exchange, next_push, plain_fix, query, recalibrate, report, report_hill_and_pier, send, token_of,
+}
 import ./replies { lines_in, without_sequence }
 
 with scenarios
@@ -125,5 +127,22 @@ test "a client that uses up its watches can renew them, and doesn't hold up anot
     expect send("other-map", "watch", "257").starts_with("nofix ")
     _ = send("map", "unwatch", "1")
     expect send("map", "watch", "257").starts_with("nofix ")
+  })
+}
+
+test "a watch belongs to its port, but counts toward its client's 256 on every port" {
+  with_server(example_hunt, () => {
+    udp_connect_to("second-port", 8090)
+    map = "map {token_of("map")}"
+    _ = send("map", "watch", "7000")
+    expect exchange("second-port", "unwatch {map} 7000") == "ok unwatch 7000\n"
+    report_hill_and_pier()
+    expect without_sequence(next_push()) == plain_fix and next_push("second-port") == ""
+
+    for frequency in 1..=255 {
+      expect exchange("second-port", "watch {map} {frequency}").starts_with("nofix {frequency} ")
+    }
+
+    expect exchange("second-port", "watch {map} 7000") == "refused watch 7000 too-many-watches\n"
   })
 }
