@@ -7,7 +7,7 @@ import ./angle { Angle, Correction }
 import ./sphere { Position }
 
 pub type Number = Int where 0 <= it < 1 << 32
-pub type NextNumber = Number where it > 0
+pub type NewNumber = Number where it > 0  // No recalibration leads to 0.
 
 // `site` is where a mobile station took the bearing. A fixed station's bearings have none.
 pub data Bearing { time: Moment, angle: Angle, calibration: Number, site: Position? = none }
@@ -23,12 +23,12 @@ pub spec fn is_oldest_first(bearings: [Bearing]) -> Bool {
   }
 }
 
-pub data Recalibration { number: NextNumber, time: Moment, correction: Correction }
+pub data Recalibration { number: NewNumber, time: Moment, correction: Correction }
 
 // A recalibration that leaves its number to the server.
 pub data Unnumbered { time: Moment, correction: Correction }
 
-pub fn Unnumbered.with_number(self, number: NextNumber) -> Recalibration {
+pub fn Unnumbered.with_number(self, number: NewNumber) -> Recalibration {
   claim result.number == number and result.time == @time and result.correction == @correction
 
   Recalibration { number, time: @time, correction: @correction }
@@ -54,7 +54,7 @@ pub data Calibration {
   correction: Correction? = none,
 }
 
-pub fn Recalibration.outcome(self) -> Calibration {
+pub fn Recalibration.new_calibration(self) -> Calibration {
   Calibration { number: @number, since: @time, correction: @correction }
 }
 
@@ -70,6 +70,7 @@ pub fn Calibration.convert(self, bearing: Bearing) -> Bearing? {
   Recalibration { number: @number, time: @since, correction: try @correction }.apply_to(bearing)
 }
 
+// A recalibration is in turn if its number is one more than its station's.
 pub fn Calibration.is_followed_by(self, recalibration: Recalibration) -> Bool {
   recalibration.number == @number + 1
 }

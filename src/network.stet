@@ -1,6 +1,6 @@
 // The stations, and the bearings and the fix on each frequency.
 import ./angle { Angle, Correction }
-import ./calibration { Bearing, Calibration, NextNumber, Number, Recalibration, Unnumbered }
+import ./calibration { Bearing, Calibration, NewNumber, Number, Recalibration, Unnumbered }
 import ./channel { Channel }
 import ./fix {
   Fix, Line, agree, any_give_a_fix, fix_from, has_crossing, has_lone_stray, has_stray,
@@ -43,16 +43,16 @@ type Member {
   calibration: Calibration = Calibration {},
   last_applied: Recalibration? = none,
   last_changed: Moment? = none,
-  latest_numbers: Map<Unnumbered, NextNumber> = Map(),
+  latest_numbers: Map<Unnumbered, NewNumber> = Map(),
   accepted: ProofOnly<List<Recalibration>> = proof_only([]),
 }
   claim every earlier in @accepted { @may_be_repeat(earlier) }
-  claim @calibration.correction is none or @last_applied?.outcome() == @calibration
+  claim @calibration.correction is none or @last_applied?.new_calibration() == @calibration
   claim if @last_applied is some(applied) {
     applied.time <= @calibration.since
       and @last_changed is some(changed)
       and (applied.time < changed
-        or (applied.time == changed and @calibration == applied.outcome()))
+        or (applied.time == changed and @calibration == applied.new_calibration()))
   }
   claim if @last_applied is some(applied) { @latest_numbers.has(applied.without_number()) }
   claim every unnumbered, _ in @latest_numbers { @last_applied?.time == unnumbered.time }
@@ -63,7 +63,7 @@ type Member {
   }
 
 // The number of the first recalibration that has this time and correction.
-spec fn first_number_in(recalibrations: [Recalibration], unnumbered: Unnumbered) -> NextNumber? {
+spec fn first_number_in(recalibrations: [Recalibration], unnumbered: Unnumbered) -> NewNumber? {
   recalibrations.first_where(each => {
     each.time == unnumbered.time and each.correction == unnumbered.correction
   })?.number
@@ -88,14 +88,14 @@ fn Member.take_number_from(edit self, bearing: Bearing) {
 
 fn Member.accept(edit self, recalibration: Recalibration) {
   proved require if @may_be_repeat(recalibration) {
-    @has_changed_since(recalibration.time) or @calibration == recalibration.outcome()
+    @has_changed_since(recalibration.time) or @calibration == recalibration.new_calibration()
   }
 
   if not @may_be_repeat(recalibration) {
     if not @has_changed_since(recalibration.time) { @last_changed = recalibration.time }
     if @last_applied?.time != recalibration.time { @latest_numbers.clear() }
     _ = @latest_numbers.get_or_insert(recalibration.without_number(), recalibration.number)
-    @calibration = recalibration.outcome()
+    @calibration = recalibration.new_calibration()
     @last_applied = recalibration
   }
 
@@ -150,7 +150,7 @@ spec fn Network.accepted_from(self, name: Text) -> [Recalibration] {
   if @members.get(name) is some(member) { member.accepted } else { [] }
 }
 
-// Whether a station's next recalibration would be too old, if it had this time.
+// Whether a recalibration that's in turn would be too old, if it had this time.
 spec fn Network.is_too_old(self, name: Text, time: Moment) -> Bool {
   @members.get(name) is some(member) and member.has_changed_since(time)
 }
@@ -219,8 +219,8 @@ fn Network.may_renumber(self, name: Str, current: Calibration, time: Moment) -> 
 }
 
 // A recalibration never lowers the number, since an old one may be sent again with a new time.
-fn Network.may_skip_to(self, name: Str, current: Calibration, next: Recalibration) -> Bool {
-  next.number > current.number and @may_renumber(name, current, next.time)
+fn Network.may_skip_to(self, name: Str, current: Calibration, later: Recalibration) -> Bool {
+  later.number > current.number and @may_renumber(name, current, later.time)
 }
 
 // Whether the bearings that told the server this number merely overtook its recalibration. If one
@@ -321,8 +321,8 @@ pub fn Network.recalibrate(
   recalibration: Recalibration,
   now: Moment,
 ) -> Outcome fails Refusal {
-  spec is_next = (old self).number_of(name) == recalibration.number - 1
-  spec is_repeat = (old @members).get(name)?.calibration == recalibration.outcome()
+  spec is_in_turn = (old self).number_of(name) == recalibration.number - 1
+  spec is_repeat = (old @members).get(name)?.calibration == recalibration.new_calibration()
   spec is_applied =
     first_number_in((old self).accepted_from(name), recalibration.without_number()) is not none
 
@@ -330,9 +330,9 @@ pub fn Network.recalibrate(
 
   claim if is_ahead and (old @members).has(name) { fails :in_the_future }
 
-  // Otherwise the next one is accepted unless it's too old or has the time and correction of an
-  // accepted one, and isn't the next one again afterward.
-  claim if is_next and not is_ahead {
+  // Otherwise one that's in turn is accepted, unless it's too old or has the time and correction of
+  // an accepted one.
+  claim if is_in_turn and not is_ahead {
     if (old self).is_too_old(name, recalibration.time) {
       fails :too_old
     } else if is_applied {
@@ -342,7 +342,7 @@ pub fn Network.recalibrate(
     }
   }
 
-  claim if fails :already_applied { is_next }
+  claim if fails :already_applied { is_in_turn }
 
   claim if is_repeat and not is_ahead { succeeds }
   claim if succeeds { @number_of(name) == recalibration.number }
@@ -350,7 +350,7 @@ pub fn Network.recalibrate(
   // Its correction is kept, unless it came out of turn and can't be told from a repeat.
   claim if succeeds {
     @correction_of(name) == recalibration.correction
-      or (not is_next and (old @members)[name].may_be_repeat(recalibration))
+      or (not is_in_turn and (old @members)[name].may_be_repeat(recalibration))
   }
 
   // Once it's accepted, any earlier time is too old.
@@ -362,7 +362,7 @@ pub fn Network.recalibrate(
   // It turns each of the station's bearings. No other call turns any, and nobody else's change.
   claim every other: Text, frequency: Frequency {
     @held(other, frequency)
-      == if succeeds and is_next and other == name {
+      == if succeeds and is_in_turn and other == name {
         (old self).held(other, frequency).map(bearing => recalibration.apply_to(bearing))
       } else {
         (old self).held(other, frequency)
@@ -403,7 +403,7 @@ pub fn Network.recalibrate(
   current = (@members.get(name) else fail :not_a_station).calibration
   if recalibration.time > @window(now).latest { fail :in_the_future }
 
-  outcome: Outcome = if current == recalibration.outcome() {
+  outcome: Outcome = if current == recalibration.new_calibration() {
     :repeated
   } else if current.is_followed_by(recalibration) {
     if @members[name].has_changed_since(recalibration.time) { fail :too_old }
@@ -432,7 +432,7 @@ pub fn Network.recalibrate_next(
   name: Str,
   unnumbered: Unnumbered,
   now: Moment,
-) -> (NextNumber, Outcome) fails Refusal {
+) -> (NewNumber, Outcome) fails Refusal {
   spec earlier = first_number_in((old self).accepted_from(name), unnumbered)
 
   // It's refused for just these reasons, in this order.
@@ -498,7 +498,7 @@ pub fn Network.recalibrate_next(
   if member.latest_numbers.get(unnumbered) is some(number) { return (number, :repeated) }
 
   current = member.calibration.number
-  next = NextNumber.of(current + 1) else fail :wrong_calibration(current)
+  next = NewNumber.of(current + 1) else fail :wrong_calibration(current)
   recalibration = unnumbered.with_number(next)
   changes = recalibrate_all(edit @channels, name, recalibration)
   prove every _, channel in @channels {

@@ -24,7 +24,7 @@ fn Network.hear(
 
 fn Network.turn_west(
   edit self,
-  number: NextNumber,
+  number: NewNumber,
   correction: Correction,
   time: Moment = start,
 ) -> ignorable Outcome {
@@ -32,7 +32,7 @@ fn Network.turn_west(
 }
 
 fn Network.turn_west_next(edit self, correction: Correction, time: Moment = start) -> ignorable (
-  NextNumber,
+  NewNumber,
   Outcome,
 ) {
   @recalibrate_next("west", Unnumbered { time, correction }, time)
@@ -170,7 +170,7 @@ test "a late repeat isn't taken for the recalibration that a restarted station's
   expect network.angles("west", 7000) == [900]
 }
 
-test "the next recalibration may be as old as the one before it, and no older" {
+test "a recalibration in turn may be as old as the one before it, and no older" {
   var network = new_network()
   network.hear("west", 7000, 900)
   time = each(start - 1h, Moment.epoch() - 1h)
@@ -184,7 +184,7 @@ test "the next recalibration may be as old as the one before it, and no older" {
   expect network.angles("west", 7000) == [930]
 }
 
-test "the next recalibration may be as old as the bearing that gave the number, and no older" {
+test "a recalibration in turn may be as old as the bearing that gave the number, and no older" {
   var network = new_network()
   network.hear("west", 7000, 900, start + 2s, calibration: 5)
   network.hear("west", 7000, 900, start + 3s, calibration: 5)

@@ -1,7 +1,7 @@
 // The text of the datagrams, which README.md describes.
 import ./angle { Angle, Correction }
 import ./audience { Notice }
-import ./calibration { Bearing, NextNumber, Number, Recalibration, Unnumbered }
+import ./calibration { Bearing, NewNumber, Number, Recalibration, Unnumbered }
 import ./fix { Fix, Line }
 import ./network { Frequency, Refusal }
 import ./sphere { Position }
@@ -56,7 +56,7 @@ pub fn Envelope.request(self) -> Request? {
       correction: try Correction.of(try correction.to_int()),
     })
     (:recalibrate, [number, time, correction]) => :recalibrate(Recalibration {
-      number: try NextNumber.of(try number.to_int()),
+      number: try NewNumber.of(try number.to_int()),
       time: try parse_time(time),
       correction: try Correction.of(try correction.to_int()),
     })
@@ -103,7 +103,7 @@ fn Request.label(self) -> Text {
 
 pub fn Request.accepted(self) -> Text { "ok {@label()}\n" }
 
-pub fn Request.accepted_as(self, number: NextNumber) -> Text { "ok {@label()} {number}\n" }
+pub fn Request.accepted_as(self, number: NewNumber) -> Text { "ok {@label()} {number}\n" }
 
 pub fn Request.refused(self, reason: Str) -> Text { "refused {@label()} {reason}\n" }
 

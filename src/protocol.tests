@@ -45,7 +45,7 @@ test "a coordinate is only a minus, digits and up to six decimals" {
 expect position_in(each("-90 5", "5 -180.000001", "5 {"9".repeat(400)}", "5 5 5")) is none
 
 test "a recalibration is read as it was sent" (
-  number: NextNumber,
+  number: NewNumber,
   ms: Milliseconds,
   correction: Correction,
 ) {

@@ -5,7 +5,7 @@ import tasks
 import server/auth
 import server/config { Tokens }
 import ./audience { Audience, Notice, TooManyWatches }
-import ./calibration { NextNumber, Recalibration, Unnumbered }
+import ./calibration { NewNumber, Recalibration, Unnumbered }
 import ./fix { Fix }
 import ./network { Frequency, Network, Outcome, Refusal }
 import ./protocol { Request }
@@ -225,7 +225,7 @@ fn recalibrate(station: Str, recalibration: Recalibration, now: Moment) {
   log_outcome(station, recalibration, outcome)
 }
 
-fn recalibrate_next(station: Str, unnumbered: Unnumbered, now: Moment) -> NextNumber {
+fn recalibrate_next(station: Str, unnumbered: Unnumbered, now: Moment) -> NewNumber {
   (number, outcome) = atomic Fusion {
     Fusion.expire(now)
     Fusion.recalibrate_next(station, unnumbered, now)
