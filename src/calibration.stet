@@ -34,10 +34,6 @@ pub fn Unnumbered.with_number(self, number: NewNumber) -> Recalibration {
   Recalibration { number, time: @time, correction: @correction }
 }
 
-pub fn Recalibration.without_number(self) -> Unnumbered {
-  Unnumbered { time: @time, correction: @correction }
-}
-
 pub fn Recalibration.apply_to(self, bearing: Bearing) -> Bearing {
   claim result.angle == angle.turn(bearing.angle, @correction)
   claim result.calibration == @number and result.time == bearing.time

@@ -6,6 +6,7 @@ import ./fix {
   Fix, Line, agree, any_give_a_fix, fix_from, has_crossing, has_lone_stray, has_stray,
   has_stray_station, without_station,
 }
+import ./member { Member, first_number_in }
 import ./sphere { Position }
 import ./stations { Station }
 import ./track { keeps_newest, lines_from, max_bearings }
@@ -31,76 +32,6 @@ pub type Refusal =
 pub data Change { frequency: Frequency, before: Fix?, after: Fix? }
 
 pub type Outcome = applied(List<Change>) | repeated
-
-// A station's number can fall, so it takes times to tell a late repeat from a new recalibration.
-// `last_applied` is the last one that took effect, and `last_changed` is the latest time of any
-// recalibration or bearing that the server has taken the number from.
-//
-// `latest_numbers` has the number that each correction first led to at the time of `last_applied`.
-// Several may share that time, and a repeat of any earlier one is too old to need remembering.
-type Member {
-  station: Station,
-  calibration: Calibration = Calibration {},
-  last_applied: Recalibration? = none,
-  last_changed: Moment? = none,
-  latest_numbers: Map<Unnumbered, NewNumber> = Map(),
-  accepted: ProofOnly<List<Recalibration>> = proof_only([]),
-}
-  claim every earlier in @accepted { @may_be_repeat(earlier) }
-  claim @calibration.correction is none or @last_applied?.new_calibration() == @calibration
-  claim if @last_applied is some(applied) {
-    applied.time <= @calibration.since
-      and @last_changed is some(changed)
-      and (applied.time < changed
-        or (applied.time == changed and @calibration == applied.new_calibration()))
-  }
-  claim if @last_applied is some(applied) { @latest_numbers.has(applied.without_number()) }
-  claim every unnumbered, _ in @latest_numbers { @last_applied?.time == unnumbered.time }
-  // Nothing is forgotten until it's too old.
-  claim every unnumbered: Unnumbered {
-    @has_changed_since(unnumbered.time)
-      or @latest_numbers.get(unnumbered) == first_number_in(@accepted, unnumbered)
-  }
-
-// The number of the first recalibration that has this time and correction.
-spec fn first_number_in(recalibrations: [Recalibration], unnumbered: Unnumbered) -> NewNumber? {
-  recalibrations.first_where(each => {
-    each.time == unnumbered.time and each.correction == unnumbered.correction
-  })?.number
-}
-
-// Recalibrations take effect in order of time, and then of number.
-fn Member.may_be_repeat(self, recalibration: Recalibration) -> Bool {
-  @last_applied is some(applied)
-    and (recalibration.time, recalibration.number) <= (applied.time, applied.number)
-}
-
-fn Member.has_changed_since(self, time: Moment) -> Bool {
-  @last_changed is some(changed) and time < changed
-}
-
-fn Member.take_number_from(edit self, bearing: Bearing) {
-  proved require bearing.time > @calibration.since
-
-  if not @has_changed_since(bearing.time) { @last_changed = bearing.time }
-  @calibration = Calibration { number: bearing.calibration, since: bearing.time }
-}
-
-fn Member.accept(edit self, recalibration: Recalibration) {
-  proved require if @may_be_repeat(recalibration) {
-    @has_changed_since(recalibration.time) or @calibration == recalibration.new_calibration()
-  }
-
-  if not @may_be_repeat(recalibration) {
-    if not @has_changed_since(recalibration.time) { @last_changed = recalibration.time }
-    if @last_applied?.time != recalibration.time { @latest_numbers.clear() }
-    _ = @latest_numbers.get_or_insert(recalibration.without_number(), recalibration.number)
-    @calibration = recalibration.new_calibration()
-    @last_applied = recalibration
-  }
-
-  @accepted = proof_only(@accepted + [recalibration])
-}
 
 pub type Network {
   rules: Rules,
@@ -152,7 +83,7 @@ spec fn Network.accepted_from(self, name: Text) -> [Recalibration] {
 
 // Whether a recalibration that's in turn would be too old, if it had this time.
 spec fn Network.is_too_old(self, name: Text, time: Moment) -> Bool {
-  @members.get(name) is some(member) and member.has_changed_since(time)
+  @members.get(name) is some(member) and member.is_too_old(time)
 }
 
 // How a bearing reads in its station's current calibration: as it came, or turned by the one
@@ -189,7 +120,7 @@ spec fn Network.has_other_members_of(self, before: Network, name: Text) -> Bool 
 pub fn Network.new(stations: [Station], rules: Rules) -> Network {
   claim every name: Text, time: Moment { not result.is_too_old(name, time) }
 
-  Network { rules, members: Map.of(stations, station => (station.name, Member { station })) }
+  Network { rules, members: Map.of(stations, station => (station.name, Member(station))) }
 }
 
 fn Network.window(self, now: Moment) -> Window { Window.ending_at(now, @rules.window) }
@@ -323,8 +254,11 @@ pub fn Network.recalibrate(
 ) -> Outcome fails Refusal {
   spec is_in_turn = (old self).number_of(name) == recalibration.number - 1
   spec is_repeat = (old @members).get(name)?.calibration == recalibration.new_calibration()
-  spec is_applied =
-    first_number_in((old self).accepted_from(name), recalibration.without_number()) is not none
+  spec is_applied = first_number_in(
+    (old self).accepted_from(name),
+    recalibration.time,
+    recalibration.correction,
+  ) is not none
 
   spec is_ahead = recalibration.time.micros() - now.micros() > 2_000_000
 
@@ -406,8 +340,11 @@ pub fn Network.recalibrate(
   outcome: Outcome = if current == recalibration.new_calibration() {
     :repeated
   } else if current.is_followed_by(recalibration) {
-    if @members[name].has_changed_since(recalibration.time) { fail :too_old }
-    if @members[name].latest_numbers.has(recalibration.without_number()) { fail :already_applied }
+    if @members[name].is_too_old(recalibration.time) { fail :too_old }
+    if @members[name].first_number_of(recalibration.time, recalibration.correction) is not none {
+      fail :already_applied
+    }
+
     :applied(recalibrate_all(edit @channels, name, recalibration))
   } else if @was_overtaken(name, current, recalibration) {
     if @members[name].may_be_repeat(recalibration) { :repeated } else { :applied([]) }
@@ -433,7 +370,8 @@ pub fn Network.recalibrate_next(
   unnumbered: Unnumbered,
   now: Moment,
 ) -> (NewNumber, Outcome) fails Refusal {
-  spec earlier = first_number_in((old self).accepted_from(name), unnumbered)
+  spec earlier =
+    first_number_in((old self).accepted_from(name), unnumbered.time, unnumbered.correction)
 
   // It's refused for just these reasons, in this order.
   claim if not (old @members).has(name) {
@@ -494,8 +432,10 @@ pub fn Network.recalibrate_next(
 
   member = @members.get(name) else fail :not_a_station
   if unnumbered.time > @window(now).latest { fail :in_the_future }
-  if member.has_changed_since(unnumbered.time) { fail :too_old }
-  if member.latest_numbers.get(unnumbered) is some(number) { return (number, :repeated) }
+  if member.is_too_old(unnumbered.time) { fail :too_old }
+  if member.first_number_of(unnumbered.time, unnumbered.correction) is some(number) {
+    return (number, :repeated)
+  }
 
   current = member.calibration.number
   next = NewNumber.of(current + 1) else fail :wrong_calibration(current)

@@ -1,4 +1,5 @@
 import ./angle { Correction }
+import ./member { remembered_by }
 
 const start = Moment.from_seconds(1_800_000_000)
 
@@ -230,7 +231,7 @@ test "a repeat of next turns nothing and keeps its number, until it's too old" {
   network.turn_west_next(20, start + 1ms)
   expect network.turn_west_next(10) fails :too_old
   expect network.angles("west", 7000) == [930]
-  expect network.members["west"].latest_numbers.size == 1
+  expect remembered_by(network.members["west"]) == 1
 }
 
 test "recalibrations with the same time each keep their own number" {
