@@ -25,10 +25,10 @@ pub spec fn is_oldest_first(bearings: [Bearing]) -> Bool {
 
 pub data Recalibration { number: NewNumber, time: Moment, correction: Correction }
 
-// A recalibration that leaves its number to the server.
-pub data Unnumbered { time: Moment, correction: Correction }
+// A recalibration as a station sends it. It has no number if the station says `next`.
+pub data Proposal { number: NewNumber?, time: Moment, correction: Correction }
 
-pub fn Unnumbered.with_number(self, number: NewNumber) -> Recalibration {
+pub fn Proposal.with_number(self, number: NewNumber) -> Recalibration {
   claim result.number == number and result.time == @time and result.correction == @correction
 
   Recalibration { number, time: @time, correction: @correction }
@@ -64,15 +64,4 @@ pub fn Calibration.convert(self, bearing: Bearing) -> Bearing? {
   // A bearing with the previous number but a later time is from a station that has lost count.
   if bearing.calibration != @number - 1 or bearing.time > @since { return none }
   Recalibration { number: @number, time: @since, correction: try @correction }.apply_to(bearing)
-}
-
-// A recalibration is in turn if its number is one more than its station's.
-pub fn Calibration.is_followed_by(self, recalibration: Recalibration) -> Bool {
-  recalibration.number == @number + 1
-}
-
-// Whether the server learned this recalibration's number from a bearing, and hasn't been told its
-// correction.
-pub fn Calibration.awaits(self, recalibration: Recalibration) -> Bool {
-  recalibration.number == @number and @correction is none
 }

@@ -15,7 +15,6 @@ import ./stations
 // `relay.answer` checks the sender's token, and nothing else may act in anybody's name.
 claim never uses Fusion.report except [relay.answer]
 claim never uses Fusion.recalibrate except [relay.answer]
-claim never uses Fusion.recalibrate_next except [relay.answer]
 
 // These two are proved to pass the clock's time. Any other could drop bearings too soon, or give a
 // fix a sequence number that's behind the clock.

@@ -63,6 +63,10 @@ pub spec fn first_number_in(
   recalibrations.first_where(each => each.time == time and each.correction == correction)?.number
 }
 
+pub spec fn including(recalibrations: [Recalibration], one: Recalibration) -> [Recalibration] {
+  if recalibrations.has(one) { recalibrations } else { recalibrations + [one] }
+}
+
 pub fn Member.new(take station: Station) -> Member { Member { station } }
 
 // Whether a recalibration that's in turn can't have this time.
@@ -89,19 +93,24 @@ pub fn Member.take_number_from(edit self, bearing: Bearing) {
   @calibration = Calibration { number: bearing.calibration, since: bearing.time }
 }
 
-pub fn Member.accept(edit self, recalibration: Recalibration) {
-  proved require if @may_be_repeat(recalibration) {
-    @is_too_old(recalibration.time) or @calibration == recalibration.new_calibration()
-  }
+pub fn Member.accept_new(edit self, recalibration: Recalibration) {
+  proved require not @may_be_repeat(recalibration)
 
   Recalibration { number, time, correction: _ } = recalibration
-  if not @may_be_repeat(recalibration) {
-    if not @is_too_old(time) { @too_old_before = time }
-    @calibration = recalibration.new_calibration()
-    var latest = @latest.take() else Latest { time, last_number: number }
-    latest.add(recalibration)
-    @latest = latest
-  }
-
+  if not @is_too_old(time) { @too_old_before = time }
+  @calibration = recalibration.new_calibration()
+  var latest = @latest.take() else Latest { time, last_number: number }
+  latest.add(recalibration)
+  @latest = latest
   @accepted = proof_only(@accepted + [recalibration])
+}
+
+// This changes nothing that the server stores. But one that only looks like a repeat gets `ok` too,
+// so from then on the claims count it as accepted.
+pub fn Member.accept_repeat(edit self, recalibration: Recalibration) {
+  proved require @may_be_repeat(recalibration)
+  proved require @is_too_old(recalibration.time)
+    or @first_number_of(recalibration.time, recalibration.correction) is not none
+
+  @accepted = proof_only(including(@accepted, recalibration))
 }

@@ -1,12 +1,12 @@
 // The stations, and the bearings and the fix on each frequency.
 import ./angle { Angle, Correction }
-import ./calibration { Bearing, Calibration, NewNumber, Number, Recalibration, Unnumbered }
+import ./calibration { Bearing, Calibration, NewNumber, Number, Proposal, Recalibration }
 import ./channel { Channel }
 import ./fix {
   Fix, Line, agree, any_give_a_fix, fix_from, has_crossing, has_lone_stray, has_stray,
   has_stray_station, without_station,
 }
-import ./member { Member, first_number_in }
+import ./member { Member, first_number_in, including }
 import ./sphere { Position }
 import ./stations { Station }
 import ./track { keeps_newest, lines_from, max_bearings }
@@ -31,7 +31,10 @@ pub type Refusal =
 
 pub data Change { frequency: Frequency, before: Fix?, after: Fix? }
 
-pub type Outcome = applied(List<Change>) | repeated
+// What came of a recalibration that was accepted, and the number that it was accepted under.
+pub data Outcome { number: NewNumber, effect: Effect }
+
+pub type Effect = applied(List<Change>) | repeated
 
 pub type Network {
   rules: Rules,
@@ -149,17 +152,6 @@ fn Network.may_renumber(self, name: Str, current: Calibration, time: Moment) -> 
   time > current.since and not @channels.any((_, channel) => channel.tracks.has(name))
 }
 
-// A recalibration never lowers the number, since an old one may be sent again with a new time.
-fn Network.may_skip_to(self, name: Str, current: Calibration, later: Recalibration) -> Bool {
-  later.number > current.number and @may_renumber(name, current, later.time)
-}
-
-// Whether the bearings that told the server this number merely overtook its recalibration. If one
-// is older than that, the station has lost count and is using the number again.
-fn Network.was_overtaken(self, name: Str, current: Calibration, late: Recalibration) -> Bool {
-  current.awaits(late) and @channels.all((_, channel) => not channel.has_before(name, late.time))
-}
-
 pub fn Network.report(edit self, name: Str, frequency: Frequency, bearing: Bearing, now: Moment)
     fails Refusal {
   spec reading = (old self).reading_of(name, bearing)
@@ -245,208 +237,174 @@ pub fn Network.report(edit self, name: Str, frequency: Frequency, bearing: Beari
   @channels.get_or_insert_by(frequency, () => Channel(@rules.min_crossing)).add(station, converted)
 }
 
-// Turns all of a station's bearings, and works out again every fix that they had a part in.
-pub fn Network.recalibrate(
-  edit self,
-  name: Str,
-  recalibration: Recalibration,
-  now: Moment,
-) -> Outcome fails Refusal {
-  spec is_in_turn = (old self).number_of(name) == recalibration.number - 1
-  spec is_repeat = (old @members).get(name)?.calibration == recalibration.new_calibration()
-  spec is_applied = first_number_in(
-    (old self).accepted_from(name),
-    recalibration.time,
-    recalibration.correction,
-  ) is not none
+// A new recalibration turns its station's held bearings if it's in turn. Out of turn, it's only
+// accepted if none needs turning.
+type Verdict = new_in_turn | new_out_of_turn | repeat
 
-  spec is_ahead = recalibration.time.micros() - now.micros() > 2_000_000
+// Decides whether a recalibration is new, a repeat or refused, and which number it has.
+fn Network.judge(self, name: Str, proposal: Proposal, now: Moment) -> (Verdict, NewNumber)
+    fails Refusal {
+  member = @members.get(name) else fail :not_a_station
+  current = member.calibration
+  if proposal.time > @window(now).latest { fail :in_the_future }
 
-  claim if is_ahead and (old @members).has(name) { fails :in_the_future }
-
-  // Otherwise one that's in turn is accepted, unless it's too old or has the time and correction of
-  // an accepted one.
-  claim if is_in_turn and not is_ahead {
-    if (old self).is_too_old(name, recalibration.time) {
-      fails :too_old
-    } else if is_applied {
-      fails :already_applied
-    } else {
-      succeeds
+  // It's in turn if it has the number after its station's, or says `next` to be given that number.
+  number = proposal.number else current.number + 1
+  if number == current.number + 1 {
+    if member.is_too_old(proposal.time) { fail :too_old }
+    if member.first_number_of(proposal.time, proposal.correction) is some(first) {
+      // Under a new number it would turn the bearings again. Only a `next` can be told its old one.
+      if proposal.number is not none { fail :already_applied }
+      return (:repeat, first)
     }
+
+    return (:new_in_turn, NewNumber.of(number) else fail :wrong_calibration(current.number))
+  }
+
+  recalibration = proposal.with_number(number)
+  if current == recalibration.new_calibration() { return (:repeat, number) }
+  if @was_overtaken(name, current, recalibration) {
+    return (if member.may_be_repeat(recalibration) { :repeat } else { :new_out_of_turn }, number)
+  }
+
+  // It may skip numbers, but never lowers one, since an old one may be sent again with a new time.
+  if number > current.number and @may_renumber(name, current, proposal.time) {
+    return (:new_out_of_turn, number)
+  }
+
+  fail :wrong_calibration(current.number)
+}
+
+// Whether the server took this number from bearings that merely overtook its recalibration, and so
+// hasn't been told the correction. If one is older than the recalibration, the station has lost
+// count and is using the number again.
+fn Network.was_overtaken(self, name: Str, current: Calibration, late: Recalibration) -> Bool {
+  late.number == current.number
+    and current.correction is none
+    and @channels.all((_, channel) => not channel.has_before(name, late.time))
+}
+
+// Turns all of a station's bearings, and works out again every fix that they had a part in.
+pub fn Network.recalibrate(edit self, name: Str, proposal: Proposal, now: Moment) -> Outcome
+    fails Refusal {
+  spec accepted = (old self).accepted_from(name)
+  spec first = first_number_in(accepted, proposal.time, proposal.correction)
+  spec is_in_turn = proposal.number is none
+    or (proposal.number is some(number) and (old self).number_of(name) == number - 1)
+
+  spec led_to_current = proposal.number is some(number)
+    and (old @members).get(name)?.calibration == proposal.with_number(number).new_calibration()
+
+  spec is_new_in_turn = succeeds and is_in_turn and first is none
+
+  // One that's in turn, or says `next`, is refused for just these reasons, in this order. The first
+  // two hold for any number.
+  claim if not (old @members).has(name) {
+    fails :not_a_station
+  } else if proposal.time.micros() - now.micros() > 2_000_000 {
+    fails :in_the_future
+  } else if not is_in_turn {
+    succeeds or not led_to_current
+  } else if (old self).is_too_old(name, proposal.time) {
+    fails :too_old
+  } else if first is not none and proposal.number is not none {
+    fails :already_applied
+  } else if first is none and (old self).number_of(name) == 4_294_967_295 {
+    fails :wrong_calibration(4_294_967_295)
+  } else {
+    succeeds
   }
 
   claim if fails :already_applied { is_in_turn }
+  claim if fails { identical(self, old self) }
+  claim @has_other_members_of(old self, name)
 
-  claim if is_repeat and not is_ahead { succeeds }
-  claim if succeeds { @number_of(name) == recalibration.number }
-
-  // Its correction is kept, unless it came out of turn and can't be told from a repeat.
-  claim if succeeds {
-    @correction_of(name) == recalibration.correction
-      or (not is_in_turn and (old @members)[name].may_be_repeat(recalibration))
+  // The station is then in the number that it gave. Its correction is kept, unless it came out of
+  // turn and can't be told from a repeat.
+  claim if succeeds and proposal.number is some(number) {
+    result.number == number
+      and @number_of(name) == number
+      and (@correction_of(name) == proposal.correction
+        or (not is_in_turn and (old @members)[name].may_be_repeat(proposal.with_number(number))))
   }
 
-  // Once it's accepted, any earlier time is too old.
-  claim every time: Moment {
-    @is_too_old(name, time)
-      == ((old self).is_too_old(name, time) or (succeeds and time < recalibration.time))
+  // A new one in turn leads to the number after the station's, and is told that number.
+  claim if is_new_in_turn {
+    (old self).number_of(name) == result.number - 1
+      and result.effect is :applied(_)
+      and @members.get(name)?.calibration == Calibration {
+        number: result.number,
+        since: proposal.time,
+        correction: proposal.correction,
+      }
   }
 
-  // It turns each of the station's bearings. No other call turns any, and nobody else's change.
+  // A repeat of a `next` is told the number that it was first accepted under.
+  claim if succeeds and proposal.number is none and first is some(number) {
+    result.number == number and result.effect is :repeated
+  }
+
+  // A new one in turn turns each of the station's bearings. No other call turns any, and nobody
+  // else's change.
   claim every other: Text, frequency: Frequency {
     @held(other, frequency)
-      == if succeeds and is_in_turn and other == name {
-        (old self).held(other, frequency).map(bearing => recalibration.apply_to(bearing))
+      == if is_new_in_turn and other == name {
+        (old self).held(other, frequency)
+          .map(bearing => proposal.with_number(result.number).apply_to(bearing))
       } else {
         (old self).held(other, frequency)
       }
   }
 
   // Whatever its number, a new one is never accepted with a bearing from before it left unturned.
-  claim if succeeds and not is_repeat {
+  claim if succeeds and proposal.number is some(number) and not led_to_current {
     every frequency: Frequency {
       every at, bearing in (old self).held(name, frequency) {
-        bearing.time >= recalibration.time
-          or @held(name, frequency).get(at) == recalibration.apply_to(bearing)
+        bearing.time >= proposal.time
+          or @held(name, frequency).get(at) == proposal.with_number(number).apply_to(bearing)
       }
     }
   }
 
-  // However late a repeat comes, it turns no held bearing, and doesn't change how any that arrives
-  // afterward is turned.
+  // Once it's accepted, it's on record, and any earlier time is too old.
   claim if succeeds {
-    @accepted_from(name) == (old self).accepted_from(name) + [recalibration]
+    @accepted_from(name) == including(accepted, proposal.with_number(result.number))
   }
 
-  claim if (old self).accepted_from(name).has(recalibration) {
-    identical(@channels, old @channels)
-      and @members.get(name)?.calibration == (old @members).get(name)?.calibration
-  }
-
-  // Whatever its number, one with the time and correction of an accepted one turns no held bearing.
-  claim every accepted in (old self).accepted_from(name) {
-    if accepted.time == recalibration.time and accepted.correction == recalibration.correction {
-      identical(@channels, old @channels)
-    }
-  }
-
-  claim @has_other_members_of(old self, name)
-  claim if fails { identical(self, old self) }
-
-  current = (@members.get(name) else fail :not_a_station).calibration
-  if recalibration.time > @window(now).latest { fail :in_the_future }
-
-  outcome: Outcome = if current == recalibration.new_calibration() {
-    :repeated
-  } else if current.is_followed_by(recalibration) {
-    if @members[name].is_too_old(recalibration.time) { fail :too_old }
-    if @members[name].first_number_of(recalibration.time, recalibration.correction) is not none {
-      fail :already_applied
-    }
-
-    :applied(recalibrate_all(edit @channels, name, recalibration))
-  } else if @was_overtaken(name, current, recalibration) {
-    if @members[name].may_be_repeat(recalibration) { :repeated } else { :applied([]) }
-  } else if @may_skip_to(name, current, recalibration) {
-    :applied([])
-  } else {
-    fail :wrong_calibration(current.number)
-  }
-
-  prove every _, channel in @channels {
-    every other, track in channel.tracks { @members.get(other)?.station == track.station }
-  }
-
-  @members[name].accept(recalibration)
-  outcome
-}
-
-// Recalibrates under the station's next number, and returns that number. A repeat gets the number
-// that it had before, since under a new one it would turn the bearings again.
-pub fn Network.recalibrate_next(
-  edit self,
-  name: Str,
-  unnumbered: Unnumbered,
-  now: Moment,
-) -> (NewNumber, Outcome) fails Refusal {
-  spec earlier =
-    first_number_in((old self).accepted_from(name), unnumbered.time, unnumbered.correction)
-
-  // It's refused for just these reasons, in this order.
-  claim if not (old @members).has(name) {
-    fails :not_a_station
-  } else if unnumbered.time.micros() - now.micros() > 2_000_000 {
-    fails :in_the_future
-  } else if (old self).is_too_old(name, unnumbered.time) {
-    fails :too_old
-  } else if earlier is none and (old self).number_of(name) == 4_294_967_295 {
-    fails :wrong_calibration(4_294_967_295)
-  } else {
-    succeeds
-  }
-
-  claim if fails { identical(self, old self) }
-
-  // A new one leads to the number after the station's, and that's the number that it's told.
-  claim if succeeds and earlier is none {
-    (old self).number_of(name) == result.0 - 1
-      and @members.get(name)?.calibration == Calibration {
-        number: result.0,
-        since: unnumbered.time,
-        correction: unnumbered.correction,
-      }
-      and @accepted_from(name)
-        == (old self).accepted_from(name) + [unnumbered.with_number(result.0)]
-      and result.1 is :applied(_)
-  }
-
-  // A repeat is told the number that it was first accepted under.
-  claim if succeeds and earlier is some(number) { result.0 == number and result.1 is :repeated }
-
-  // However late it comes, and whether or not it first came with a number, it changes nothing.
-  claim every accepted in (old self).accepted_from(name) {
-    if accepted.time == unnumbered.time and accepted.correction == unnumbered.correction {
-      identical(self, old self)
-    }
-  }
-
-  // A new one turns each of the station's bearings, and nobody else's.
-  claim every other: Text, frequency: Frequency {
-    @held(other, frequency)
-      == if succeeds and earlier is none and other == name {
-        (old self).held(other, frequency)
-          .map(bearing => unnumbered.with_number(result.0).apply_to(bearing))
-      } else {
-        (old self).held(other, frequency)
-      }
-  }
-
-  // Once it's accepted, any earlier time is too old.
   claim every time: Moment {
     @is_too_old(name, time)
-      == ((old self).is_too_old(name, time) or (succeeds and time < unnumbered.time))
+      == ((old self).is_too_old(name, time) or (succeeds and time < proposal.time))
   }
 
-  claim @has_other_members_of(old self, name)
-
-  member = @members.get(name) else fail :not_a_station
-  if unnumbered.time > @window(now).latest { fail :in_the_future }
-  if member.is_too_old(unnumbered.time) { fail :too_old }
-  if member.first_number_of(unnumbered.time, unnumbered.correction) is some(number) {
-    return (number, :repeated)
+  // However late a repeat comes, with its number or as a `next`, it changes nothing. Under any
+  // other number, the same time and correction turn no held bearing.
+  claim every earlier in accepted {
+    if earlier.time == proposal.time and earlier.correction == proposal.correction {
+      if proposal.number is none or proposal.number == earlier.number {
+        identical(self, old self)
+      } else {
+        identical(@channels, old @channels)
+      }
+    }
   }
 
-  current = member.calibration.number
-  next = NewNumber.of(current + 1) else fail :wrong_calibration(current)
-  recalibration = unnumbered.with_number(next)
-  changes = recalibrate_all(edit @channels, name, recalibration)
+  (verdict, number) = @judge(name, proposal, now)
+  recalibration = proposal.with_number(number)
+  changes = match verdict {
+    :new_in_turn => recalibrate_all(edit @channels, name, recalibration)
+    :new_out_of_turn => []
+    :repeat => {
+      @members[name].accept_repeat(recalibration)
+      return Outcome { number, effect: :repeated }
+    }
+  }
+
   prove every _, channel in @channels {
     every other, track in channel.tracks { @members.get(other)?.station == track.station }
   }
 
-  @members[name].accept(recalibration)
-  (next, :applied(changes))
+  @members[name].accept_new(recalibration)
+  Outcome { number, effect: :applied(changes) }
 }
 
 fn recalibrate_all(

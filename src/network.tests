@@ -28,15 +28,16 @@ fn Network.turn_west(
   number: NewNumber,
   correction: Correction,
   time: Moment = start,
-) -> ignorable Outcome {
-  @recalibrate("west", Recalibration { number, time, correction }, time)
+) -> ignorable Effect {
+  @recalibrate("west", Proposal { number, time, correction }, time).effect
 }
 
 fn Network.turn_west_next(edit self, correction: Correction, time: Moment = start) -> ignorable (
   NewNumber,
-  Outcome,
+  Effect,
 ) {
-  @recalibrate_next("west", Unnumbered { time, correction }, time)
+  outcome = @recalibrate("west", Proposal { number: none, time, correction }, time)
+  (outcome.number, outcome.effect)
 }
 
 fn Network.angles(self, name: Str, frequency: Frequency) -> List<Angle> {
@@ -175,10 +176,10 @@ test "a recalibration in turn may be as old as the one before it, and no older" 
   var network = new_network()
   network.hear("west", 7000, 900)
   time = each(start - 1h, Moment.epoch() - 1h)
-  first = Recalibration { number: 1, time, correction: 10 }
+  first = Proposal { number: 1, time, correction: 10 }
   _ = network.recalibrate("west", first, start)
-  second = Recalibration { number: 2, time, correction: 20 }
-  earlier = Recalibration { ..second, time: time - 1ms }
+  second = Proposal { number: 2, time, correction: 20 }
+  earlier = Proposal { ..second, time: time - 1ms }
   expect network.recalibrate("west", earlier, start) fails :too_old
 
   _ = network.recalibrate("west", second, start)
@@ -208,7 +209,7 @@ test "an overtaken recalibration may have the same time as the one before it" {
 
 test "a recalibration from the future is refused" {
   var network = new_network()
-  recalibration = Recalibration { number: 1, time: start + 3s, correction: 10 }
+  recalibration = Proposal { number: 1, time: start + 3s, correction: 10 }
   expect network.recalibrate("west", recalibration, start) fails :in_the_future
 }
 
@@ -253,8 +254,8 @@ test "one station's next isn't a repeat of another's" {
   var network = new_network()
   network.hear("south", 7000, 0, calibration: 4)
   network.turn_west_next(10)
-  expect network.recalibrate_next("south", Unnumbered { time: start, correction: 10 }, start)
-    == (5, :applied([]))
+  expect network.recalibrate("south", Proposal { number: none, time: start, correction: 10 }, start)
+    == Outcome { number: 5, effect: :applied([]) }
 
   expect network.angles("south", 7000) == [10]
 }
@@ -277,11 +278,8 @@ test "the last number can be reached and repeated, and having no next one is the
   expect network.turn_west_next(20) fails :wrong_calibration(4_294_967_295)
   expect network.turn_west_next(20, start - 1ms) fails :too_old
   for time in [start - 1ms, start, start + 1ms] {
-    expect network.recalibrate_next(
-      "west",
-      Unnumbered { time, correction: 10 },
-      start - 3s,
-    ) fails :in_the_future
+    proposal = Proposal { number: none, time, correction: 10 }
+    expect network.recalibrate("west", proposal, start - 3s) fails :in_the_future
   }
 
   expect network.angles("west", 7000) == [910]

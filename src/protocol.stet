@@ -1,7 +1,7 @@
 // The text of the datagrams, which README.md describes.
 import ./angle { Angle, Correction }
 import ./audience { Notice }
-import ./calibration { Bearing, NewNumber, Number, Recalibration, Unnumbered }
+import ./calibration { Bearing, NewNumber, Number, Proposal }
 import ./fix { Fix, Line }
 import ./network { Frequency, Refusal }
 import ./sphere { Position }
@@ -25,8 +25,7 @@ pub type Envelope { verb: Verb, pub sender: Str, pub token: Str, arguments: List
 
 pub type Request =
   | bearing(Frequency, Bearing)
-  | recalibrate(Recalibration)
-  | recalibrate_next(Unnumbered)
+  | recalibrate(Proposal)
   | query(Frequency)
   | watch(Frequency)
   | unwatch(Frequency)
@@ -51,12 +50,8 @@ pub fn Envelope.request(self) -> Request? {
         site: if @arguments.size == 4 { none } else { try parse_position(@arguments[4..]) },
       },
     )
-    (:recalibrate, ["next", time, correction]) => :recalibrate_next(Unnumbered {
-      time: try parse_time(time),
-      correction: try Correction.of(try correction.to_int()),
-    })
-    (:recalibrate, [number, time, correction]) => :recalibrate(Recalibration {
-      number: try NewNumber.of(try number.to_int()),
+    (:recalibrate, [number, time, correction]) => :recalibrate(Proposal {
+      number: if number == "next" { none } else { try NewNumber.of(try number.to_int()) },
       time: try parse_time(time),
       correction: try Correction.of(try correction.to_int()),
     })
@@ -93,8 +88,10 @@ fn is_digits(text: Str) -> Bool { not text.is_empty() and text.bytes.all(c => c.
 fn Request.label(self) -> Text {
   match self {
     :bearing(frequency, bearing) => "bearing {frequency} {bearing.time.ms()}"
-    :recalibrate(recalibration) => "recalibrate {recalibration.number}"
-    :recalibrate_next(unnumbered) => "recalibrate next {unnumbered.time.ms()}"
+    :recalibrate(proposal) => match proposal.number {
+      some(number) => "recalibrate {number}"
+      none => "recalibrate next {proposal.time.ms()}"
+    }
     :query(frequency) => "query {frequency}"
     :watch(frequency) => "watch {frequency}"
     :unwatch(frequency) => "unwatch {frequency}"
@@ -103,7 +100,11 @@ fn Request.label(self) -> Text {
 
 pub fn Request.accepted(self) -> Text { "ok {@label()}\n" }
 
-pub fn Request.accepted_as(self, number: NewNumber) -> Text { "ok {@label()} {number}\n" }
+// A recalibration that gave no number is told the one that it was accepted under.
+pub fn Request.accepted_as(self, number: NewNumber) -> Text {
+  is_unnumbered = self is :recalibrate(proposal) and proposal.number is none
+  if is_unnumbered { "ok {@label()} {number}\n" } else { @accepted() }
+}
 
 pub fn Request.refused(self, reason: Str) -> Text { "refused {@label()} {reason}\n" }
 

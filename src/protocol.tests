@@ -50,7 +50,7 @@ test "a recalibration is read as it was sent" (
   correction: Correction,
 ) {
   expect read_request("recalibrate hill {token} {number} {ms} {correction}\n")
-    == :recalibrate(Recalibration { number, time: Moment.from_ms(ms), correction })
+    == :recalibrate(Proposal { number, time: Moment.from_ms(ms), correction })
 }
 
 test "a recalibration may say next in place of its number" (
@@ -58,7 +58,7 @@ test "a recalibration may say next in place of its number" (
   correction: Correction,
 ) {
   expect read_request("recalibrate hill {token} next {ms} {correction}\n")
-    == :recalibrate_next(Unnumbered { time: Moment.from_ms(ms), correction })
+    == :recalibrate(Proposal { number: none, time: Moment.from_ms(ms), correction })
 }
 
 expect open("query map {token} 1") is not none and open("query map {token[1..]} 1") is none

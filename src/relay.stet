@@ -5,9 +5,9 @@ import tasks
 import server/auth
 import server/config { Tokens }
 import ./audience { Audience, Notice, TooManyWatches }
-import ./calibration { NewNumber, Recalibration, Unnumbered }
+import ./calibration { NewNumber, Proposal, Recalibration }
 import ./fix { Fix }
-import ./network { Frequency, Network, Outcome, Refusal }
+import ./network { Change, Frequency, Network, Refusal }
 import ./protocol { Request }
 
 // However fast the bearings come, a watcher gets at most one push this often for each frequency.
@@ -19,7 +19,7 @@ const send_timeout = 50ms
 // A receive is begun again this often, so that one which hangs can't leave the server deaf.
 const receive_timeout = 1s
 
-pub shared port Fusion = Network { report, recalibrate, recalibrate_next, fix_at, expire }
+pub shared port Fusion = Network { report, recalibrate, fix_at, expire }
 pub shared port Watchers = Audience { watch, unwatch, expire, frequencies, tell, announce }
 
 // Returns when it's canceled, or when the socket fails.
@@ -122,7 +122,6 @@ spec fn request_in(datagram: [u8]) -> Request? { (try protocol.open(datagram)).r
 spec fn is_passed_on(request: Request?) -> Bool {
   (request is not some(:bearing(_, _)) or Fusion.report called)
     and (request is not some(:recalibrate(_)) or Fusion.recalibrate called)
-    and (request is not some(:recalibrate_next(_)) or Fusion.recalibrate_next called)
     and (request is not some(:query(_)) or Watchers.tell called)
     and (request is not some(:watch(_)) or Watchers.tell called or Watchers.watch failed _)
 }
@@ -133,12 +132,8 @@ fn answer(datagram: [u8], peer: Peer, tokens: Tokens) -> Text? {
     is_signed_by(datagram, name, tokens) and request_in(datagram) == :bearing(frequency, bearing)
   }
 
-  claim before Fusion.recalibrate(name, recalibration, _) {
-    is_signed_by(datagram, name, tokens) and request_in(datagram) == :recalibrate(recalibration)
-  }
-
-  claim before Fusion.recalibrate_next(name, unnumbered, _) {
-    is_signed_by(datagram, name, tokens) and request_in(datagram) == :recalibrate_next(unnumbered)
+  claim before Fusion.recalibrate(name, proposal, _) {
+    is_signed_by(datagram, name, tokens) and request_in(datagram) == :recalibrate(proposal)
   }
 
   claim before Watchers.watch(name, _, _, _) { is_signed_by(datagram, name, tokens) }
@@ -147,7 +142,6 @@ fn answer(datagram: [u8], peer: Peer, tokens: Tokens) -> Text? {
   // Everything is judged by the server's own clock, and never by a time that a datagram gives.
   claim before Fusion.report(_, _, _, time) { is_now(time) }
   claim before Fusion.recalibrate(_, _, time) { is_now(time) }
-  claim before Fusion.recalibrate_next(_, _, time) { is_now(time) }
   claim before Fusion.expire(time) { is_now(time) }
   claim before Fusion.fix_at(_, time) { is_now(time) }
   claim before Watchers.tell(_, _, _, time) { is_now(time) }
@@ -162,9 +156,9 @@ fn answer(datagram: [u8], peer: Peer, tokens: Tokens) -> Text? {
 
   claim every Watchers.tell(_, _, _, _) returned notice { result == protocol.describe(notice) }
 
-  // An `ok` to `next` has the number that the network gave it.
-  claim every Fusion.recalibrate_next(_, _, _) returned numbered {
-    result == request_in(datagram)?.accepted_as(numbered.0)
+  // The `ok` to a recalibration is written from the number that the network gave it.
+  claim every Fusion.recalibrate(_, _, _) returned outcome {
+    result == request_in(datagram)?.accepted_as(outcome.number)
   }
 
   // Without its own token, a sender gets the same reply whatever names and tokens there are.
@@ -195,10 +189,7 @@ fn carry_out(request: Request, sender: Str, peer: Peer) -> Text {
   now = Clock.now()
   match request {
     :bearing(frequency, bearing) => Fusion.report(sender, frequency, bearing, now)
-    :recalibrate(recalibration) => recalibrate(sender, recalibration, now)
-    :recalibrate_next(unnumbered) => {
-      return request.accepted_as(recalibrate_next(sender, unnumbered, now))
-    }
+    :recalibrate(proposal) => return request.accepted_as(recalibrate(sender, proposal, now))
     :query(frequency) => return current_fix(peer, frequency, now)
     :watch(frequency) => {
       Watchers.watch(sender, peer, frequency, Clock.monotonic())
@@ -215,28 +206,22 @@ fn current_fix(peer: Peer, frequency: Frequency, now: Moment) -> Text uses Fusio
   protocol.describe(Watchers.tell(peer, frequency, Fusion.fix_at(frequency, now), now))
 }
 
-fn recalibrate(station: Str, recalibration: Recalibration, now: Moment) {
+// Returns the number that it was accepted under.
+fn recalibrate(station: Str, proposal: Proposal, now: Moment) -> NewNumber {
   // Old bearings go in the same step, so that each change that's logged is the correction's alone.
   outcome = atomic Fusion {
     Fusion.expire(now)
-    Fusion.recalibrate(station, recalibration, now)
+    Fusion.recalibrate(station, proposal, now)
   }
 
-  log_outcome(station, recalibration, outcome)
-}
-
-fn recalibrate_next(station: Str, unnumbered: Unnumbered, now: Moment) -> NewNumber {
-  (number, outcome) = atomic Fusion {
-    Fusion.expire(now)
-    Fusion.recalibrate_next(station, unnumbered, now)
+  if outcome.effect is :applied(changes) {
+    log_recalibration(station, proposal.with_number(outcome.number), changes)
   }
 
-  log_outcome(station, unnumbered.with_number(number), outcome)
-  number
+  outcome.number
 }
 
-fn log_outcome(station: Str, recalibration: Recalibration, outcome: Outcome) {
-  :applied(changes) = outcome else return
+fn log_recalibration(station: Str, recalibration: Recalibration, changes: [Change]) {
   logging.log(:info, "recalibrated", fields: [("station", "{station}")], numbers: [
     ("calibration", recalibration.number),
     ("correction", recalibration.correction),
