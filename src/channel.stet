@@ -6,7 +6,7 @@ import ./fix {
   without_station,
 }
 import ./stations { Station }
-import ./track { Track, keeps_newest, max_bearings }
+import ./track { Track, keeps_newest }
 import ./window { Window }
 
 pub type Channel {
@@ -89,7 +89,6 @@ pub fn Channel.add(edit self, station: Station, bearing: Bearing) {
     other == station.name or @held(other) == (old self).held(other)
   }
 
-  claim if (old self).held(station.name).size < max_bearings { @held(station.name).has(bearing) }
   claim every held in @held(station.name) {
     held == bearing or (old self).held(station.name).has(held)
   }

@@ -12,7 +12,7 @@ import ./fix {
 import ./member { Member, first_number_in, including }
 import ./sphere { Position }
 import ./stations { Station }
-import ./track { keeps_newest, lines_from, max_bearings }
+import ./track { keeps_newest, lines_from }
 import ./window { Window }
 
 pub type Frequency = Int where it > 0  // in hertz

@@ -86,11 +86,6 @@ pub fn Network.report(edit self, name: Str, frequency: Frequency, bearing: Beari
         or (succeeds and reading is none and time < bearing.time))
   }
 
-  // A bearing that's accepted is held, unless its track was full.
-  claim if succeeds and (old self).held(name, frequency).size < max_bearings {
-    any held in @held(name, frequency) { held.time == bearing.time }
-  }
-
   // What's added is the bearing as it came, or turned by the one recalibration that it missed.
   claim every held in @held(name, frequency) {
     (old self).held(name, frequency).has(held)

@@ -7,7 +7,7 @@ import ./stations { Station }
 import ./stop { Stop, stops_of }
 import ./window { Window }
 
-pub const max_bearings = 600
+const max_bearings = 600
 
 // The length of the mean of the bearings' unit vectors: 1 if they all agree, and 0 if they cancel
 // out. Below this they're scattered by over 67 degrees, and their mean is mostly chance.
@@ -112,7 +112,6 @@ pub fn Track.add(edit self, bearing: Bearing) {
 
   claim @station == old @station
   claim every held in @bearings { held == bearing or (old @bearings).has(held) }
-  claim if (old @bearings).size < max_bearings { @bearings.has(bearing) }
   claim keeps_newest(old @bearings, bearing, @bearings)
 
   at = @bearings.find_where(held => held.time >= bearing.time) else @bearings.size
