@@ -81,15 +81,20 @@ pub fn Observation.miss_at(self, point: Vector) -> F64 {
   @ray.normal.dot(point).abs() * @weight_at(point).sqrt()
 }
 
-// The sum of the lines' squared misses, or none if any of them misses by too much. It's in whole
-// millionths, so that sums which differ only by rounding errors are equal.
-pub fn misfit(observations: [Observation], point: Vector) -> Int? {
-  claim (result is not none)
+// Lines agree if none misses by too much. Their `score` is then the sum of their squared misses, so
+// lower is better. It's in whole millionths, so that sums which differ only by rounding are equal.
+pub type Agreement = agreed(score: Int) | disagreed
+
+pub fn agreement_at(observations: [Observation], point: Vector) -> Agreement {
+  claim (result is :agreed(_))
     == every observation in observations { observation.miss_at(point) <= 3.0 }
 
-  if not observations.all(observation => observation.miss_at(point) <= max_miss) { return none }
+  if not observations.all(observation => observation.miss_at(point) <= max_miss) {
+    return :disagreed
+  }
+
   sum = observations.sum(observation => observation.miss_at(point).powi(2))
-  (sum * 1e6).round().to_int() else panic("a few small misses have a small sum")
+  :agreed((sum * 1e6).round().to_int() else panic("a few small misses have a small sum"))
 }
 
 fn Equations.determinant(self) -> F64 { @east_east * @north_north - @east_north * @east_north }

@@ -1,6 +1,6 @@
 // Decides whether the stations' lines give a fix, and which of them it comes from.
 import ./angle { Angle }
-import ./fit { Ellipse, Estimate, Observation }
+import ./fit { Agreement, Ellipse, Estimate, Observation }
 import ./region { ellipse_around }
 import ./sphere { Position, Ray, Vector }
 
@@ -14,8 +14,7 @@ const max_stations_for_stray = 16
 // tenths.
 pub data Line { station: Text, site: Position, angle: Angle, error: Int, is_mobile: Bool = false }
 
-// `misfit` is the sum of the lines' squared misses, in millionths, or none if they don't agree.
-pub data Fix { position: Position, ellipse: Ellipse, lines: List<Line>, misfit: Int? }
+pub data Fix { position: Position, ellipse: Ellipse, lines: List<Line>, agreement: Agreement }
 
 fn Line.ray(self) -> Ray { Ray(@site, @angle) }
 
@@ -24,14 +23,14 @@ fn Line.observation(self) -> Observation {
 }
 
 // Whether the position is where the fit of the listed lines has settled, ahead of all their
-// stations, and the ellipse and the misfit are theirs at that point.
+// stations, and the ellipse and the agreement are theirs at that point.
 pub spec fn Fix.fits_its_lines(self) -> Bool {
   observations = @lines.map(line => line.observation())
   any estimate: Estimate {
     estimate.fits(observations)
       and @position == Position.from_point(estimate.point)
       and @ellipse == ellipse_around(observations, estimate)
-      and @misfit == fit.misfit(observations, estimate.point)
+      and @agreement == fit.agreement_at(observations, estimate.point)
       and every observation in observations { observation.ray.faces(estimate.point) }
   }
 }
@@ -89,7 +88,7 @@ fn facing_away(observations: [Observation], point: Vector) -> Int? {
 }
 
 // A fix without its ellipse, which is slow to work out, and of no use in the search for a stray.
-data Solution { observations: List<Observation>, estimate: Estimate, misfit: Int? }
+data Solution { observations: List<Observation>, estimate: Estimate, agreement: Agreement }
 
 // Returns none unless two of the lines cross, and they all face the point that fits them best.
 fn solve(lines: [Line], min_crossing: Angle) -> Solution? {
@@ -97,23 +96,28 @@ fn solve(lines: [Line], min_crossing: Angle) -> Solution? {
   observations = lines.map(line => line.observation())
   estimate = try fit.best_fit(observations, start)
   if not observations.all(observation => observation.ray.faces(estimate.point)) { return none }
-  Solution { misfit: fit.misfit(observations, estimate.point), observations, estimate }
+  Solution { agreement: fit.agreement_at(observations, estimate.point), observations, estimate }
 }
 
 // The fix that uses every one of these lines. No other function makes a fix.
 pub fn fix_from(lines: [Line], min_crossing: Angle) -> Fix? {
   claim if result is some(fix) { fix.lines == lines and has_crossing(lines, min_crossing) }
   claim if result is some(fix) { fix.fits_its_lines() }
-  claim result?.misfit == solve(lines, min_crossing)?.misfit
+  claim (result?.agreement else :disagreed) == agreement_of(lines, min_crossing)
 
-  Solution { observations, estimate, misfit } = try solve(lines, min_crossing)
+  Solution { observations, estimate, agreement } = try solve(lines, min_crossing)
   ellipse = ellipse_around(observations, estimate)
-  Fix { position: Position.from_point(estimate.point), ellipse, lines: copy lines, misfit }
+  Fix { position: Position.from_point(estimate.point), ellipse, lines: copy lines, agreement }
+}
+
+// Lines that give no fix together don't agree.
+pub fn agreement_of(lines: [Line], min_crossing: Angle) -> Agreement {
+  solve(lines, min_crossing)?.agreement else :disagreed
 }
 
 // Whether the lines give a fix all together, and none misses it by over 3 standard deviations.
 pub spec fn agree(lines: [Line], min_crossing: Angle) -> Bool {
-  solve(lines, min_crossing)?.misfit is not none
+  agreement_of(lines, min_crossing) is :agreed(_)
 }
 
 spec fn has_line_from(lines: [Line], station: Str) -> Bool {
@@ -169,28 +173,28 @@ fn all_but(lines: [Line], at: Int) -> List<Line> {
 // without one that comes later, by name and then in the list.
 spec fn is_likeliest_stray(lines: [Line], at: Int, min_crossing: Angle) -> Bool {
   0 <= at < lines.size
-    and solve(lines.without(at), min_crossing)?.misfit is some(least)
+    and agreement_of(lines.without(at), min_crossing) is :agreed(least)
     and every other in 0..lines.size {
-      if solve(lines.without(other), min_crossing)?.misfit is some(misfit) {
-        least < misfit
-          or (least == misfit and (lines[at].station, at) <= (lines[other].station, other))
+      if agreement_of(lines.without(other), min_crossing) is :agreed(score) {
+        least < score
+          or (least == score and (lines[at].station, at) <= (lines[other].station, other))
       }
     }
 }
 
-// A line or a station that the rest agree without, and their misfit.
-data Suspect { at: Int, station: Text, misfit: Int }
+// A line that the rest agree without, and their score. `at` is its place in the list.
+data SuspectLine { at: Int, station: Text, score: Int }
 
 fn likeliest_stray(lines: [Line], min_crossing: Angle) -> Int? {
   claim (result is not none) == any at in 0..lines.size { agree(lines.without(at), min_crossing) }
   claim if result is some(at) { is_likeliest_stray(lines, at, min_crossing) }
 
-  var suspects = List<Suspect>()
+  var suspects = List<SuspectLine>()
   for at, line in lines {
     invariant every suspect in suspects {
       0 <= suspect.at < at
         and suspect.station == lines[suspect.at].station
-        and solve(lines.without(suspect.at), min_crossing)?.misfit == suspect.misfit
+        and agreement_of(lines.without(suspect.at), min_crossing) == :agreed(suspect.score)
     }
 
     invariant every earlier in 0..at {
@@ -199,11 +203,11 @@ fn likeliest_stray(lines: [Line], min_crossing: Angle) -> Int? {
       }
     }
 
-    misfit = solve(all_but(lines, at), min_crossing)?.misfit else continue
-    suspects.push(Suspect { at, station: line.station, misfit })
+    :agreed(score) = agreement_of(all_but(lines, at), min_crossing) else continue
+    suspects.push(SuspectLine { at, station: line.station, score })
   }
 
-  suspects.min_by(suspect => (suspect.misfit, suspect.station[..], suspect.at))?.at
+  suspects.min_by(suspect => (suspect.score, suspect.station[..], suspect.at))?.at
 }
 
 pub spec fn without_station(lines: [Line], station: Str) -> [Line] {
@@ -242,36 +246,39 @@ pub spec fn has_stray(lines: [Line], min_crossing: Angle) -> Bool {
   has_lone_stray(lines, min_crossing) or has_stray_station(lines, min_crossing)
 }
 
-// This is none unless the rest agree without the station.
-spec fn misfit_without_station(lines: [Line], station: Str, min_crossing: Angle) -> Int? {
+spec fn agreement_without_station(lines: [Line], station: Str, min_crossing: Angle) -> Agreement {
   opaque
 
-  solve(without_station(lines, station), min_crossing)?.misfit
+  agreement_of(without_station(lines, station), min_crossing)
 }
 
 // Whether the rest agree without this station, and better than without any other, or else as well
 // as without one that comes later by name.
 spec fn is_likeliest_stray_station(lines: [Line], station: Text, min_crossing: Angle) -> Bool {
-  misfit_without_station(lines, station, min_crossing) is some(least) and every other in lines {
-    if misfit_without_station(lines, other.station, min_crossing) is some(misfit) {
-      least < misfit or (least == misfit and station <= other.station)
+  agreement_without_station(lines, station, min_crossing) is :agreed(least)
+    and every other in lines {
+      if agreement_without_station(lines, other.station, min_crossing) is :agreed(score) {
+        least < score or (least == score and station <= other.station)
+      }
     }
-  }
 }
 
 // This is only asked once no single line will do, so it needn't try a station that has just one.
-fn station_misfit(lines: [Line], station: Str, min_crossing: Angle) -> Int? {
+fn try_without_station(lines: [Line], station: Str, min_crossing: Angle) -> Agreement {
   proved require every at in 0..lines.size { not agree(lines.without(at), min_crossing) }
 
-  claim result == misfit_without_station(lines, station, min_crossing)
+  claim result == agreement_without_station(lines, station, min_crossing)
 
   if lines.count(line => line.station == station) == 1 {
     proof leaving_out_an_only_line(lines, station)
-    return none
+    return :disagreed
   }
 
-  solve(all_but_station(lines, station), min_crossing)?.misfit
+  agreement_of(all_but_station(lines, station), min_crossing)
 }
+
+// A station that the rest agree without, and their score.
+data SuspectStation { station: Text, score: Int }
 
 fn likeliest_stray_station(lines: [Line], min_crossing: Angle) -> Text? {
   proved require every at in 0..lines.size { not agree(lines.without(at), min_crossing) }
@@ -280,30 +287,31 @@ fn likeliest_stray_station(lines: [Line], min_crossing: Angle) -> Text? {
     has_line_from(lines, station) and is_likeliest_stray_station(lines, station, min_crossing)
   } else {
     every line in lines {
-      misfit_without_station(lines, line.station, min_crossing) is none
+      agreement_without_station(lines, line.station, min_crossing) is :disagreed
     }
   }
 
-  var suspects = List<Suspect>()
+  var suspects = List<SuspectStation>()
   stations = stations_of(lines).keys()
   prove every line in lines { stations.has(line.station) }
-  for at, station in stations {
+  for station in stations {
     invariant every suspect in suspects {
       has_line_from(lines, suspect.station)
-        and misfit_without_station(lines, suspect.station, min_crossing) == suspect.misfit
+        and agreement_without_station(lines, suspect.station, min_crossing)
+          == :agreed(suspect.score)
     }
 
-    misfit = station_misfit(lines, station, min_crossing) else continue
-    suspects.push(Suspect { at, station, misfit })
+    :agreed(score) = try_without_station(lines, station, min_crossing) else continue
+    suspects.push(SuspectStation { station, score })
   }
 
   prove every line in lines {
-    if misfit_without_station(lines, line.station, min_crossing) is some(misfit) {
-      any suspect in suspects { suspect.station == line.station and suspect.misfit == misfit }
+    if agreement_without_station(lines, line.station, min_crossing) is :agreed(score) {
+      any suspect in suspects { suspect.station == line.station and suspect.score == score }
     }
   }
 
-  suspects.min_by(suspect => (suspect.misfit, suspect.station[..]))?.station
+  suspects.min_by(suspect => (suspect.score, suspect.station[..]))?.station
 }
 
 // A reflection usually spoils one line, but a twisted antenna spoils all of a station's.
@@ -313,7 +321,7 @@ fn fix_without_stray(lines: [Line], min_crossing: Angle) -> Fix? {
   claim (result is not none) == has_stray(lines, min_crossing)
   claim if result is some(fix) {
     fix_from(fix.lines, min_crossing) == fix
-      and fix.misfit is not none
+      and fix.agreement is :agreed(_)
       and every line in fix.lines { lines.has(line) }
   }
 
@@ -449,9 +457,10 @@ pub fn fuse(lines: [Line], min_crossing: Angle) -> Fix? {
 
   start = try first_crossing(lines, min_crossing)
   from_all = fix_from(lines, min_crossing)
-  if from_all?.misfit is none and fix_without_stray(lines, min_crossing) is some(fix) { return fix }
+  if from_all?.agreement is some(:agreed(_)) { return from_all }
 
-  from_all
+  fix_without_stray(lines, min_crossing)
+    else from_all
     else fix_from(lines_that_face(lines, start), min_crossing)
     else first_pair_fix(lines, min_crossing)
 }

@@ -200,7 +200,8 @@ test "if two lines' rests are mirror images, the first by name is left out" {
     ]
 
     fix = fuse(lines, 150) else panic("there's no fix")
-    expect fix.lines.map(line => line.station) == ["b", "east", "west"] and fix.misfit != 0
+    expect fix.lines.map(line => line.station) == ["b", "east", "west"]
+      and fix.agreement != :agreed(0)
   }
 }
 
@@ -240,7 +241,7 @@ fn Line.miss_of(self, position: Position) -> F64 {
 }
 
 // The sum of the squared misses, if the lines agree.
-fn modeled_misfit(lines: [Line]) -> F64? {
+fn modeled_score(lines: [Line]) -> F64? {
   position = (try fix_from(lines, 150)).position
   misses = lines.map(line => line.miss_of(position))
   if misses.all(miss => miss <= 3.0) { misses.sum(miss => miss * miss) } else { none }
@@ -254,14 +255,14 @@ fn names_in(lines: [Line]) -> List<Text> {
 
 fn best_of(rests: [List<Line>]) -> List<Line>? {
   rests
-    .filter(rest => modeled_misfit(rest) is not none)
-    .min_by(rest => modeled_misfit(rest) else panic("they agree"))
+    .filter(rest => modeled_score(rest) is not none)
+    .min_by(rest => modeled_score(rest) else panic("they agree"))
 }
 
 // The lines that should be left, if one of them is a lone stray, or else one of their stations.
 fn modeled_rest(lines: [Line]) -> List<Line>? {
   names = names_in(lines)
-  if lines.size < 4 or names.size > 16 or modeled_misfit(lines) is not none { return none }
+  if lines.size < 4 or names.size > 16 or modeled_score(lines) is not none { return none }
   if best_of(lines.map(stray => lines.filter(line => line != stray))) is some(rest) { return rest }
   if names.size < 4 { return none }
   best_of(names.map(stray => lines.filter(line => line.station != stray)))

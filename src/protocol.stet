@@ -123,7 +123,7 @@ pub fn reason_for(refusal: Refusal) -> Text {
 
 pub fn describe(notice: Notice) -> Text {
   subject = "{notice.frequency} seq={notice.sequence}"
-  Fix { position, ellipse, lines, misfit: _ } = notice.fix else return "nofix {subject}\n"
+  Fix { position, ellipse, lines, agreement: _ } = notice.fix else return "nofix {subject}\n"
   place = "lat={degrees(position.latitude)} lon={degrees(position.longitude)}"
   error = "major={ellipse.major} minor={ellipse.minor} axis={ellipse.direction}"
   sources = lines.map(describe_line).join(",")

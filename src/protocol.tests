@@ -101,7 +101,7 @@ test "each part of a fix is written in its own place"
       Line { station: "hill", site, angle: 3599, error: 20 },
       Line { station: "pier", site, angle: 7, error: 30 },
     ],
-    misfit: 0,
+    agreement: :agreed(0),
   }
 
   expect describe(Notice { peer: some_peer(), sequence: 42, frequency: 7000, fix })
@@ -119,6 +119,6 @@ test "the longest fix is under 4,096 bytes"
   })
 
   ellipse = Ellipse { major: huge, minor: huge, direction: 1799 }
-  fix = Fix { position: site, ellipse, lines, misfit: 0 }
+  fix = Fix { position: site, ellipse, lines, agreement: :agreed(0) }
   expect describe(Notice { peer: some_peer(), sequence: huge, frequency: huge, fix }).size < 4096
 }
