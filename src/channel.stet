@@ -2,7 +2,7 @@
 import ./angle { Angle }
 import ./calibration { Bearing, Recalibration }
 import ./fix {
-  Fix, Line, agree, any_give_a_fix, fix_from, fuse, has_lone_stray, has_stray_station,
+  Fix, Line, agree, has_sufficient_pair, fix_from, fuse, has_stray_line, has_stray_station,
   without_station,
 }
 import ./stations { Station }
@@ -21,11 +21,11 @@ pub type Channel {
   // There is a fix if any two lines would give one.
   claim every _, one in @tracks {
     every _, other in @tracks {
-      if any_give_a_fix(one.lines, other.lines, @min_crossing) { @fix is not none }
+      if has_sufficient_pair(one.lines, other.lines, @min_crossing) { @fix is not none }
     }
   }
   // It's from every line if they give one together, unless a line or a station is a stray.
-  claim if has_lone_stray(lines_of(@tracks), @min_crossing) {
+  claim if has_stray_line(lines_of(@tracks), @min_crossing) {
     @fix is some(fix)
       and agree(fix.lines, @min_crossing)
       and fix.lines.size >= lines_of(@tracks).size - 1

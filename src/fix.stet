@@ -103,21 +103,21 @@ fn solve(lines: [Line], min_crossing: Angle) -> Solution? {
 pub fn fix_from(lines: [Line], min_crossing: Angle) -> Fix? {
   claim if result is some(fix) { fix.lines == lines and has_crossing(lines, min_crossing) }
   claim if result is some(fix) { fix.fits_its_lines() }
-  claim (result?.agreement else :disagreed) == agreement_of(lines, min_crossing)
+  claim result?.agreement == agreement_of(lines, min_crossing)
 
   Solution { observations, estimate, agreement } = try solve(lines, min_crossing)
   ellipse = ellipse_around(observations, estimate)
   Fix { position: Position.from_point(estimate.point), ellipse, lines: copy lines, agreement }
 }
 
-// Lines that give no fix together don't agree.
-pub fn agreement_of(lines: [Line], min_crossing: Angle) -> Agreement {
-  solve(lines, min_crossing)?.agreement else :disagreed
+// Returns none if the lines give no fix all together.
+pub fn agreement_of(lines: [Line], min_crossing: Angle) -> Agreement? {
+  solve(lines, min_crossing)?.agreement
 }
 
 // Whether the lines give a fix all together, and none misses it by over 3 standard deviations.
 pub spec fn agree(lines: [Line], min_crossing: Angle) -> Bool {
-  agreement_of(lines, min_crossing) is :agreed(_)
+  agreement_of(lines, min_crossing) is some(:agreed(_))
 }
 
 spec fn has_line_from(lines: [Line], station: Str) -> Bool {
@@ -150,7 +150,7 @@ fn stations_of(lines: [Line]) -> Set<Str> {
 
 // Whether there are at least 4 lines from at most 16 stations, and they don't agree, though all but
 // one do.
-pub spec fn has_lone_stray(lines: [Line], min_crossing: Angle) -> Bool {
+pub spec fn has_stray_line(lines: [Line], min_crossing: Angle) -> Bool {
   opaque
 
   lines.size >= 4
@@ -171,11 +171,11 @@ fn all_but(lines: [Line], at: Int) -> List<Line> {
 
 // Whether the rest agree without this line, and better than without any other, or else as well as
 // without one that comes later, by name and then in the list.
-spec fn is_likeliest_stray(lines: [Line], at: Int, min_crossing: Angle) -> Bool {
+spec fn is_likeliest_stray_line(lines: [Line], at: Int, min_crossing: Angle) -> Bool {
   0 <= at < lines.size
-    and agreement_of(lines.without(at), min_crossing) is :agreed(least)
+    and agreement_of(lines.without(at), min_crossing) is some(:agreed(least))
     and every other in 0..lines.size {
-      if agreement_of(lines.without(other), min_crossing) is :agreed(score) {
+      if agreement_of(lines.without(other), min_crossing) is some(:agreed(score)) {
         least < score
           or (least == score and (lines[at].station, at) <= (lines[other].station, other))
       }
@@ -185,9 +185,9 @@ spec fn is_likeliest_stray(lines: [Line], at: Int, min_crossing: Angle) -> Bool 
 // A line that the rest agree without, and their score. `at` is its place in the list.
 data SuspectLine { at: Int, station: Text, score: Int }
 
-fn likeliest_stray(lines: [Line], min_crossing: Angle) -> Int? {
+fn likeliest_stray_line(lines: [Line], min_crossing: Angle) -> Int? {
   claim (result is not none) == any at in 0..lines.size { agree(lines.without(at), min_crossing) }
-  claim if result is some(at) { is_likeliest_stray(lines, at, min_crossing) }
+  claim if result is some(at) { is_likeliest_stray_line(lines, at, min_crossing) }
 
   var suspects = List<SuspectLine>()
   for at, line in lines {
@@ -203,7 +203,7 @@ fn likeliest_stray(lines: [Line], min_crossing: Angle) -> Int? {
       }
     }
 
-    :agreed(score) = agreement_of(all_but(lines, at), min_crossing) else continue
+    some(:agreed(score)) = agreement_of(all_but(lines, at), min_crossing) else continue
     suspects.push(SuspectLine { at, station: line.station, score })
   }
 
@@ -238,15 +238,15 @@ pub spec fn has_stray_station(lines: [Line], min_crossing: Angle) -> Bool {
 
   4 <= station_count(lines) <= 16
     and not agree(lines, min_crossing)
-    and not has_lone_stray(lines, min_crossing)
+    and not has_stray_line(lines, min_crossing)
     and any line in lines { agree(without_station(lines, line.station), min_crossing) }
 }
 
 pub spec fn has_stray(lines: [Line], min_crossing: Angle) -> Bool {
-  has_lone_stray(lines, min_crossing) or has_stray_station(lines, min_crossing)
+  has_stray_line(lines, min_crossing) or has_stray_station(lines, min_crossing)
 }
 
-spec fn agreement_without_station(lines: [Line], station: Str, min_crossing: Angle) -> Agreement {
+spec fn agreement_without_station(lines: [Line], station: Str, min_crossing: Angle) -> Agreement? {
   opaque
 
   agreement_of(without_station(lines, station), min_crossing)
@@ -255,23 +255,24 @@ spec fn agreement_without_station(lines: [Line], station: Str, min_crossing: Ang
 // Whether the rest agree without this station, and better than without any other, or else as well
 // as without one that comes later by name.
 spec fn is_likeliest_stray_station(lines: [Line], station: Text, min_crossing: Angle) -> Bool {
-  agreement_without_station(lines, station, min_crossing) is :agreed(least)
+  agreement_without_station(lines, station, min_crossing) is some(:agreed(least))
     and every other in lines {
-      if agreement_without_station(lines, other.station, min_crossing) is :agreed(score) {
+      if agreement_without_station(lines, other.station, min_crossing) is some(:agreed(score)) {
         least < score or (least == score and station <= other.station)
       }
     }
 }
 
 // This is only asked once no single line will do, so it needn't try a station that has just one.
-fn try_without_station(lines: [Line], station: Str, min_crossing: Angle) -> Agreement {
+fn try_without_station(lines: [Line], station: Str, min_crossing: Angle) -> Agreement? {
   proved require every at in 0..lines.size { not agree(lines.without(at), min_crossing) }
 
-  claim result == agreement_without_station(lines, station, min_crossing)
+  spec tried = agreement_without_station(lines, station, min_crossing)
+  claim result == tried or (result is none and tried == :disagreed)
 
   if lines.count(line => line.station == station) == 1 {
     proof leaving_out_an_only_line(lines, station)
-    return :disagreed
+    return none
   }
 
   agreement_of(all_but_station(lines, station), min_crossing)
@@ -287,7 +288,7 @@ fn likeliest_stray_station(lines: [Line], min_crossing: Angle) -> Text? {
     has_line_from(lines, station) and is_likeliest_stray_station(lines, station, min_crossing)
   } else {
     every line in lines {
-      agreement_without_station(lines, line.station, min_crossing) is :disagreed
+      agreement_without_station(lines, line.station, min_crossing) is not some(:agreed(_))
     }
   }
 
@@ -301,12 +302,12 @@ fn likeliest_stray_station(lines: [Line], min_crossing: Angle) -> Text? {
           == :agreed(suspect.score)
     }
 
-    :agreed(score) = try_without_station(lines, station, min_crossing) else continue
+    some(:agreed(score)) = try_without_station(lines, station, min_crossing) else continue
     suspects.push(SuspectStation { station, score })
   }
 
   prove every line in lines {
-    if agreement_without_station(lines, line.station, min_crossing) is :agreed(score) {
+    if agreement_without_station(lines, line.station, min_crossing) is some(:agreed(score)) {
       any suspect in suspects { suspect.station == line.station and suspect.score == score }
     }
   }
@@ -325,9 +326,9 @@ fn fix_without_stray(lines: [Line], min_crossing: Angle) -> Fix? {
       and every line in fix.lines { lines.has(line) }
   }
 
-  claim if has_lone_stray(lines, min_crossing) {
+  claim if has_stray_line(lines, min_crossing) {
     any at in 0..lines.size {
-      is_likeliest_stray(lines, at, min_crossing)
+      is_likeliest_stray_line(lines, at, min_crossing)
         and result == fix_from(lines.without(at), min_crossing)
     }
   }
@@ -342,7 +343,7 @@ fn fix_without_stray(lines: [Line], min_crossing: Angle) -> Fix? {
   if lines.size < min_lines_for_stray { return none }
   stations = stations_of(lines).size
   if stations > max_stations_for_stray { return none }
-  if likeliest_stray(lines, min_crossing) is some(at) {
+  if likeliest_stray_line(lines, min_crossing) is some(at) {
     return fix_from(all_but(lines, at), min_crossing)
   }
 
@@ -368,39 +369,34 @@ fn lines_that_face(lines: [Line], start: Vector) -> List<Line> {
   kept
 }
 
-// Whether some two of the lines would give a fix if they were the only ones.
-spec fn has_pair_with_fix(lines: [Line], min_crossing: Angle) -> Bool {
-  any later in 0..lines.size {
-    any earlier in 0..later {
-      pair_fix(lines[earlier], lines[later], min_crossing) is not none
+fn fix_from_pair(a: Line, b: Line, min_crossing: Angle) -> Fix? { fix_from([a, b], min_crossing) }
+
+// Whether one of these lines and one of those would give a fix by themselves, in either order.
+pub spec fn has_sufficient_pair(these: [Line], those: [Line], min_crossing: Angle) -> Bool {
+  any a in these {
+    any b in those {
+      fix_from_pair(a, b, min_crossing) is not none
+        and fix_from_pair(b, a, min_crossing) is not none
     }
   }
 }
 
-// The same for two lines, whichever comes first.
-spec fn give_a_fix(a: Line, b: Line, min_crossing: Angle) -> Bool {
-  pair_fix(a, b, min_crossing) is not none and pair_fix(b, a, min_crossing) is not none
-}
-
-pub spec fn any_give_a_fix(these: [Line], those: [Line], min_crossing: Angle) -> Bool {
-  any a in these {
-    any b in those { give_a_fix(a, b, min_crossing) }
-  }
-}
-
-fn pair_fix(a: Line, b: Line, min_crossing: Angle) -> Fix? { fix_from([a, b], min_crossing) }
-
 // A stray line can pull the fit behind a good station, so that the wrong one is left out and the
-// rest don't cross. This is the last resort then, or if the fit doesn't settle.
-fn first_pair_fix(lines: [Line], min_crossing: Angle) -> Fix? {
-  claim (result is not none) == has_pair_with_fix(lines, min_crossing)
+// rest don't cross. Then, or if the fit doesn't settle, the fix is from the first pair with one.
+fn last_resort(lines: [Line], min_crossing: Angle) -> Fix? {
+  claim (result is not none) == any later in 0..lines.size {
+    any earlier in 0..later {
+      fix_from_pair(lines[earlier], lines[later], min_crossing) is not none
+    }
+  }
+
   claim if result is some(fix) {
     fix_from(fix.lines, min_crossing) == fix and every line in fix.lines { lines.has(line) }
   }
 
   for at, later in lines {
     for earlier in lines[..at] {
-      if pair_fix(earlier, later, min_crossing) is some(fix) { return fix }
+      if fix_from_pair(earlier, later, min_crossing) is some(fix) { return fix }
     }
   }
 
@@ -425,14 +421,14 @@ pub fn fuse(lines: [Line], min_crossing: Angle) -> Fix? {
   }
 
   // One line can't spoil what all the others agree on, or get two of them left out.
-  claim if agree(lines, min_crossing) or has_lone_stray(lines, min_crossing) {
+  claim if agree(lines, min_crossing) or has_stray_line(lines, min_crossing) {
     result is some(fix) and agree(fix.lines, min_crossing) and fix.lines.size >= lines.size - 1
   }
 
   // The one that's left out is the one whose rest agree best.
-  claim if has_lone_stray(lines, min_crossing) {
+  claim if has_stray_line(lines, min_crossing) {
     any at in 0..lines.size {
-      is_likeliest_stray(lines, at, min_crossing)
+      is_likeliest_stray_line(lines, at, min_crossing)
         and result == fix_from(lines.without(at), min_crossing)
     }
   }
@@ -449,11 +445,7 @@ pub fn fuse(lines: [Line], min_crossing: Angle) -> Fix? {
   claim if lines.all(line => line.station == lines[0].station) { result is none }
 
   // No line can take away a fix that two others would give.
-  claim every a in lines {
-    every b in lines {
-      if give_a_fix(a, b, min_crossing) { result is not none }
-    }
-  }
+  claim if has_sufficient_pair(lines, lines, min_crossing) { result is not none }
 
   start = try first_crossing(lines, min_crossing)
   from_all = fix_from(lines, min_crossing)
@@ -462,5 +454,5 @@ pub fn fuse(lines: [Line], min_crossing: Angle) -> Fix? {
   fix_without_stray(lines, min_crossing)
     else from_all
     else fix_from(lines_that_face(lines, start), min_crossing)
-    else first_pair_fix(lines, min_crossing)
+    else last_resort(lines, min_crossing)
 }

@@ -6,7 +6,7 @@ import ./angle { Angle, Correction }
 import ./calibration { Bearing, Calibration, NewNumber, Number, Proposal, Recalibration }
 import ./channel { Channel }
 import ./fix {
-  Fix, Line, agree, any_give_a_fix, fix_from, has_crossing, has_lone_stray, has_stray,
+  Fix, Line, agree, has_sufficient_pair, fix_from, has_crossing, has_stray_line, has_stray,
   has_stray_station, without_station,
 }
 import ./member { Member, first_number_in, including }
@@ -124,7 +124,11 @@ pub fn Network.fix_at(edit self, frequency: Frequency, now: Moment) -> Fix? {
 
   // There is a fix if any two lines would give one.
   claim every one: Text, other: Text {
-    if any_give_a_fix(@lines_of(one, frequency), @lines_of(other, frequency), @rules.min_crossing) {
+    if has_sufficient_pair(
+      @lines_of(one, frequency),
+      @lines_of(other, frequency),
+      @rules.min_crossing,
+    ) {
       result is not none
     }
   }
@@ -140,7 +144,7 @@ pub fn Network.fix_at(edit self, frequency: Frequency, now: Moment) -> Fix? {
 
   // If a line is one, it comes from lines that agree, and lacks only one of them.
   claim if @channels.get(frequency) is some(channel)
-      and has_lone_stray(channel.lines(), @rules.min_crossing) {
+      and has_stray_line(channel.lines(), @rules.min_crossing) {
     result is some(fix)
       and agree(fix.lines, @rules.min_crossing)
       and fix.lines.size >= channel.lines().size - 1
