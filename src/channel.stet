@@ -1,11 +1,11 @@
 // Every station's track on one frequency, and the fix that they give.
 import ./angle { Angle }
 import ./calibration { Bearing, Recalibration }
-import ./fix {
-  Fix, Line, agree, has_sufficient_pair, fix_from, fuse, has_stray_line, has_stray_station,
-  without_station,
-}
+import ./fix { Fix, agree, fix_from }
+import ./fusion { fuse, has_sufficient_pair }
+import ./line { Line }
 import ./stations { Station }
+import ./stray { has_stray_line, has_stray_station, without_station }
 import ./track { Track, keeps_newest }
 import ./window { Window }
 

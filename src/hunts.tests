@@ -1,8 +1,9 @@
 // Counts how often the ellipse holds the transmitter. In each trial, every station or stop reports
 // one bearing, with its own normal error of just its station's accuracy.
 import random { Rng }
-import ./fix { Line, fuse }
+import ./fusion { fuse }
 import ./geodesy { place }
+import ./line { Line }
 import ./sphere { Position }
 
 const middle = Position { latitude: 52_100_000, longitude: 5_100_000 }

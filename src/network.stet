@@ -5,13 +5,13 @@ part reporting, recalibrating
 import ./angle { Angle, Correction }
 import ./calibration { Bearing, Calibration, NewNumber, Number, Proposal, Recalibration }
 import ./channel { Channel }
-import ./fix {
-  Fix, Line, agree, has_sufficient_pair, fix_from, has_crossing, has_stray_line, has_stray,
-  has_stray_station, without_station,
-}
+import ./fix { Fix, agree, fix_from }
+import ./fusion { has_sufficient_pair }
+import ./line { Line, has_crossing }
 import ./member { Member, first_number_in, including }
 import ./sphere { Position }
 import ./stations { Station }
+import ./stray { has_stray, has_stray_line, has_stray_station, without_station }
 import ./track { keeps_newest, lines_from }
 import ./window { Window }
 

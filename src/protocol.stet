@@ -2,7 +2,8 @@
 import ./angle { Angle, Correction }
 import ./audience { Notice }
 import ./calibration { Bearing, NewNumber, Number, Proposal }
-import ./fix { Fix, Line }
+import ./fix { Fix }
+import ./line { Line }
 import ./network { Frequency, Refusal }
 import ./sphere { Position }
 import ./stations { Latitude, Longitude }

@@ -1,7 +1,7 @@
 // One station's recent bearings on one frequency, and the lines that they add up to.
 import ./angle { full_turn }
 import ./calibration { Bearing, Recalibration, is_oldest_first }
-import ./fix { Line }
+import ./line { Line }
 import ./sphere { Position }
 import ./stations { Station }
 import ./stop { Stop, stops_of }
