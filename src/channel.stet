@@ -1,11 +1,11 @@
 // Every station's track on one frequency, and the fix that they give.
 import ./angle { Angle }
 import ./calibration { Bearing, Recalibration }
-import ./fix { Fix, agree, fix_from }
+import ./fix { Fix }
 import ./fusion { fuse, has_sufficient_pair }
 import ./line { Line }
 import ./stations { Station }
-import ./stray { has_stray_line, has_stray_station, without_station }
+import ./stray { obeys_stray_rule }
 import ./track { Track, keeps_newest }
 import ./window { Window }
 
@@ -24,18 +24,7 @@ pub type Channel {
       if has_sufficient_pair(one.lines, other.lines, @min_crossing) { @fix is not none }
     }
   }
-  // It's from every line if they give one together, unless a line or a station is a stray.
-  claim if has_stray_line(lines_of(@tracks), @min_crossing) {
-    @fix is some(fix)
-      and agree(fix.lines, @min_crossing)
-      and fix.lines.size >= lines_of(@tracks).size - 1
-  } else if has_stray_station(lines_of(@tracks), @min_crossing) {
-    @fix is some(fix) and agree(fix.lines, @min_crossing) and any line in lines_of(@tracks) {
-      fix.lines == without_station(lines_of(@tracks), line.station)
-    }
-  } else if fix_from(lines_of(@tracks), @min_crossing) is some(fix) {
-    @fix == fix
-  }
+  claim obeys_stray_rule(lines_of(@tracks), @fix, @min_crossing)
 
 pub spec fn Channel.held(self, name: Text) -> [Bearing] {
   if @tracks.get(name) is some(track) { track.bearings } else { [] }

@@ -4,10 +4,7 @@ import ./fit { Observation }
 import ./fix { Fix, agree, fix_from }
 import ./line { Line, first_crossing, has_crossing }
 import ./sphere { Vector }
-import ./stray {
-  fix_without_stray, has_stray, has_stray_line, has_stray_station, is_likeliest_stray_line,
-  is_likeliest_stray_station, without_station,
-}
+import ./stray { fix_without_stray, has_stray_line, obeys_stray_rule }
 
 pub fn fuse(lines: [Line], min_crossing: Angle) -> Fix? {
   // A fix comes from some of the lines that were given, and two of those cross widely enough.
@@ -21,30 +18,11 @@ pub fn fuse(lines: [Line], min_crossing: Angle) -> Fix? {
     fix.fits_its_lines() and fix_from(fix.lines, min_crossing) == fix
   }
 
-  // No line is left out if they all give a fix together, unless there's a stray.
-  claim if fix_from(lines, min_crossing) is some(fix) and not has_stray(lines, min_crossing) {
-    result == fix
-  }
+  claim obeys_stray_rule(lines, result, min_crossing)
 
   // One line can't spoil what all the others agree on, or get two of them left out.
   claim if agree(lines, min_crossing) or has_stray_line(lines, min_crossing) {
     result is some(fix) and agree(fix.lines, min_crossing) and fix.lines.size >= lines.size - 1
-  }
-
-  // The one that's left out is the one whose rest agree best.
-  claim if has_stray_line(lines, min_crossing) {
-    any at in 0..lines.size {
-      is_likeliest_stray_line(lines, at, min_crossing)
-        and result == fix_from(lines.without(at), min_crossing)
-    }
-  }
-
-  // If no one line will do, it's the station whose rest agree best, with all its lines.
-  claim if has_stray_station(lines, min_crossing) {
-    result is some(fix) and agree(fix.lines, min_crossing) and any line in lines {
-      is_likeliest_stray_station(lines, line.station, min_crossing)
-        and fix.lines == without_station(lines, line.station)
-    }
   }
 
   // One station alone never gives a fix, however it moves.
@@ -57,6 +35,7 @@ pub fn fuse(lines: [Line], min_crossing: Angle) -> Fix? {
   from_all = fix_from(lines, min_crossing)
   if from_all?.agreement is some(:agreed(_)) { return from_all }
 
+  // They don't agree, so each of these is tried in turn. A doubtful fix is better than none.
   fix_without_stray(lines, min_crossing)
     else from_all
     else fix_from(lines_that_face(lines, start), min_crossing)

@@ -5,13 +5,13 @@ part reporting, recalibrating
 import ./angle { Angle, Correction }
 import ./calibration { Bearing, Calibration, NewNumber, Number, Proposal, Recalibration }
 import ./channel { Channel }
-import ./fix { Fix, agree, fix_from }
+import ./fix { Fix }
 import ./fusion { has_sufficient_pair }
 import ./line { Line, has_crossing }
 import ./member { Member, first_number_in, including }
 import ./sphere { Position }
 import ./stations { Station }
-import ./stray { has_stray, has_stray_line, has_stray_station, without_station }
+import ./stray { obeys_stray_rule }
 import ./track { keeps_newest, lines_from }
 import ./window { Window }
 
@@ -133,28 +133,10 @@ pub fn Network.fix_at(edit self, frequency: Frequency, now: Moment) -> Fix? {
     }
   }
 
-  // It uses every station's line, if they give a fix together and there's no stray.
-  claim if @channels.get(frequency) is some(channel)
-      and not has_stray(channel.lines(), @rules.min_crossing)
-      and fix_from(channel.lines(), @rules.min_crossing) is some(fix) {
-    result == fix and every name: Text {
-      every line in @lines_of(name, frequency) { fix.lines.has(line) }
-    }
-  }
-
-  // If a line is one, it comes from lines that agree, and lacks only one of them.
-  claim if @channels.get(frequency) is some(channel)
-      and has_stray_line(channel.lines(), @rules.min_crossing) {
-    result is some(fix)
-      and agree(fix.lines, @rules.min_crossing)
-      and fix.lines.size >= channel.lines().size - 1
-  }
-
-  // If a station is one, it comes from lines that agree, and lacks only that station's.
-  claim if @channels.get(frequency) is some(channel)
-      and has_stray_station(channel.lines(), @rules.min_crossing) {
-    result is some(fix) and agree(fix.lines, @rules.min_crossing) and any line in channel.lines() {
-      fix.lines == without_station(channel.lines(), line.station)
+  // It's chosen from every station's lines, by the rule for strays.
+  claim if @channels.get(frequency) is some(channel) {
+    obeys_stray_rule(channel.lines(), result, @rules.min_crossing) and every name: Text {
+      every line in @lines_of(name, frequency) { channel.lines().has(line) }
     }
   }
 

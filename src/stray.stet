@@ -61,7 +61,7 @@ fn all_but(lines: [Line], at: Int) -> List<Line> {
 
 // Whether the rest agree without this line, and better than without any other, or else as well as
 // without one that comes later, by name and then in the list.
-pub spec fn is_likeliest_stray_line(lines: [Line], at: Int, min_crossing: Angle) -> Bool {
+spec fn is_likeliest_stray_line(lines: [Line], at: Int, min_crossing: Angle) -> Bool {
   0 <= at < lines.size
     and agreement_of(lines.without(at), min_crossing) is some(:agreed(least))
     and every other in 0..lines.size {
@@ -100,7 +100,7 @@ fn likeliest_stray_line(lines: [Line], min_crossing: Angle) -> Int? {
   suspects.min_by(suspect => (suspect.score, suspect.station[..], suspect.at))?.at
 }
 
-pub spec fn without_station(lines: [Line], station: Str) -> [Line] {
+spec fn without_station(lines: [Line], station: Str) -> [Line] {
   lines.filter(line => line.station != station)
 }
 
@@ -123,7 +123,7 @@ proof fn leaving_out_an_only_line(lines: [Line], station: Str) {
 
 // Whether 4 to 16 stations have lines, and those don't agree without any one line, or with them
 // all, though they do without one station's.
-pub spec fn has_stray_station(lines: [Line], min_crossing: Angle) -> Bool {
+spec fn has_stray_station(lines: [Line], min_crossing: Angle) -> Bool {
   opaque
 
   4 <= station_count(lines) <= 16
@@ -132,7 +132,7 @@ pub spec fn has_stray_station(lines: [Line], min_crossing: Angle) -> Bool {
     and any line in lines { agree(without_station(lines, line.station), min_crossing) }
 }
 
-pub spec fn has_stray(lines: [Line], min_crossing: Angle) -> Bool {
+spec fn has_stray(lines: [Line], min_crossing: Angle) -> Bool {
   has_stray_line(lines, min_crossing) or has_stray_station(lines, min_crossing)
 }
 
@@ -144,7 +144,7 @@ spec fn agreement_without_station(lines: [Line], station: Str, min_crossing: Ang
 
 // Whether the rest agree without this station, and better than without any other, or else as well
 // as without one that comes later by name.
-pub spec fn is_likeliest_stray_station(lines: [Line], station: Text, min_crossing: Angle) -> Bool {
+spec fn is_likeliest_stray_station(lines: [Line], station: Text, min_crossing: Angle) -> Bool {
   agreement_without_station(lines, station, min_crossing) is some(:agreed(least))
     and every other in lines {
       if agreement_without_station(lines, other.station, min_crossing) is some(:agreed(score)) {
@@ -205,6 +205,24 @@ fn likeliest_stray_station(lines: [Line], min_crossing: Angle) -> Text? {
   suspects.min_by(suspect => (suspect.score, suspect.station[..]))?.station
 }
 
+// The rule for strays. A stray line is left out, or else all of a stray station's, and it's the one
+// whose rest agree best. With no stray, none is left out if the lines give a fix all together.
+pub spec fn obeys_stray_rule(lines: [Line], chosen: Fix?, min_crossing: Angle) -> Bool {
+  if has_stray_line(lines, min_crossing) {
+    chosen is some(fix) and agree(fix.lines, min_crossing) and any at in 0..lines.size {
+      is_likeliest_stray_line(lines, at, min_crossing)
+        and chosen == fix_from(lines.without(at), min_crossing)
+    }
+  } else if has_stray_station(lines, min_crossing) {
+    chosen is some(fix) and agree(fix.lines, min_crossing) and any line in lines {
+      is_likeliest_stray_station(lines, line.station, min_crossing)
+        and fix.lines == without_station(lines, line.station)
+    }
+  } else {
+    fix_from(lines, min_crossing) is none or chosen == fix_from(lines, min_crossing)
+  }
+}
+
 // A reflection usually spoils one line, but a twisted antenna spoils all of a station's.
 pub fn fix_without_stray(lines: [Line], min_crossing: Angle) -> Fix? {
   proved require not agree(lines, min_crossing)
@@ -216,19 +234,7 @@ pub fn fix_without_stray(lines: [Line], min_crossing: Angle) -> Fix? {
       and every line in fix.lines { lines.has(line) }
   }
 
-  claim if has_stray_line(lines, min_crossing) {
-    any at in 0..lines.size {
-      is_likeliest_stray_line(lines, at, min_crossing)
-        and result == fix_from(lines.without(at), min_crossing)
-    }
-  }
-
-  claim if has_stray_station(lines, min_crossing) {
-    any line in lines {
-      is_likeliest_stray_station(lines, line.station, min_crossing)
-        and result?.lines == without_station(lines, line.station)
-    }
-  }
+  claim if result is not none { obeys_stray_rule(lines, result, min_crossing) }
 
   if lines.size < min_lines_for_stray { return none }
   stations = stations_of(lines).size
