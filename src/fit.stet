@@ -18,7 +18,7 @@ const max_leaps = 10
 const probe_step = 0.1 / meters_per_radian
 
 // Without this, a station right beside the point would have an infinite weight.
-const min_range = 100.0 / meters_per_radian
+const min_weighted_range = 100.0 / meters_per_radian
 
 // 95% of a normal distribution in two dimensions is within this many standard deviations.
 const deviations_for_95_percent = 2.4477
@@ -32,11 +32,12 @@ pub data Observation { ray: Ray, error: F64 }
 // The half axes are in meters, and `direction` is that of the major one, from 0 to 1799.
 pub data Ellipse { major: Int, minor: Int, direction: Angle }
 
-// This ellipse goes by the lines' ranges to `point` alone, so region.stet may have to enlarge it.
-pub data Estimate { point: Vector, ellipse: Ellipse }
+// The fitted ellipse goes by the lines' ranges to `point` alone, so it can be too small. Clients
+// get region.stet's `served_ellipse`, which starts from it.
+pub data Estimate { point: Vector, fitted_ellipse: Ellipse }
 
 // The normal equations for a step east and north from `point`: a symmetric matrix and a gradient.
-// `misfit` is the weighted sum of squares before that step.
+// `squared_misses` is the sum of the squared misses before that step.
 type Equations {
   point: Vector,
   compass: Compass,
@@ -45,7 +46,7 @@ type Equations {
   north_north: F64 = 0.0,
   east: F64 = 0.0,
   north: F64 = 0.0,
-  misfit: F64 = 0.0,
+  squared_misses: F64 = 0.0,
 }
 
 fn Equations.at(
@@ -65,14 +66,15 @@ fn Equations.at(
     sums.north_north += weight * north * north
     sums.east += weight * east * miss
     sums.north += weight * north * miss
-    sums.misfit += weight * miss * miss
+    sums.squared_misses += weight * miss * miss
   }
 
   sums
 }
 
 pub fn Observation.weight_at(self, point: Vector) -> F64 {
-  range_squared = max(@ray.origin.cross(point).length_squared(), min_range * min_range)
+  range_squared =
+    max(@ray.origin.cross(point).length_squared(), min_weighted_range * min_weighted_range)
   1.0 / (@error * @error * range_squared)
 }
 
@@ -107,7 +109,7 @@ fn Equations.improve(self) -> Vector? {
 }
 
 fn Equations.excess(self, line_count: Int) -> F64 {
-  if line_count > 2 { max(@misfit / F64(line_count - 2), 1.0) } else { 1.0 }
+  if line_count > 2 { max(@squared_misses / F64(line_count - 2), 1.0) } else { 1.0 }
 }
 
 // How many times larger the lines' squared misses are than their errors explain, and at least 1.
@@ -117,7 +119,7 @@ pub fn excess(observations: [Observation], point: Vector) -> F64 {
 }
 
 // Returns none if the lines are parallel, so that the ellipse has no end.
-fn Equations.ellipse(self, line_count: Int) -> Ellipse? {
+fn Equations.fitted_ellipse(self, line_count: Int) -> Ellipse? {
   // If lines disagree by more than their errors explain, the ellipse grows.
   scale = deviations_for_95_percent * @excess(line_count).sqrt() * meters_per_radian
 
@@ -147,7 +149,8 @@ spec fn is_settled(observations: [Observation], point: Vector) -> Bool {
 
 pub spec fn Estimate.fits(self, observations: [Observation]) -> Bool {
   is_settled(observations, @point)
-    and weighted_equations(@point, observations).ellipse(observations.size) == @ellipse
+    and weighted_equations(@point, observations).fitted_ellipse(observations.size)
+      == @fitted_ellipse
 }
 
 // If lines disagree badly, plain rounds can swing back and forth, circle, or creep on for thousands
@@ -215,6 +218,6 @@ pub fn best_fit(observations: [Observation], start: Vector) -> Estimate? {
 
   Estimate {
     point,
-    ellipse: try weighted_equations(point, observations).ellipse(observations.size),
+    fitted_ellipse: try weighted_equations(point, observations).fitted_ellipse(observations.size),
   }
 }

@@ -19,21 +19,21 @@ fn estimate(observations: [Observation], start: Position = origin) -> Estimate {
 fn Estimate.position(self) -> Position { Position.from_point(@point) }
 
 // At 11.1 km, one degree is 194 m, and 2.4477 times that is 475 m.
-test "the ellipse is longest across the least certain line" {
+test "the fitted ellipse is longest across the least certain line" {
   from_west = observe(0.0, -0.1, 900)
   fit = estimate([from_west, observe(-0.1, 0.0, 0, error: 3.0)])
   expect fit.position() == origin
-  expect fit.ellipse == Ellipse { major: 1416, minor: 476, direction: 900 }
+  expect fit.fitted_ellipse == Ellipse { major: 1416, minor: 476, direction: 900 }
 
-  across_west = estimate([from_west, observe(-0.01, 0.0, 0)]).ellipse
+  across_west = estimate([from_west, observe(-0.01, 0.0, 0)]).fitted_ellipse
   expect across_west == Ellipse { major: 476, minor: 48, direction: 0 }
 }
 
-test "the ellipse lies along lines that cross at a narrow angle" {
-  expect estimate([observe(-0.1, -0.05, 266), observe(-0.05, -0.1, 634)]).ellipse.direction
+test "the fitted ellipse lies along lines that cross at a narrow angle" {
+  expect estimate([observe(-0.1, -0.05, 266), observe(-0.05, -0.1, 634)]).fitted_ellipse.direction
     is 448..=452
 
-  expect estimate([observe(-0.1, 0.05, 3334), observe(-0.05, 0.1, 2966)]).ellipse.direction
+  expect estimate([observe(-0.1, 0.05, 3334), observe(-0.05, 0.1, 2966)]).fitted_ellipse.direction
     is 1348..=1352
 }
 
@@ -47,13 +47,13 @@ test "a near station counts for more than a far one" {
 test "a station counts as if it were at least 100 m away" {
   // One degree is 1.75 m at 100 m, and 2.4477 times that is 4.3 m.
   fit = estimate([observe(0.0, each(-0.0001, -0.0008), 900), observe(-0.1, 0.0, 0)])
-  expect fit.ellipse.minor == 5
+  expect fit.fitted_ellipse.minor == 5
 }
 
-test "lines that disagree make the ellipse larger" {
+test "lines that disagree make the fitted ellipse larger" {
   two = [observe(0.0, -0.1, 900), observe(-0.1, 0.0, 0)]
-  agreeing = estimate([two[0], two[1], observe(0.0, 0.1, 2700)]).ellipse
-  disagreeing = estimate([two[0], two[1], observe(0.0, 0.1, 2900)]).ellipse
+  agreeing = estimate([two[0], two[1], observe(0.0, 0.1, 2700)]).fitted_ellipse
+  disagreeing = estimate([two[0], two[1], observe(0.0, 0.1, 2900)]).fitted_ellipse
   expect disagreeing.minor > 10 * agreeing.minor
 }
 
@@ -65,7 +65,8 @@ test "a guess on the far side of the Earth leads to the same point" {
 expect best_fit([observe(0.0, -0.1, 900), observe(0.0, -0.2, 900)], origin.point()) is none
 
 // With more than two stations it's a little over 95%, since disagreement only ever enlarges it.
-test "the transmitter is inside the ellipse 95 times in 100" {
+// hunts.tests counts the served ellipse's hits.
+test "the fitted ellipse holds a transmitter among distant stations 95 times in 100" {
   truth = Position.from_degrees(52.0, 5.0)
   all_sites = [(52.1, 4.7), (51.7, 4.9), (52.05, 5.1), (52.4, 5.3), (51.9, 5.6)]
   (count, low, high) = each((2, 940, 960), (5, 950, 980))
@@ -79,7 +80,7 @@ test "the transmitter is inside the ellipse 95 times in 100" {
     }
 
     fit = estimate(observations, start: truth)
-    if geodesy.size_to_hold(truth, fit.position(), fit.ellipse) <= 1.0 { hits += 1 }
+    if geodesy.size_to_hold(truth, fit.position(), fit.fitted_ellipse) <= 1.0 { hits += 1 }
   }
 
   expect low <= hits / 4 <= high
@@ -156,6 +157,7 @@ test "the point fits best though one station points at random" {
 
     // The sphere and the model's ellipsoid differ a little, which shows along a very long ellipse.
     fit = estimate(sightings.map(Sighting.observation), start: truth)
-    expect distance_to_best(sightings, fit.position()) < 1.0 + F64(fit.ellipse.major) / 2000.0
+    expect distance_to_best(sightings, fit.position())
+      < 1.0 + F64(fit.fitted_ellipse.major) / 2000.0
   }
 }

@@ -2,9 +2,10 @@
 import ./angle { Angle }
 import ./fit { Agreement, Ellipse, Estimate, Observation }
 import ./line { Line, first_crossing, has_crossing }
-import ./region { ellipse_around }
+import ./region { served_ellipse }
 import ./sphere { Position }
 
+// `ellipse` is the one that's served.
 pub data Fix { position: Position, ellipse: Ellipse, lines: List<Line>, agreement: Agreement }
 
 // Whether the position is where the fit of the listed lines has settled, ahead of all their
@@ -14,7 +15,7 @@ pub spec fn Fix.fits_its_lines(self) -> Bool {
   any estimate: Estimate {
     estimate.fits(observations)
       and @position == Position.from_point(estimate.point)
-      and @ellipse == ellipse_around(observations, estimate)
+      and @ellipse == served_ellipse(observations, estimate)
       and @agreement == fit.agreement_at(observations, estimate.point)
       and every observation in observations { observation.ray.faces(estimate.point) }
   }
@@ -39,7 +40,7 @@ pub fn fix_from(lines: [Line], min_crossing: Angle) -> Fix? {
   claim result?.agreement == agreement_of(lines, min_crossing)
 
   Solution { observations, estimate, agreement } = try solve(lines, min_crossing)
-  ellipse = ellipse_around(observations, estimate)
+  ellipse = served_ellipse(observations, estimate)
   Fix { position: Position.from_point(estimate.point), ellipse, lines: copy lines, agreement }
 }
 

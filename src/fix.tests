@@ -2,7 +2,7 @@ import ./line { east, line, south, west }
 
 fn ellipse_from(lines: [Line]) -> Ellipse { fix_from(lines, 150)?.ellipse else panic("no fix") }
 
-test "the ellipse grows as lines disagree, even beside a station" {
+test "the served ellipse grows as lines disagree, even beside a station" {
   farm = line("farm", -0.005, 0.0, 0)
   ellipses = [0, 25, 50, 100].map(by => ellipse_from([east(2700 + by), farm, west(900 + by)]))
   for at in 1..ellipses.size {

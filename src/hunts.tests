@@ -1,5 +1,5 @@
-// Counts how often the ellipse holds the transmitter. In each trial, every station or stop reports
-// one bearing, with its own normal error of just its station's accuracy.
+// Counts how often the served ellipse holds the transmitter. In each trial, every station or stop
+// reports one bearing, with its own normal error of just its station's accuracy.
 import random { Rng }
 import ./fusion { fuse }
 import ./geodesy { place }
@@ -67,7 +67,7 @@ fn percentage(part: Int, whole: Int) -> F64 { 100.0 * F64(part) / F64(whole) }
 
 fn median(numbers: [Int]) -> Int { numbers.sorted()[numbers.size / 2] }
 
-// `major` and `minor` are the medians that the fit's own ellipse has.
+// `major` and `minor` are the medians that the fitted ellipse has.
 table NearHunt       | major: Int | minor: Int {
   one_stop           | 943        | 57
   straight_road      | 874        | 35
@@ -118,7 +118,7 @@ fn ring(count: Size, meters_across: F64) -> List<Post> {
   })
 }
 
-// Here the fit's own ellipse is right, and these are its medians.
+// Here the fitted ellipse is right, and these are its medians.
 table EasyHunt  | major: Int | minor: Int {
   two_stations  | 955        | 878
   four_sides    | 62         | 61
@@ -166,7 +166,7 @@ test "in any network, the ellipse holds the transmitter however near some statio
   expect found.hold >= 90.0 and found.far_too_small <= 1.0
 }
 
-// Each ring is 20 km across. `major` and `minor` are the medians that the fit's own ellipse has.
+// Each ring is 20 km across. `major` and `minor` are the medians that the fitted ellipse has.
 test "the ellipse holds a transmitter that's far outside a ring, without being far larger" {
   (count, meters, major, minor) = each(
     (16, 60_000.0, 10_297, 1257),

@@ -11,7 +11,7 @@ pub const meters_per_radian = 6_371_000.0
 const eccentricity_squared = 0.00669437999014
 
 // Rays that meet nearer than this to a station say nothing, since all of its rays meet there.
-const min_range = 1.0 / meters_per_radian
+const min_facing_range = 1.0 / meters_per_radian
 
 pub type Vector = Vec3<F64>
 
@@ -75,7 +75,11 @@ pub fn Ray.new(site: Position, bearing: Angle) -> Ray {
 // round.
 pub fn Ray.alignment_with(self, point: Vector) -> F64 {
   range = @origin.cross(point).length()
-  if range > min_range and @origin.dot(point) > 0.0 { @heading.dot(point) / range } else { -1.0 }
+  if range > min_facing_range and @origin.dot(point) > 0.0 {
+    @heading.dot(point) / range
+  } else {
+    -1.0
+  }
 }
 
 pub fn Ray.faces(self, point: Vector) -> Bool { @alignment_with(point) > 0.0 }
