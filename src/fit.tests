@@ -1,44 +1,52 @@
 import random
+import ./draws { any_direction, normal_deviate }
 import ./geodesy
-import ./hunts { normal_deviate }
 import ./sphere { Position }
 
 const origin = Position { latitude: 0, longitude: 0 }
 
-fn observe(latitude: F64, longitude: F64, bearing: Angle, error: F64 = 1.0) -> Observation {
-  Observation {
-    ray: Ray(Position.from_degrees(latitude, longitude), bearing),
-    error: error.to_radians(),
-  }
+// An observation in the form that the plain model can read. `error` is in degrees.
+data Sighting { site: Position, bearing: Angle, error: F64 }
+
+fn Sighting.new(latitude: F64, longitude: F64, bearing: Angle, error: F64 = 1.0) -> Sighting {
+  Sighting { site: Position.from_degrees(latitude, longitude), bearing, error }
 }
 
-fn estimate(observations: [Observation], start: Position = origin) -> Estimate {
-  best_fit(observations, start.point()) else panic("there's no fit")
+fn fit_of(sightings: [Sighting], start: Position = origin) -> Estimate? {
+  observations = sightings.map(sighting => {
+    Observation { ray: Ray(sighting.site, sighting.bearing), error: sighting.error.to_radians() }
+  })
+
+  best_fit(observations, start.point())
+}
+
+fn estimate(sightings: [Sighting], start: Position = origin) -> Estimate {
+  fit_of(sightings, start) else panic("there's no fit")
 }
 
 fn Estimate.position(self) -> Position { Position.from_point(@point) }
 
 // At 11.1 km, one degree is 194 m, and 2.4477 times that is 475 m.
 test "the fitted ellipse is longest across the least certain line" {
-  from_west = observe(0.0, -0.1, 900)
-  fit = estimate([from_west, observe(-0.1, 0.0, 0, error: 3.0)])
+  from_west = Sighting(0.0, -0.1, 900)
+  fit = estimate([from_west, Sighting(-0.1, 0.0, 0, error: 3.0)])
   expect fit.position() == origin
   expect fit.fitted_ellipse == Ellipse { major: 1416, minor: 476, direction: 900 }
 
-  across_west = estimate([from_west, observe(-0.01, 0.0, 0)]).fitted_ellipse
+  across_west = estimate([from_west, Sighting(-0.01, 0.0, 0)]).fitted_ellipse
   expect across_west == Ellipse { major: 476, minor: 48, direction: 0 }
 }
 
 test "the fitted ellipse lies along lines that cross at a narrow angle" {
-  expect estimate([observe(-0.1, -0.05, 266), observe(-0.05, -0.1, 634)]).fitted_ellipse.direction
+  expect estimate([Sighting(-0.1, -0.05, 266), Sighting(-0.05, -0.1, 634)]).fitted_ellipse.direction
     is 448..=452
 
-  expect estimate([observe(-0.1, 0.05, 3334), observe(-0.05, 0.1, 2966)]).fitted_ellipse.direction
+  expect estimate([Sighting(-0.1, 0.05, 3334), Sighting(-0.05, 0.1, 2966)]).fitted_ellipse.direction
     is 1348..=1352
 }
 
 test "a near station counts for more than a far one" {
-  fit = estimate([observe(0.0, -0.01, 900), observe(0.01, 0.1, 2700), observe(-0.1, 0.0, 0)])
+  fit = estimate([Sighting(0.0, -0.01, 900), Sighting(0.01, 0.1, 2700), Sighting(-0.1, 0.0, 0)])
 
   // The weights are 100 to 1, so the point is a 101st of the way to the far station's line.
   expect fit.position().latitude is 97..=101 and fit.position().longitude == 0
@@ -46,23 +54,23 @@ test "a near station counts for more than a far one" {
 
 test "a station counts as if it were at least 100 m away" {
   // One degree is 1.75 m at 100 m, and 2.4477 times that is 4.3 m.
-  fit = estimate([observe(0.0, each(-0.0001, -0.0008), 900), observe(-0.1, 0.0, 0)])
+  fit = estimate([Sighting(0.0, each(-0.0001, -0.0008), 900), Sighting(-0.1, 0.0, 0)])
   expect fit.fitted_ellipse.minor == 5
 }
 
 test "lines that disagree make the fitted ellipse larger" {
-  two = [observe(0.0, -0.1, 900), observe(-0.1, 0.0, 0)]
-  agreeing = estimate([two[0], two[1], observe(0.0, 0.1, 2700)]).fitted_ellipse
-  disagreeing = estimate([two[0], two[1], observe(0.0, 0.1, 2900)]).fitted_ellipse
+  two = [Sighting(0.0, -0.1, 900), Sighting(-0.1, 0.0, 0)]
+  agreeing = estimate([two[0], two[1], Sighting(0.0, 0.1, 2700)]).fitted_ellipse
+  disagreeing = estimate([two[0], two[1], Sighting(0.0, 0.1, 2900)]).fitted_ellipse
   expect disagreeing.minor > 10 * agreeing.minor
 }
 
 test "a guess on the far side of the Earth leads to the same point" {
   start = Position.from_degrees(10.0, 120.0)
-  expect estimate([observe(0.0, -0.1, 900), observe(-0.1, 0.0, 0)], start).position() == origin
+  expect estimate([Sighting(0.0, -0.1, 900), Sighting(-0.1, 0.0, 0)], start).position() == origin
 }
 
-expect best_fit([observe(0.0, -0.1, 900), observe(0.0, -0.2, 900)], origin.point()) is none
+expect fit_of([Sighting(0.0, -0.1, 900), Sighting(0.0, -0.2, 900)]) is none
 
 // With more than two stations it's a little over 95%, since disagreement only ever enlarges it.
 // hunts.tests counts the served ellipse's hits.
@@ -72,25 +80,18 @@ test "the fitted ellipse holds a transmitter among distant stations 95 times in 
   (count, low, high) = each((2, 940, 960), (5, 950, 980))
   var rng = random.new(7), hits = 0
   for _ in 0..4000 {
-    var observations = List<Observation>()
+    var sightings = List<Sighting>()
     for (latitude, longitude) in all_sites[..count] {
       site = Position.from_degrees(latitude, longitude)
       bearing = geodesy.bearing(site, truth, error: normal_deviate(edit rng))
-      observations.push(observe(latitude, longitude, bearing))
+      sightings.push(Sighting(latitude, longitude, bearing))
     }
 
-    fit = estimate(observations, start: truth)
+    fit = estimate(sightings, start: truth)
     if geodesy.size_to_hold(truth, fit.position(), fit.fitted_ellipse) <= 1.0 { hits += 1 }
   }
 
   expect low <= hits / 4 <= high
-}
-
-// `error` is in degrees.
-data Sighting { site: Position, bearing: Angle, error: F64 = 2.0 }
-
-fn Sighting.observation(self) -> Observation {
-  Observation { ray: Ray(@site, @bearing), error: @error.to_radians() }
 }
 
 // A plain model of one round, on a flat map around `position` that's drawn by Vincenty's formula.
@@ -115,31 +116,27 @@ fn distance_to_best(sightings: [Sighting], position: Position) -> F64 {
   (yy * x_miss - xy * y_miss).hypot(xx * y_miss - xy * x_miss) / (xx * yy - xy * xy)
 }
 
-fn sighting(latitude: F64, longitude: F64, bearing: Angle) -> Sighting {
-  Sighting { site: Position.from_degrees(latitude, longitude), bearing }
-}
-
 test "the fit settles where plain rounds would circle for ever" {
   sightings = [
-    sighting(51.962516, 4.821032, 896),
-    sighting(52.083353, 4.854992, 766),
-    sighting(51.932981, 5.155051, 3315),
+    Sighting(51.962516, 4.821032, 896, error: 2.0),
+    Sighting(52.083353, 4.854992, 766, error: 2.0),
+    Sighting(51.932981, 5.155051, 3315, error: 2.0),
   ]
 
   // This is where 30 plain rounds end up.
   expect distance_to_best(sightings, Position.from_degrees(52.067245, 4.980027)).is_near(875.0, 5.0)
 
-  fit = estimate(sightings.map(Sighting.observation), start: sightings[0].site)
+  fit = estimate(sightings, start: sightings[0].site)
   expect distance_to_best(sightings, fit.position()) < 1.0
 }
 
 test "a slow fit ends where 1,000 plain rounds would, and not at the saddle 5 km away" {
   sightings = [
-    sighting(52.07, 4.705, 1529),
-    sighting(52.1, 4.855, 1381),
-    sighting(52.17, 5.185, 2139),
+    Sighting(52.07, 4.705, 1529, error: 2.0),
+    Sighting(52.1, 4.855, 1381, error: 2.0),
+    Sighting(52.17, 5.185, 2139, error: 2.0),
   ]
-  fit = estimate(sightings.map(Sighting.observation), start: Position.from_degrees(52.0, 5.0))
+  fit = estimate(sightings, start: Position.from_degrees(52.0, 5.0))
   expect geodesy.distance(fit.position(), Position.from_degrees(52.065283, 4.882305)) < 1.0
 }
 
@@ -151,12 +148,12 @@ test "the point fits best though one station points at random" {
     for at in 0..3 + rng.below(3) {
       site = Position.from_degrees(51.8 + 0.4 * rng.float(), 4.7 + 0.6 * rng.float())
       error = 1.0 + 3.0 * rng.float()
-      wrong_by = if at == 0 { 360.0 * rng.float() } else { error * normal_deviate(edit rng) }
+      wrong_by = if at == 0 { any_direction(edit rng) } else { error * normal_deviate(edit rng) }
       sightings.push(Sighting { site, bearing: geodesy.bearing(site, truth, wrong_by), error })
     }
 
     // The sphere and the model's ellipsoid differ a little, which shows along a very long ellipse.
-    fit = estimate(sightings.map(Sighting.observation), start: truth)
+    fit = estimate(sightings, start: truth)
     expect distance_to_best(sightings, fit.position())
       < 1.0 + F64(fit.fitted_ellipse.major) / 2000.0
   }

@@ -1,6 +1,7 @@
 // Counts how often the served ellipse holds the transmitter. In each trial, every station or stop
 // reports one bearing, with its own normal error of just its station's accuracy.
 import random { Rng }
+import ./draws { any_direction, normal_deviate }
 import ./fusion { fuse }
 import ./geodesy { place }
 import ./line { Line }
@@ -21,12 +22,6 @@ const pier = Post { station: "pier", site: Position { latitude: 52_000_000, long
 const farm = Post { station: "farm", site: middle }
 
 fn car_at(site: Position) -> Post { Post { station: "car", site } }
-
-fn any_direction(edit rng: Rng) -> F64 { 360.0 * rng.float() }
-
-pub fn normal_deviate(edit rng: Rng) -> F64 {
-  (-2.0 * (1.0 - rng.float()).ln()).sqrt() * any_direction(edit rng).to_radians().cos()
-}
 
 fn Post.hear(self, transmitter: Position, edit rng: Rng) -> Line {
   error = normal_deviate(edit rng) * F64(@accuracy) / 10.0

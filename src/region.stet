@@ -71,8 +71,7 @@ fn outline(observations: [Observation], estimate: Estimate) -> List<Reach> {
   allowance = margin * min(fit.excess(observations, estimate.point), max_excess)
   var slices = List<Slice>(), least = F64.infinity()
   for sign in [1.0, -1.0] {
-    // Starting half a slice out spaces the two sides' slices evenly, with none cut twice at the
-    // fix.
+    // Starting half a slice out spaces both sides' slices evenly, and cuts none twice at the fix.
     var distance = half_axis / slices_per_half_axis / 2.0, guess = 0.0
     while distance < max_distance {
       slice = frame.slice(observations, sign * distance, guess)

@@ -1,4 +1,5 @@
 import random
+import ./draws { any_direction }
 import ./geodesy
 
 fn bearing_from(site: Position, seconds: Int) -> Bearing {
@@ -51,14 +52,9 @@ test "both distances are right to 1%, at any latitude and in any direction" {
   for _ in 0..5000 {
     (latitude, longitude) = (178.0 * rng.float() - 89.0, 358.0 * rng.float() - 179.0)
     limit = if rng.below(2) == 0 { 25.0 } else { 200.0 }
-    reach = limit * (0.95 + 0.1 * rng.float()) / 111_200.0
-    heading = (360.0 * rng.float()).to_radians()
+    reach = limit * (0.95 + 0.1 * rng.float())
     newer = Position.from_degrees(latitude, longitude)
-    older = Position.from_degrees(
-      latitude + reach * heading.cos(),
-      longitude + reach * heading.sin() / latitude.to_radians().cos(),
-    )
-
+    older = geodesy.place(newer, any_direction(edit rng), reach)
     meters = geodesy.shortest_path(newer, older).meters
     error = (meters / limit - 1.0).abs()
     if error <= 0.01 { continue }
