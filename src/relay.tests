@@ -115,7 +115,7 @@ fn Latecomers.add(edit self, hunter: Hunter) { @hunters.add(hunter) }
 fn Latecomers.has(self, hunter: Hunter) -> Bool { @hunters.has(hunter) }
 
 // A station doesn't wait for one datagram to be acknowledged before it sends the next.
-fn hunt(hunter: Hunter) {
+fn hunt_with_numbers(hunter: Hunter) {
   tasks.each_index(15, step => {
     _ = tasks.sleep(60ms * step)
     var request = request_for(hunter, step)  // Its time is the step's, however slow the socket is.
@@ -141,7 +141,7 @@ fn is_ahead_of_server(number: Int, reply: Str) -> Bool {
 }
 
 // A station that says `next` waits for each number, but not for its earlier bearings to arrive.
-fn hunt_without_counting(hunter: Hunter) {
+fn hunt_with_next(hunter: Hunter) {
   for number in 0..3 {
     bearings = [request_for(hunter, number * 5 + 1), request_for(hunter, number * 5 + 2)]
     _ = tasks.all(
@@ -200,11 +200,10 @@ fn with_server(scenario: fn()) {
   )
 }
 
-fn hunt_and_follow() { hunt_and_follow_with(:south) }
-
-fn hunt_and_follow_with(partner: Hunter) {
+// Two stations each `take_part`, while one client watches and another queries.
+fn hunt_and_follow(hunters: [Hunter; 2], take_part: concurrent fn(Hunter)) {
   _ = tasks.all(
-    () => tasks.each_index(2, at => hunt([Hunter.west, partner][at])),
+    () => tasks.each_index(2, at => take_part(hunters[at])),
     () => tasks.each_index(2, at => follow(["watch", "query"][at])),
   )
 }
@@ -212,7 +211,7 @@ fn hunt_and_follow_with(partner: Hunter) {
 // A jump of the clock rightly empties the window, so it has a test of its own.
 test "no served fix mixes calibrations, and each correction is applied once" {
   with_server(() => {
-    simulate(except: [:clock_jump], hunt_and_follow)
+    simulate(except: [:clock_jump], () => hunt_and_follow([:west, :south], hunt_with_numbers))
     expect not Served.all().is_empty() and not Hunter.all.any(hunter => Stuck.has(hunter))
     for frequency in frequencies {
       expect ask("query", frequency, connect()).ends_with(" lines=south:0,west:900\n")
@@ -222,7 +221,7 @@ test "no served fix mixes calibrations, and each correction is applied once" {
 
 test "a car's lines all change calibration together, and each correction is applied once" {
   with_server(() => {
-    simulate(except: [:clock_jump], () => hunt_and_follow_with(:car))
+    simulate(except: [:clock_jump], () => hunt_and_follow([:west, :car], hunt_with_numbers))
     expect not Stuck.has(:car) and not Stuck.has(:west)
     for frequency in frequencies {
       (_, lines) = ask("query", frequency, connect()).trim().cut_text(" lines=")
@@ -236,13 +235,7 @@ test "a car's lines all change calibration together, and each correction is appl
 
 test "each correction that says next is applied once, and is told the number that it led to" {
   with_server(() => {
-    simulate(except: [:clock_jump], () => {
-      _ = tasks.all(
-        () => tasks.each_index(2, at => hunt_without_counting([Hunter.west, :south][at])),
-        () => tasks.each_index(2, at => follow(["watch", "query"][at])),
-      )
-    })
-
+    simulate(except: [:clock_jump], () => hunt_and_follow([:west, :south], hunt_with_next))
     for frequency in frequencies {
       expect ask("query", frequency, connect()).ends_with(" lines=south:0,west:900\n")
     }
@@ -250,16 +243,23 @@ test "each correction that says next is applied once, and is told the number tha
 }
 
 test "no served fix mixes calibrations when the clock jumps" {
-  with_server(() => simulate(only: [:clock_jump], hunt_and_follow))
+  with_server(
+    () => simulate(only: [:clock_jump], () => hunt_and_follow([:west, :south], hunt_with_numbers))
+  )
 }
 
 test "replies that can't be sent don't hold up the server" {
   stuck = "lost_request(Udp.reply, 1), lost_request(Udp.reply, 2), lost_request(Udp.reply, 3)"
   began = Clock.monotonic()
-  with_server(() => simulate(replay: stuck, () => hunt(:west)))
+  with_server(() => simulate(replay: stuck, () => hunt_with_numbers(:west)))
   expect Clock.monotonic() - began < 10s
 }
 
 test "the server hears its stations again after an outage" {
-  with_server(() => simulate(replay: "outage(Udp.write, 3, 50s)", hunt_and_follow))
+  with_server(
+    () => simulate(
+      replay: "outage(Udp.write, 3, 50s)",
+      () => hunt_and_follow([:west, :south], hunt_with_numbers),
+    )
+  )
 }
