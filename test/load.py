@@ -15,6 +15,8 @@ MAX_BEARINGS = 600
 MAX_FREQUENCIES = 256
 MAX_STATIONS_FOR_STRAY = 16
 BUSY = 146_565_000
+FREQUENCIES = range(BUSY, BUSY + MAX_FREQUENCIES)
+TURNED = STATIONS[5]
 TOKEN = "-0123456789abcdef"
 BATCH = 32  # few enough that no socket's buffer overflows
 
@@ -77,57 +79,65 @@ def lines(reply):
             (line.split(":") for line in fields(reply)["lines"].split(","))}
 
 
-def check(bearings):
-    client, watcher = connect(), connect()
-    now = int(time.time() * 1000)
-    frequencies = range(BUSY, BUSY + MAX_FREQUENCIES)
+def query_all(client, frequencies=FREQUENCIES):
+    return exchange(client, [("query", "map", frequency) for frequency in frequencies])
 
+
+def fill_every_track(client, bearings, now):
     expect_ok("full tracks on one frequency", client, [
         ("bearing", name, f"{BUSY} {now - MAX_BEARINGS + i} {bearings[name]} 0")
         for i in range(MAX_BEARINGS) for name in STATIONS])
     expect_ok("every station on all its frequencies", client, [
         ("bearing", name, f"{frequency} {now} {bearings[name]} 0")
-        for frequency in frequencies for name in STATIONS])
+        for frequency in FREQUENCIES for name in STATIONS])
     [reply] = exchange(client, [("bearing", STATIONS[0], f"1 {now} 0 0")])
     assert reply == f"refused bearing 1 {now} too-many-frequencies\n", reply
 
-    for reply in exchange(watcher, [("watch", "map", frequency) for frequency in frequencies]):
+
+def recalibrate_watched_fixes(client, bearings, now):
+    watcher = connect()
+    for reply in exchange(watcher, [("watch", "map", frequency) for frequency in FREQUENCIES]):
         assert lines(reply) == bearings, reply
         assert abs(float(fields(reply)["lat"])) < 1e-4 and abs(float(fields(reply)["lon"])) < 1e-4
 
-    turned = STATIONS[5]
-    expect_ok("a recalibration of 256 fixes", client, [("recalibrate", turned, f"1 {now} 100")])
-    expected = {**bearings, turned: bearings[turned] + 100}
+    expect_ok("a recalibration of 256 fixes", client, [("recalibrate", TURNED, f"1 {now} 100")])
+    expected = {**bearings, TURNED: bearings[TURNED] + 100}
     assert lines(watcher.recv(4096).decode()) == expected
-    for reply in exchange(client, [("query", "map", frequency) for frequency in frequencies]):
+    for reply in query_all(client):
         assert lines(reply) == expected, reply
 
-    # The slowest fix to work out is one whose stations are left out one at a time.
-    expect_ok("every station turned away", client, [
-        ("recalibrate", name, f"{2 if name == turned else 1} {now} 1800") for name in STATIONS])
-    assert exchange(client, [("query", "map", BUSY)])[0].startswith("nofix ")
 
-    # The fit takes longest to settle when the stations point at random. Some two of them cross.
+# TURNED has recalibrated once before the others do.
+NUMBERS_ONCE_TURNED_AWAY = {name: 2 if name == TURNED else 1 for name in STATIONS}
+
+
+def turn_every_station_away(client, _bearings, now):
+    """The slowest fix to work out is one whose stations are left out one at a time."""
+    expect_ok("every station turned away", client, [
+        ("recalibrate", name, f"{number} {now} 1800")
+        for name, number in NUMBERS_ONCE_TURNED_AWAY.items()])
+    assert query_all(client, [BUSY])[0].startswith("nofix ")
+
+
+def point_every_station_at_random(client, _bearings, now):
+    """The fit takes longest to settle when the stations point at random. Some two of them cross."""
     chance = random.Random(7)
-    numbers = {name: 2 if name == turned else 1 for name in STATIONS}
-    scattered = frequencies[1:33]
+    scattered = FREQUENCIES[1:33]
     expect_ok("stations that point at random", client, [
-        ("bearing", name, f"{frequency} {now} {chance.randrange(3600)} {numbers[name]}")
-        for frequency in scattered for name in STATIONS])
-    expect_ok("a recalibration of their fixes", client, [("recalibrate", turned, f"3 {now} 200")])
-    for reply in exchange(client, [("query", "map", frequency) for frequency in scattered]):
+        ("bearing", name, f"{frequency} {now} {chance.randrange(3600)} {number}")
+        for frequency in scattered for name, number in NUMBERS_ONCE_TURNED_AWAY.items()])
+    expect_ok("a recalibration of their fixes", client, [("recalibrate", TURNED, f"3 {now} 200")])
+    for reply in query_all(client, scattered):
         assert len(lines(reply)) >= 2, reply
 
     began = time.monotonic()
-    replies = exchange(client, [("recalibrate", turned, f"next {now} -100")] * 2)
+    replies = exchange(client, [("recalibrate", TURNED, f"next {now} -100")] * 2)
     assert replies == [f"ok recalibrate next {now} 4\n"] * 2, replies
     print(f"a next for those fixes, and its repeat: {time.monotonic() - began:.3f} s")
 
 
-def check_next(bearings):
+def send_every_correction_at_one_time(client, bearings, now):
     """The server remembers the most when every correction has the same time."""
-    client = connect()
-    now = int(time.time() * 1000)
     corrections = range(-3599, 3600)
 
     expect_ok("a bearing from every station", client, [
@@ -135,39 +145,35 @@ def check_next(bearings):
     for what in ["every correction at one time", "their repeats"]:
         began = time.monotonic()
         replies = exchange(client, [
-            ("recalibrate", STATIONS[5], f"next {now} {correction}") for correction in corrections])
+            ("recalibrate", TURNED, f"next {now} {correction}") for correction in corrections])
         for number, reply in enumerate(replies, start=1):
             assert reply == f"ok recalibrate next {now} {number}\n", reply
         print(f"{what}: {len(replies)} in {time.monotonic() - began:.3f} s")
 
         # Together they add up to nothing.
-        assert lines(exchange(client, [("query", "map", BUSY)])[0]) == bearings
+        assert lines(query_all(client, [BUSY])[0]) == bearings
 
     number = len(corrections) + 1
     replies = exchange(client, [
-        ("recalibrate", STATIONS[5], f"{number} {now} {correction}") for correction in corrections])
+        ("recalibrate", TURNED, f"{number} {now} {correction}") for correction in corrections])
     assert set(replies) == {f"refused recalibrate {number} already-applied\n"}, set(replies)
 
 
-def check_strays(bearings):
+def search_for_stray_lines(client, bearings, now):
     """The search for a lone stray fits the rest again for each of up to 16 lines."""
-    client = connect()
-    now = int(time.time() * 1000)
-    frequencies = range(BUSY, BUSY + MAX_FREQUENCIES)
     names = STATIONS[::len(STATIONS) // MAX_STATIONS_FOR_STRAY]
-    queries = [("query", "map", frequency) for frequency in frequencies]
 
     expect_ok("16 stations that agree", client, [
         ("bearing", name, f"{frequency} {now} {bearings[name]} 0")
-        for frequency in frequencies for name in names])
+        for frequency in FREQUENCIES for name in names])
     expect_ok("one of them turned astray", client, [("recalibrate", names[0], f"1 {now} 300")])
-    for reply in exchange(client, queries):
+    for reply in query_all(client):
         assert lines(reply) == {name: bearings[name] for name in names[1:]}, reply
 
     chance = random.Random(7)
     expect_ok("the other 15 at random", client, [
         ("bearing", name, f"{frequency} {now} {chance.randrange(3600)} 0")
-        for frequency in frequencies for name in names[1:]])
+        for frequency in FREQUENCIES for name in names[1:]])
     expect_ok("a recalibration of those fixes", client, [("recalibrate", names[0], f"2 {now} 100")])
 
 
@@ -193,50 +199,43 @@ def listing(cars, bearings):
         + [f"{name}:{tenths}" for name, tenths in bearings.items()])
 
 
-def check_mobile(bearings):
+def serve_the_longest_fixes(client, bearings, now):
     """The longest fix has four lines from each of 12 cars, and one from each of 52 others."""
-    client = connect()
-    now = int(time.time() * 1000)
-    frequencies = range(BUSY, BUSY + MAX_FREQUENCIES)
-
     expect_ok("full mobile tracks on one frequency", client, visits(BUSY, now, MAX_BEARINGS))
     expect_ok("100 lines on every frequency", client, [
-        request for frequency in frequencies for request in visits(frequency, now, MAX_STOPS)
+        request for frequency in FREQUENCIES for request in visits(frequency, now, MAX_STOPS)
         + [("bearing", name, f"{frequency} {now} {bearings[name]} 0") for name in bearings]])
     for number, correction in [(1, 100), (2, -100)]:
         expect_ok("a car's recalibration of those fixes", client, [
             ("recalibrate", CARS[5], f"{number} {now} {correction}")])
-    for reply in exchange(client, [("query", "map", frequency) for frequency in frequencies]):
+    for reply in query_all(client):
         assert reply.endswith(f" lines={listing(CARS, bearings)}\n"), reply
 
 
-def check_mobile_strays(bearings):
+def search_for_stray_cars(client, bearings, now):
     """At worst, the rest are fitted again for each of 52 lines, and then for each of 12 cars."""
-    client = connect()
-    now = int(time.time() * 1000)
-    frequencies = range(BUSY, BUSY + MAX_FREQUENCIES)
-    queries = [("query", "map", frequency) for frequency in frequencies]
     fixed = dict(list(bearings.items())[:MAX_STATIONS_FOR_STRAY - MAX_MOBILE])
 
     expect_ok("52 lines that agree", client, [
-        request for frequency in frequencies for request in visits(frequency, now, MAX_STOPS)
+        request for frequency in FREQUENCIES for request in visits(frequency, now, MAX_STOPS)
         + [("bearing", name, f"{frequency} {now} {fixed[name]} 0") for name in fixed]])
     twisted = CARS[0]
     expect_ok("one car twisted", client, [("recalibrate", twisted, f"1 {now} 300")])
-    for reply in exchange(client, queries):
+    for reply in query_all(client):
         assert fields(reply)["lines"] == listing(CARS[1:], fixed), reply
 
     chance = random.Random(7)
-    scattered = frequencies[:32]
+    scattered = FREQUENCIES[:32]
     expect_ok("every car at random", client, [
         request for frequency in scattered
         for request in visits(frequency, now, MAX_STOPS, lambda _: chance.randrange(3600))])
     expect_ok("a recalibration of those fixes", client, [("recalibrate", twisted, f"2 {now} 100")])
-    for reply in exchange(client, queries[:len(scattered)]):
+    for reply in query_all(client, scattered):
         assert len({line.split(":")[0] for line in fields(reply)["lines"].split(",")}) >= 2, reply
 
 
-def run_on_new_server(scenario, mobile=()):
+def run_on_new_server(*scenarios, mobile=()):
+    """Each scenario finds the server as the one before left it. They all have the same `now`."""
     bearings = write_stations(mobile)
     tokens = ",".join(f"{name}:{name}{TOKEN}" for name in STATIONS + ["map"])
     command = [os.environ["PROGRAM"], "--listen", f"127.0.0.1:{os.environ['PORT']}",
@@ -246,15 +245,19 @@ def run_on_new_server(scenario, mobile=()):
             command, env={**os.environ, "TOKENS": tokens}, stdout=subprocess.PIPE, stderr=log)
     try:
         assert server.stdout.readline().startswith(b"listening on ")
-        scenario(bearings)
+        client, now = connect(), int(time.time() * 1000)
+        for scenario in scenarios:
+            scenario(client, bearings, now)
         server.terminate()
         assert server.wait(10) == 0
     finally:
         server.kill()
 
 
-run_on_new_server(check)
-run_on_new_server(check_next)
-run_on_new_server(check_strays)
-run_on_new_server(check_mobile, mobile=CARS)
-run_on_new_server(check_mobile_strays, mobile=CARS)
+run_on_new_server(
+    fill_every_track, recalibrate_watched_fixes, turn_every_station_away,
+    point_every_station_at_random)
+run_on_new_server(send_every_correction_at_one_time)
+run_on_new_server(search_for_stray_lines)
+run_on_new_server(serve_the_longest_fixes, mobile=CARS)
+run_on_new_server(search_for_stray_cars, mobile=CARS)
