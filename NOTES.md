@@ -21,11 +21,10 @@ None.
 15. Nobody can act in another's name: to report, to recalibrate, or to end or shorten a watch.
 
 ## Other rules that a user would notice
-- A fixed station's bearings on a frequency are averaged into one line, and so are those of each of a mobile station's stops. If they're scattered by more than about 67 degrees, there's no line, but such a stop is still one of the four.
-- Stops are found in one pass, from the newest bearing to the oldest. So a bearing never joins a stop that an older one starts, however near it is.
+- A fixed station or a stop has no line if its bearings are scattered by more than about 67 degrees. Such a stop is still one of the four.
 - The fit weights each line by its station's accuracy, its scatter and its range, so near and steady stations count for more. A range under 100 m counts as 100 m. The ellipse grows if three or more lines disagree by more than that explains.
 - The fix is the point with the least weighted sum of squared distances to the lines, where the ranges are to that same point (Stansfield's fit). Lines that disagree badly can have more than one such point, and then the server gives the first that it finds.
-- The ellipse is centered on the fix. It's the fit's own, enlarged if need be to hold each place that explains the bearings within 2 standard deviations of the best. That margin grows too if lines disagree, to at most twice as much.
+- The ellipse is centered on the fix. It's the one that the fit gives, enlarged if need be to hold each place that explains the bearings within 2 standard deviations of the best. That margin grows too if lines disagree, to at most twice as much.
 - The crossing angle is the smaller one where two lines meet, rounded to a tenth. So stations that face each other give no fix.
 - Lines have to cross ahead of both stations, within 10,000 km.
 - Sums of squared misses are rounded to six decimal places, so that a tie isn't broken by rounding errors. Names are ordered by their bytes, so capitals come first.
@@ -33,16 +32,13 @@ None.
 - If the lines that remain don't cross, or their fit doesn't settle, the fix is from just two that do cross, from different stations: the first such pair in the order of `lines`, going by the later of the two and then by the earlier. One of them may be a stray, since a doubtful fix is better than none.
 - Frequencies match only if they're equal to the hertz.
 - A bearing that's exactly as old as the window still counts. If the server's clock is set back, bearings that are then over 2 s ahead are dropped.
-- A bearing replaces one with the same station, frequency and time, position and all. Only a station's newest 600 on a frequency are kept, whether or not they're in a stop.
+- A bearing replaces one with the same station, frequency and time, position and all. A mobile station's unused bearings count toward its 600.
 - A bearing that arrives after the recalibration that followed it is turned then. One that missed two is refused, and so is one that arrives before its own recalibration.
 - While none of a station's bearings is held, the server takes its calibration number from any bearing that's newer than the last change of that number. A recalibration may then skip numbers, but never lowers it.
-- If the server took a number from a bearing, the recalibration with that number turns nothing. So it's refused if a bearing from before its time is held, and the station has to send it under the next number. If it's no later than one that has taken effect, by time and then by number, it may be a repeat: it gets `ok`, but isn't logged, and its correction isn't used for bearings that arrive late.
-- A recalibration that's both too old and ahead of the server's clock is refused as `in-the-future`.
-- A repeat of a `next` is refused like a new one if it's too old or ahead of the server's clock. Otherwise it gets `ok` and isn't logged, even in calibration 4294967295.
-- Only a recalibration that's in turn is refused as `already-applied`. One with a number that the server took from a bearing can get `ok` though an earlier number had its time and correction. It turns no held bearing.
-- A fixed station can't move while the server runs.
+- If the server took a number from a bearing, the recalibration with that number turns no held bearing. So it's refused if a bearing from before its time is held, and the station has to send it again in turn. It's never `already-applied`, and can get `ok` though an earlier number had its time and correction. If it's no later than one that has taken effect, by time and then by number, it counts as a repeat, and its correction isn't used for bearings that arrive late.
+- A repeat of the recalibration that led to a station's current calibration gets `ok`. Any other that's out of turn, and that the two lines above don't allow, is `wrong-calibration`. No repeat is logged.
 - A mobile entry whose latitude or longitude is `null` is refused, like one that gives a number.
-- The file lists at most 64 stations, of which at most 12 are mobile, and a name has at most 16 characters, so that a fix fits in one datagram. The largest is about 3,500 bytes, which a network may have to send in three fragments.
+- A station's name has at most 16 characters, so that a fix fits in one datagram. The largest is about 3,500 bytes, which a network may have to send in three fragments.
 - The clock is read once for a reply, or for a whole round of pushes, just before the fixes are. That's the time that `seq` keeps up with.
 - Anyone with a token may query and watch every frequency.
 - Clients that watch a frequency from the same address and port get one push between them, until the last of their watches ends.
