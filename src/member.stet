@@ -22,8 +22,8 @@ fn Latest.add(edit self, recalibration: Recalibration) {
 // A station's number can fall when it restarts, so it takes times to tell a late datagram from a
 // new one. There are three, and each is at least as late as the one before:
 // - `latest.time` tells a repeat. Only a recalibration sets it.
-// - `calibration.since` tells which side of the last change a bearing is on. A bearing that the
-//   number is taken from sets it too, until the recalibration which that overtook sets it back.
+// - `calibration.since` tells which side of the last change a bearing is on. A bearing sets it if
+//   the number is taken from it, and the recalibration that it overtook may then set it back.
 // - `too_old_before` is the latest time that `since` has been set to, so it never goes back.
 pub type Member {
   pub readonly station: Station,
@@ -63,6 +63,7 @@ pub spec fn first_number_in(
   recalibrations.first_where(each => each.time == time and each.correction == correction)?.number
 }
 
+// The list with this one at its end, unless it's already there.
 pub spec fn including(recalibrations: [Recalibration], one: Recalibration) -> [Recalibration] {
   if recalibrations.has(one) { recalibrations } else { recalibrations + [one] }
 }

@@ -69,7 +69,8 @@ pub fn Network.recalibrate(edit self, name: Str, proposal: Proposal, now: Moment
   spec is_new_in_turn = succeeds and is_in_turn and first is none
 
   // One that's in turn, or says `next`, is refused for just these reasons, in this order. The first
-  // two hold for any number.
+  // two hold for any number. Out of turn, a repeat of the one that led to the station's calibration
+  // is accepted.
   claim if not (old @members).has(name) {
     fails :not_a_station
   } else if proposal.time.micros() - now.micros() > 2_000_000 {
